@@ -52,6 +52,8 @@ pub type Ids<T: Copy> { kind: Text, known: Map<Text, T> }
 
 pub fn Ids.new<T: Copy>(kind: Str) -> Ids<T> { Ids { kind, known: Map() } }
 
+pub fn Ids.has(self, id: Str) -> Bool { @known.has(id) }
+
 pub fn Ids.add(edit self, id: Str, take value: T) {
   if @known.has(id) { fail BadRow { message: "{@kind} {id} is listed twice" } }
   @known[id] = value

@@ -1,0 +1,2 @@
+depot,drives_on,u_turns
+Yard,right,dead_ends

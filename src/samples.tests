@@ -1,0 +1,47 @@
+// Towns for the tests.
+import ./town { Town }
+import ./town_files { TownFiles, read_town }
+
+// The rows of each file, without its header, and with ; between them. By default it's a triangle
+// of two-way streets, with the depot at A and a site for both wastes at C.
+pub data Sketch {
+  town: Text = "A,right,anywhere",
+  streets: Text = "ab,A,B,no,10; bc,B,C,no,10; ca,C,A,no,10",
+  banned_turns: Text = "",
+  sides: Text = "",
+  sites: Text = "dump,C,yes,yes",
+  trucks: Text = "T,10,10",
+}
+
+fn sheet_of(header: Str, rows: Str) -> Text { "{header}\n{rows.replace("; ", "\n")}" }
+
+pub fn Sketch.files(self) -> TownFiles {
+  TownFiles {
+    town: sheet_of("depot,drives_on,u_turns", @town),
+    streets: sheet_of("id,from,to,one_way,seconds", @streets),
+    banned_turns: sheet_of("from_street,at,onto_street", @banned_turns),
+    sides: sheet_of("street,side,trash,recycling", @sides),
+    sites: sheet_of("id,junction,accepts_trash,accepts_recycling", @sites),
+    trucks: sheet_of("id,trash,recycling", @trucks),
+  }
+}
+
+pub fn Sketch.build(self) -> Town { read_town(@files()) }
+
+const millbrook_files = embed "../examples/millbrook/"
+
+fn millbrook_file(name: Str) -> Text {
+  (_, bytes) = millbrook_files.first_where(file => file.0 == name) else panic("no such example")
+  bytes.utf8_lossy()
+}
+
+pub fn millbrook() -> Town {
+  read_town(TownFiles {
+    town: millbrook_file("town.csv"),
+    streets: millbrook_file("streets.csv"),
+    banned_turns: millbrook_file("banned_turns.csv"),
+    sides: millbrook_file("sides.csv"),
+    sites: millbrook_file("sites.csv"),
+    trucks: millbrook_file("trucks.csv"),
+  })
+}

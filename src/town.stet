@@ -1,0 +1,107 @@
+// A town, as its planner describes it.
+
+pub type JunctionId = index of StreetMap.junctions
+pub type StreetId = index of StreetMap.streets
+pub type SiteId = index of Town.sites
+
+pub type Waste = trash | recycling
+pub type Hand = left | right
+
+// An amount of each waste, in whatever unit the planner uses.
+pub data Load { trash: Int = 0, recycling: Int = 0 }
+
+pub fn Load.of(self, waste: Waste) -> Int {
+  match waste {
+    :trash => @trash
+    :recycling => @recycling
+  }
+}
+
+pub fn Load.plus(self, other: Load) -> Load {
+  Load { trash: @trash + other.trash, recycling: @recycling + other.recycling }
+}
+
+pub fn Load.fits_in(self, capacity: Load) -> Bool {
+  @trash <= capacity.trash and @recycling <= capacity.recycling
+}
+
+// One block, between two different junctions. A one-way street runs from `from` to `to`.
+pub data Street {
+  id: Text,
+  name: Text,
+  from: JunctionId,
+  to: JunctionId,
+  is_one_way: Bool,
+  seconds: u32,
+  seconds_back: u32,
+}
+
+// A street, driven in one direction. Forward is from its `from` to its `to`.
+pub data Leg { street: StreetId, is_forward: Bool }
+
+// The hand is as seen from the street's `from`, whichever way a truck is moving.
+pub data Side { street: StreetId, hand: Hand }
+
+// What waits on a required side, and how long it takes to collect, on top of the driving.
+pub data Pickup { load: Load, seconds: u32 }
+
+// A turn from a street onto the same street is a U-turn.
+pub data Turn { from: StreetId, at: JunctionId, onto: StreetId }
+
+pub data Site {
+  id: Text,
+  junction: JunctionId,
+  accepts_trash: Bool,
+  accepts_recycling: Bool,
+  seconds: u32,
+}
+
+pub fn Site.accepts(self, waste: Waste) -> Bool {
+  match waste {
+    :trash => @accepts_trash
+    :recycling => @accepts_recycling
+  }
+}
+
+pub data Truck { id: Text, capacity: Load }
+
+pub data StreetMap { junctions: List<Text> = [], streets: List<Street> = [] }
+
+pub data Town {
+  map: StreetMap,
+  required: Map<Side, Pickup>,
+  banned: Set<Turn>,
+  sites: List<Site>,
+  trucks: List<Truck>,
+  depot: JunctionId,
+  drives_on: Hand,
+}
+
+pub fn Town.start_of(self, leg: Leg) -> JunctionId {
+  street = @map.streets[leg.street]
+  if leg.is_forward { street.from } else { street.to }
+}
+
+pub fn Town.end_of(self, leg: Leg) -> JunctionId {
+  street = @map.streets[leg.street]
+  if leg.is_forward { street.to } else { street.from }
+}
+
+pub fn Town.seconds_to_drive(self, leg: Leg) -> u32 {
+  street = @map.streets[leg.street]
+  if leg.is_forward { street.seconds } else { street.seconds_back }
+}
+
+pub fn Town.is_wrong_way(self, leg: Leg) -> Bool {
+  @map.streets[leg.street].is_one_way and not leg.is_forward
+}
+
+pub fn Town.is_banned(self, from: Leg, onto: Leg) -> Bool {
+  @banned.has(Turn { from: from.street, at: @end_of(from), onto: onto.street })
+}
+
+// The leg that moves with a side's traffic.
+pub fn Town.leg_along(self, side: Side) -> Leg {
+  is_forward = @map.streets[side.street].is_one_way or side.hand == @drives_on
+  Leg { street: side.street, is_forward }
+}

@@ -1,0 +1,48 @@
+import ./samples { Sketch, millbrook }
+
+test "the example town is read in full" {
+  example = millbrook()
+  expect example.map.junctions[example.depot] == "Yard" and example.drives_on == :right
+  expect example.map.streets[1..3].map(street => (street.seconds, street.seconds_back))
+    == [(60, 60), (60, 75)]
+  expect example.map.streets.filter(street => street.is_one_way).map(street => street.name)
+    == ["Second Avenue", "Highway Ramp"]
+  expect example.required.get(Side { street: StreetId.at(example.map.streets, 1), hand: :left })
+    == Pickup { load: Load { trash: 320, recycling: 110 }, seconds: 420 }
+  expect example.sites.map(site => (site.accepts_trash, site.accepts_recycling, site.seconds))
+    == [(true, false, 600), (false, true, 480)]
+  expect example.trucks[1] == Truck { id: "T2", capacity: Load { trash: 800, recycling: 400 } }
+}
+
+fn bans(sketch: Sketch) -> List<Text> {
+  built = sketch.build()
+  built.banned.map(turn => {
+    "{built.map.streets[turn.from].id} {built.map.junctions[turn.at]} {built.map.streets[turn.onto].id}"
+  })
+}
+
+test "dead_ends bans a U-turn wherever another street leads away" {
+  streets = "ab,A,B,no,1; bc,B,C,no,1; dc,D,C,yes,1"
+  expect bans(Sketch { streets, banned_turns: "ab,B,bc" }) == ["ab B bc"]
+  expect bans(Sketch { streets, town: "A,right,dead_ends" }) == ["ab B ab", "bc B bc"]
+}
+
+fn mistake_in(sketch: Sketch) -> Text {
+  _ = sketch.build() catch e { return e.describe() }
+  ""
+}
+
+test mistake_in {
+  Sketch {}                                      => ""
+  Sketch { town: "" }                            => "town.csv: there's no depot"
+  Sketch { town: "Z,right,anywhere" }            => "town.csv, line 2: there's no junction Z"
+  Sketch { town: "A,left,anywhere; B,left,anywhere" } => "town.csv, line 3: there can be only one depot"
+  Sketch { streets: "ab,A,B,no,1; ab,B,C,no,1" } => "streets.csv, line 3: street ab is listed twice"
+  Sketch { streets: "aa,A,A,no,1" }              => "streets.csv, line 2: a street can't end where it starts, so split it in two"
+  Sketch { banned_turns: "ab,A,bc" }             => "banned_turns.csv, line 2: street bc doesn't touch junction A"
+  Sketch { banned_turns: "ab,B,zz" }             => "banned_turns.csv, line 2: there's no street zz"
+  Sketch { sides: "ab,left,1,1; ab,left,2,2" }   => "sides.csv, line 3: the left side of ab is listed twice"
+  Sketch { sides: "ab,left,-1,1" }               => "sides.csv, line 2: trash: must be from 0 to 4294967295"
+  Sketch { sites: "s,A,yes,no; s,B,no,yes" }     => "sites.csv, line 3: site s is listed twice"
+  Sketch { trucks: "T,1,1; T,2,2" }              => "trucks.csv, line 3: truck T is listed twice"
+}
