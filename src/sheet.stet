@@ -34,7 +34,8 @@ pub fn each_row<T: csv.Csv + Owned>(
   while reader.next() catch e { fail malformed(file, e) } {
     if reader.row.all(cell => cell.is_blank()) { continue }
     row = reader.decode<T>(options) catch e {
-      fail Mistake { file, line: reader.line, message: "{e.column}: {e.message}" }
+      hint = if e.hint.is_empty() { "" } else { " ({e.hint})" }
+      fail Mistake { file, line: reader.line, message: "{e.column}: {e.message}{hint}" }
     }
 
     handle(row, reader.line) catch e {

@@ -1,0 +1,131 @@
+// A plan as a CSV file, with a row for each step and for each side that's left out.
+import csv
+import ./plan { Plan, Reason, Skip, Step }
+import ./sheet { BadRow, Ids, Name }
+import ./town { Hand, Leg, Side, SiteId, StreetId, Town }
+
+type Action = drive | collect | unload | depot | skip
+
+data Row {
+  truck: Name? = none,
+  action: Action,
+  street: Name? = none,
+  from: Name? = none,
+  to: Name? = none,
+  side: Hand? = none,
+  site: Name? = none,
+  reason: Reason? = none,
+}
+
+Row is csv.Csv
+
+pub fn write_plan(town: Town, plan: Plan) -> Text {
+  var out = csv.Writer.for_people(',', line_ending: :lf)
+  out.write_header<Row>()
+  for truck, route in plan.routes {
+    for step in route {
+      add_row(edit out, step_row(town, town.trucks[truck].id, step))
+    }
+  }
+
+  for skip in plan.skips {
+    street = town.map.streets[skip.side.street].id
+    add_row(edit out, Row { action: :skip, street, side: skip.side.hand, reason: skip.reason })
+  }
+
+  out.take_text()
+}
+
+fn add_row(edit out: csv.Writer, row: Row) {
+  out.write_record(row) catch _ { panic("each field of a Row fits in a cell") }
+}
+
+fn step_row(town: Town, truck: Str, step: Step) -> Row {
+  match step {
+    :drive(leg) => leg_row(town, truck, leg)
+    :collect(leg, hand) => Row { ..leg_row(town, truck, leg), action: :collect, side: hand }
+    :unload(site) => Row { truck, action: :unload, site: town.sites[site].id }
+    :depot => Row { truck, action: :depot }
+  }
+}
+
+fn leg_row(town: Town, truck: Str, leg: Leg) -> Row {
+  Row {
+    truck,
+    action: :drive,
+    street: town.map.streets[leg.street].id,
+    from: town.map.junctions[town.start_of(leg)],
+    to: town.map.junctions[town.end_of(leg)],
+  }
+}
+
+// A plan, with the line that each of its steps and skips came from.
+pub data PlanFile { plan: Plan, step_lines: List<List<Int>>, skip_lines: List<Int> }
+
+// Fails if a row makes no sense in this town. Whether the plan keeps the rules is left to check.
+pub fn read_plan(town: Town, name: Str, text: Str) -> PlanFile {
+  ids = TownIds.new(town)
+  var file = PlanFile {
+    plan: Plan { routes: town.trucks.map(_ => List<Step>()), skips: [] },
+    step_lines: town.trucks.map(_ => List<Int>()),
+    skip_lines: [],
+  }
+
+  sheet.each_row<Row>(name, text, [], (row, line) => {
+    step: Step = match row.action {
+      :drive => :drive(read_leg(town, ids, row))
+      :collect => :collect(read_leg(town, ids, row), row.side else fail row.lacks("side"))
+      :unload => :unload(ids.sites.find(row.site else fail row.lacks("site")))
+      :depot => :depot
+      :skip => {
+        file.plan.skips.push(read_skip(ids, row))
+        file.skip_lines.push(line)
+        return
+      }
+    }
+
+    truck = ids.trucks.find(row.truck else fail row.lacks("truck"))
+    file.plan.routes[truck].push(step)
+    file.step_lines[truck].push(line)
+  })
+
+  file
+}
+
+type TownIds { streets: Ids<StreetId>, sites: Ids<SiteId>, trucks: Ids<Int> }
+
+fn TownIds.new(town: Town) -> TownIds {
+  var ids = TownIds { streets: Ids.new("street"), sites: Ids.new("site"), trucks: Ids.new("truck") }
+  {
+    for id: StreetId, street in town.map.streets { ids.streets.add(street.id, id) }
+    for id: SiteId, site in town.sites { ids.sites.add(site.id, id) }
+    for id, truck in town.trucks { ids.trucks.add(truck.id, id) }
+  } catch _ {
+    panic("a town's ids are unique")
+  }
+
+  ids
+}
+
+fn Row.lacks(self, column: Str) -> BadRow {
+  BadRow { message: "{column}: can't be blank when the action is {@action.name}" }
+}
+
+fn read_leg(town: Town, ids: TownIds, row: Row) -> Leg {
+  id = ids.streets.find(row.street else fail row.lacks("street"))
+  from = row.from else fail row.lacks("from")
+  to = row.to else fail row.lacks("to")
+  street = town.map.streets[id]
+  first = town.map.junctions[street.from]
+  last = town.map.junctions[street.to]
+  if from == first and to == last { return Leg { street: id, is_forward: true } }
+  if from == last and to == first { return Leg { street: id, is_forward: false } }
+
+  fail BadRow { message: "street {street.id} joins {first} and {last}, not {from} and {to}" }
+}
+
+fn read_skip(ids: TownIds, row: Row) -> Skip {
+  street = ids.streets.find(row.street else fail row.lacks("street"))
+  hand = row.side else fail row.lacks("side")
+  Skip { side: Side { street, hand }, reason: row.reason else fail row.lacks("reason") }
+}
