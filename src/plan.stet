@@ -1,6 +1,6 @@
 // A plan: what each truck does, and which sides are left out. One that was edited by hand may
 // break any of the rules.
-import ./town { Hand, Leg, Side, SiteId }
+import ./town { Hand, JunctionId, Leg, Load, Side, SiteId, Town }
 
 pub type Step =
   | drive(Leg)
@@ -32,3 +32,27 @@ pub data Skip { side: Side, reason: Reason }
 
 // There's a route for each of the town's trucks, in their order. An idle truck's has no steps.
 pub data Plan { routes: List<List<Step>>, skips: List<Skip> }
+
+// A truck, partway along its route.
+pub data Progress { at: JunctionId, arrived_by: Leg? = none, load: Load = Load {} }
+
+pub fn Progress.new(town: Town) -> Progress { Progress { at: town.depot } }
+
+// Takes the step, whether or not it's legal.
+pub fn Progress.advance(edit self, town: Town, step: Step) {
+  if step.leg() is some(leg) {
+    @at = town.end_of(leg)
+    @arrived_by = leg
+  }
+
+  if step.side() is some(side) and town.required.get(side) is some(pickup) {
+    @load = @load.plus(pickup.load)
+  }
+
+  if step is :unload(site) {
+    if town.sites[site].accepts_trash { @load.trash = 0 }
+    if town.sites[site].accepts_recycling { @load.recycling = 0 }
+  }
+
+  if step is :depot { @arrived_by = none }
+}

@@ -105,3 +105,7 @@ pub fn Town.leg_along(self, side: Side) -> Leg {
   is_forward = @map.streets[side.street].is_one_way or side.hand == @drives_on
   Leg { street: side.street, is_forward }
 }
+
+pub fn Town.name_of(self, side: Side) -> Text {
+  "the {side.hand.name} side of {@map.streets[side.street].id}"
+}

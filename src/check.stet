@@ -1,0 +1,122 @@
+// Finds every place where a plan breaks a rule.
+import ./plan { Plan, Progress, Step }
+import ./town { JunctionId, Leg, Load, Side, Town, Waste }
+
+pub type Fault =
+  | elsewhere(at: JunctionId, needed: JunctionId)
+  | wrong_way(Leg)
+  | banned_turn(from: Leg, onto: Leg)
+  | against_traffic(Side)
+  | not_required(Side)
+  | overflow(Waste, load: Int, capacity: Int)
+  | ends_away(JunctionId)
+  | ends_loaded(Waste, load: Int)
+  | missed(Side)
+  | repeated(Side, times: Int)
+
+pub type Place = step(truck: Int, at: Int) | route_end(truck: Int) | skip(at: Int) | whole_plan
+
+pub data Problem { place: Place, fault: Fault }
+
+pub fn find_problems(town: Town, plan: Plan) -> List<Problem> {
+  require plan.routes.size == town.trucks.size
+
+  var problems = List<Problem>()
+  for truck, route in plan.routes { problems.append(route_problems(town, truck, route)) }
+  for at, skip in plan.skips {
+    if not town.required.has(skip.side) {
+      problems.push(Problem { place: :skip(at), fault: :not_required(skip.side) })
+    }
+  }
+
+  problems + coverage_problems(town, plan)
+}
+
+fn route_problems(town: Town, truck: Int, route: [Step]) -> List<Problem> {
+  capacity = town.trucks[truck].capacity
+  var problems = List<Problem>(), progress = Progress.new(town)
+  for at, step in route {
+    faults = step_faults(town, capacity, progress, step)
+    problems.append(faults.map(fault => Problem { place: :step(truck, at), fault }))
+    progress.advance(town, step)
+  }
+
+  problems + end_faults(town, progress).map(fault => Problem { place: :route_end(truck), fault })
+}
+
+fn step_faults(town: Town, capacity: Load, before: Progress, step: Step) -> List<Fault> {
+  match step {
+    :drive(leg) => driving_faults(town, before, leg)
+    :collect(leg, hand) => {
+      side = Side { street: leg.street, hand }
+      driving_faults(town, before, leg) + collecting_faults(town, capacity, before.load, leg, side)
+    }
+    :unload(site) => position_faults(before, town.sites[site].junction)
+    :depot => position_faults(before, town.depot)
+  }
+}
+
+fn position_faults(before: Progress, needed: JunctionId) -> List<Fault> {
+  if before.at == needed { [] } else { [:elsewhere(before.at, needed)] }
+}
+
+fn driving_faults(town: Town, before: Progress, leg: Leg) -> List<Fault> {
+  var faults = position_faults(before, town.start_of(leg))
+  if town.is_wrong_way(leg) { faults.push(:wrong_way(leg)) }
+  if before.arrived_by is some(from) and town.is_banned(from, leg) {
+    faults.push(:banned_turn(from, leg))
+  }
+
+  faults
+}
+
+fn collecting_faults(town: Town, capacity: Load, load: Load, leg: Leg, side: Side) -> List<Fault> {
+  pickup = town.required.get(side) else return [:not_required(side)]
+  var faults = List<Fault>()
+  if leg != town.leg_along(side) { faults.push(:against_traffic(side)) }
+  after = load.plus(pickup.load)
+  for waste in [Waste.trash, Waste.recycling] {
+    // Only the side that tips a compartment over is reported, and not each one after it.
+    if load.of(waste) <= capacity.of(waste) < after.of(waste) {
+      faults.push(:overflow(waste, after.of(waste), capacity.of(waste)))
+    }
+  }
+
+  faults
+}
+
+fn end_faults(town: Town, end: Progress) -> List<Fault> {
+  var faults = List<Fault>()
+  if end.at != town.depot { faults.push(:ends_away(end.at)) }
+  if end.load.trash != 0 { faults.push(:ends_loaded(:trash, end.load.trash)) }
+  if end.load.recycling != 0 { faults.push(:ends_loaded(:recycling, end.load.recycling)) }
+  faults
+}
+
+fn coverage_problems(town: Town, plan: Plan) -> List<Problem> {
+  mentions = count_mentions(plan)
+  var problems = List<Problem>()
+  for side, _ in town.required {
+    times = mentions.get(side) else 0
+    if times != 1 {
+      fault: Fault = if times == 0 { :missed(side) } else { :repeated(side, times) }
+      problems.push(Problem { place: :whole_plan, fault })
+    }
+  }
+
+  problems
+}
+
+// How many times each side is collected or skipped.
+fn count_mentions(plan: Plan) -> Map<Side, Int> {
+  var mentions = Map<Side, Int>()
+  for route in plan.routes {
+    for step in route {
+      if step.side() is some(side) { mentions.increment(side) }
+    }
+  }
+
+  for skip in plan.skips { mentions.increment(skip.side) }
+
+  mentions
+}

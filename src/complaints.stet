@@ -1,0 +1,37 @@
+// Says what's wrong with a plan, in the planner's own names.
+import ./check { Fault, Problem }
+import ./plan_file { PlanFile }
+import ./town { Town }
+
+pub fn describe(town: Town, file: PlanFile, problem: Problem) -> Text {
+  fault = describe_fault(town, problem.fault)
+  match problem.place {
+    :step(truck, at) => "line {file.step_lines[truck][at]}: truck {town.trucks[truck].id} {fault}"
+    :route_end(truck) => {
+      line = file.step_lines[truck].last() else panic("an idle truck breaks no rule")
+      "line {line}: truck {town.trucks[truck].id} {fault}"
+    }
+    :skip(at) => "line {file.skip_lines[at]}: the plan {fault}"
+    :whole_plan => "the plan {fault}"
+  }
+}
+
+fn describe_fault(town: Town, fault: Fault) -> Text {
+  match fault {
+    :elsewhere(at, needed) =>
+      "is at {town.map.junctions[at]}, but this step starts at {town.map.junctions[needed]}"
+    :wrong_way(leg) => "goes the wrong way on {town.map.streets[leg.street].id}"
+    :banned_turn(from, onto) => {
+      streets = "from {town.map.streets[from.street].id} onto {town.map.streets[onto.street].id}"
+      "makes a banned turn {streets} at {town.map.junctions[town.end_of(from)]}"
+    }
+    :against_traffic(side) => "collects {town.name_of(side)} against that side's traffic"
+    :not_required(side) => "lists {town.name_of(side)}, which isn't required"
+    :overflow(waste, load, capacity) =>
+      "overfills its {waste.name} compartment: {load}, with room for {capacity}"
+    :ends_away(at) => "ends at {town.map.junctions[at]}, and not at the depot"
+    :ends_loaded(waste, load) => "ends with {load} of {waste.name} still aboard"
+    :missed(side) => "neither collects nor skips {town.name_of(side)}"
+    :repeated(side, times) => "lists {town.name_of(side)} {times} times"
+  }
+}
