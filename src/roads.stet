@@ -1,0 +1,92 @@
+// The town as a graph in which every path is legal to drive. A node is one end of a leg, and not
+// a junction, so it remembers the street that a truck came by. A banned turn is then a missing
+// edge, and a wrong way is a missing node.
+import graph
+import ./town { JunctionId, Leg, StreetId, Town }
+
+pub type Node = Size
+
+pub const leaving_depot: Node = 0
+pub const entering_depot: Node = 1
+
+// Pulling in at the depot gets round a banned turn there. Searches charge an hour for it, so that
+// it's a last resort.
+const depot_stop_cost: u32 = 3600
+
+pub type Roads {
+  legs: List<Leg>,
+  leg_numbers: Map<Leg, Size>,
+  forward: graph.Network,
+  backward: graph.Network,
+  costs: List<u32>,
+  from_depot: graph.ShortestPaths,
+  to_depot: graph.ShortestPaths,
+}
+
+fn start_node(leg_number: Size) -> Node { 2 + 2 * leg_number }
+fn end_node(leg_number: Size) -> Node { 3 + 2 * leg_number }
+
+data Link { from: Node, to: Node, cost: u32 = 0 }
+
+pub fn Roads.new(town: Town) -> Roads {
+  var legs = List<Leg>(), leg_numbers = Map<Leg, Size>()
+  for street: StreetId, _ in town.map.streets {
+    for leg in [Leg { street, is_forward: true }, Leg { street, is_forward: false }] {
+      if town.is_wrong_way(leg) { continue }
+      leg_numbers[leg] = legs.size
+      legs.push(leg)
+    }
+  }
+
+  links = links_between(town, legs)
+  costs = links.map(link => link.cost)
+  ends = links.map(link => (Int(link.from), Int(link.to)))
+  forward = graph.Network.from_edges(start_node(legs.size), ends)
+    else panic("a town has fewer than a billion turns")
+  backward = forward.reversed()
+  from_depot = forward.shortest_paths([leaving_depot], costs)
+  to_depot = backward.shortest_paths([entering_depot], costs)
+  Roads { legs, leg_numbers, forward, backward, costs, from_depot, to_depot }
+}
+
+fn links_between(town: Town, legs: [Leg]) -> List<Link> {
+  var exits = SideTable<JunctionId, List<Size>>.filled(town.map.junctions, [])
+  for number, leg in legs { exits[town.start_of(leg)].push(number) }
+
+  var links: List<Link> = [Link { from: entering_depot, to: leaving_depot, cost: depot_stop_cost }]
+  for exit in exits[town.depot] {
+    links.push(Link { from: leaving_depot, to: start_node(exit) })
+  }
+
+  for number, leg in legs {
+    end = end_node(number)
+    links.push(Link { from: start_node(number), to: end, cost: town.seconds_to_drive(leg) })
+    if town.end_of(leg) == town.depot { links.push(Link { from: end, to: entering_depot }) }
+    for exit in exits[town.end_of(leg)] {
+      if not town.is_banned(leg, legs[exit]) {
+        links.push(Link { from: end, to: start_node(exit) })
+      }
+    }
+  }
+
+  links
+}
+
+fn Roads.number_of(self, leg: Leg) -> Size {
+  @leg_numbers.get(leg) else panic("the leg isn't the wrong way")
+}
+
+pub fn Roads.start_of(self, leg: Leg) -> Node { start_node(@number_of(leg)) }
+pub fn Roads.end_of(self, leg: Leg) -> Node { end_node(@number_of(leg)) }
+
+pub fn Roads.cost_from_depot(self, node: Node) -> Int? { @from_depot.cost(node) }
+pub fn Roads.cost_to_depot(self, node: Node) -> Int? { @to_depot.cost(node) }
+
+// The ways to arrive at a junction on a route from the depot and back. Since a route may pull in
+// at the depot, a path leads from any node on such a route to any other.
+pub fn Roads.arrivals_at(self, town: Town, junction: JunctionId) -> List<Node> {
+  @legs
+    .filter(leg => town.end_of(leg) == junction)
+    .map(leg => @end_of(leg))
+    .filter(node => @cost_from_depot(node) is not none and @cost_to_depot(node) is not none)
+}
