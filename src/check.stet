@@ -1,5 +1,7 @@
 // Finds every place where a plan breaks a rule.
-import ./plan { Plan, Progress, Step }
+import ./obstacles { find_obstacles }
+import ./plan { Plan, Progress, Reason, Skip, Step }
+import ./roads { Roads }
 import ./town { JunctionId, Leg, Load, Side, Town, Waste }
 
 pub type Fault =
@@ -11,6 +13,7 @@ pub type Fault =
   | overflow(Waste, load: Int, capacity: Int)
   | ends_away(JunctionId)
   | ends_loaded(Waste, load: Int)
+  | false_reason(Skip, true_reason: Reason?)
   | missed(Side)
   | repeated(Side, times: Int)
 
@@ -23,13 +26,8 @@ pub fn find_problems(town: Town, plan: Plan) -> List<Problem> {
 
   var problems = List<Problem>()
   for truck, route in plan.routes { problems.append(route_problems(town, truck, route)) }
-  for at, skip in plan.skips {
-    if not town.required.has(skip.side) {
-      problems.push(Problem { place: :skip(at), fault: :not_required(skip.side) })
-    }
-  }
 
-  problems + coverage_problems(town, plan)
+  problems + skip_problems(town, plan.skips) + coverage_problems(town, plan)
 }
 
 fn route_problems(town: Town, truck: Int, route: [Step]) -> List<Problem> {
@@ -91,6 +89,23 @@ fn end_faults(town: Town, end: Progress) -> List<Fault> {
   if end.load.trash != 0 { faults.push(:ends_loaded(:trash, end.load.trash)) }
   if end.load.recycling != 0 { faults.push(:ends_loaded(:recycling, end.load.recycling)) }
   faults
+}
+
+fn skip_problems(town: Town, skips: [Skip]) -> List<Problem> {
+  obstacles = find_obstacles(town, Roads.new(town))
+  var problems = List<Problem>()
+  for at, skip in skips {
+    if skip_fault(obstacles, skip) is some(fault) {
+      problems.push(Problem { place: :skip(at), fault })
+    }
+  }
+
+  problems
+}
+
+fn skip_fault(obstacles: Map<Side, List<Reason>>, skip: Skip) -> Fault? {
+  reasons = obstacles.get(skip.side) else return :not_required(skip.side)
+  if reasons.has(skip.reason) { none } else { :false_reason(skip, reasons.first()) }
 }
 
 fn coverage_problems(town: Town, plan: Plan) -> List<Problem> {

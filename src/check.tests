@@ -90,3 +90,14 @@ test "each required side is listed exactly once, and no other" {
     "line 4: the plan lists the left side of bc, which isn't required",
   ]
 }
+
+test "a side is skipped only for a reason that's true" {
+  skip = ",skip,ab,,,right,,"
+  hopeless = Sketch { sides: "ab,right,11,0", sites: "" }
+  expect problems(hopeless, "{skip}no_truck") == []
+  expect problems(hopeless, "{skip}no_trash_site") == []
+  expect problems(hopeless, "{skip}no_way_back")
+    == ["line 2: the plan skips the right side of ab for no_way_back, but the reason is no_truck"]
+  expect problems(Sketch { sides: "ab,right,10,0" }, "{skip}no_truck")
+    == ["line 2: the plan skips the right side of ab, which can be collected"]
+}

@@ -31,6 +31,9 @@ fn describe_fault(town: Town, fault: Fault) -> Text {
       "overfills its {waste.name} compartment: {load}, with room for {capacity}"
     :ends_away(at) => "ends at {town.map.junctions[at]}, and not at the depot"
     :ends_loaded(waste, load) => "ends with {load} of {waste.name} still aboard"
+    :false_reason(skip, none) => "skips {town.name_of(skip.side)}, which can be collected"
+    :false_reason(skip, some(reason)) =>
+      "skips {town.name_of(skip.side)} for {skip.reason.name}, but the reason is {reason.name}"
     :missed(side) => "neither collects nor skips {town.name_of(side)}"
     :repeated(side, times) => "lists {town.name_of(side)} {times} times"
   }

@@ -29,7 +29,7 @@ pub fn Sketch.files(self) -> TownFiles {
 
 pub fn Sketch.build(self) -> Town { read_town(@files()) }
 
-const millbrook_files = embed "../examples/millbrook/"
+pub const millbrook_files = embed "../examples/millbrook/"
 
 fn millbrook_file(name: Str) -> Text {
   (_, bytes) = millbrook_files.first_where(file => file.0 == name) else panic("no such example")
