@@ -2,6 +2,7 @@
 // a junction, so it remembers the street that a truck came by. A banned turn is then a missing
 // edge, and a wrong way is a missing node.
 import graph
+import ./plan { Step }
 import ./town { JunctionId, Leg, StreetId, Town }
 
 pub type Node = Size
@@ -89,4 +90,41 @@ pub fn Roads.arrivals_at(self, town: Town, junction: JunctionId) -> List<Node> {
     .filter(leg => town.end_of(leg) == junction)
     .map(leg => @end_of(leg))
     .filter(node => @cost_from_depot(node) is not none and @cost_to_depot(node) is not none)
+}
+
+fn Roads.path_between(self, from: Node, to: Node) -> graph.ShortestPath {
+  @forward.shortest_path(from, to, @costs) else panic("both nodes are on a route from the depot")
+}
+
+pub fn Roads.cost_between(self, from: Node, to: Node) -> Int { @path_between(from, to).cost }
+
+// The cheapest way to drive between two nodes.
+pub fn Roads.steps_between(self, from: Node, to: Node) -> List<Step> {
+  nodes = @path_between(from, to).nodes
+  var steps = List<Step>()
+  for node in nodes[1..] {
+    if node == leaving_depot {
+      steps.push(:depot)
+    } else if node != entering_depot and node % 2 == 1 {
+      steps.push(:drive(@legs[(node - 2) / 2]))  // Only its own leg leads to a leg's end.
+    }
+  }
+
+  steps
+}
+
+// Scratch space, so that each of many short searches costs only as much as it visits.
+pub fn Roads.new_search(self) -> graph.Search { graph.Search.new(@forward.graph.node_count) }
+
+// Visits nodes by their cost from `from`, cheapest first, while `should_go_on` returns true.
+pub fn Roads.explore_from(
+  self,
+  edit search: graph.Search,
+  from: Node,
+  should_go_on: fn(Node, Int) -> Bool,
+) {
+  search.start([graph.Step { to: from, cost: 0 }])
+  while search.next() is some((node, cost)) and should_go_on(node, cost) {
+    search.relax_out_edges(@forward, @costs, _ => 0)
+  }
 }

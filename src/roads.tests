@@ -1,0 +1,29 @@
+import ./samples { Sketch }
+
+// The way from the end of the first street to the start of the second, both driven forward.
+fn way(sketch: Sketch) -> (List<Text>, Int) {
+  built = sketch.build()
+  network = Roads.new(built)
+  from = network.end_of(Leg { street: StreetId.at(built.map.streets, 0), is_forward: true })
+  to = network.start_of(Leg { street: StreetId.at(built.map.streets, 1), is_forward: true })
+  names = network.steps_between(from, to).map(step => match step.leg() {
+    some(leg) => "{built.map.streets[leg.street].id}"
+    none => "depot"
+  })
+
+  (names, network.cost_between(from, to))
+}
+
+const streets = "in,W,A,no,1; out,A,E,no,1; an,A,N,yes,5; nm,N,M,yes,5; ma,M,A,yes,5"
+
+test "a path goes round the block to avoid a banned turn" {
+  sketch = Sketch { town: "W,right,dead_ends", streets, sites: "" }
+  expect way(sketch) == ([], 0)
+  expect way(Sketch { ..sketch, banned_turns: "in,A,out" }) == (["an", "nm", "ma"], 15)
+}
+
+test "a path pulls in at the depot only as a last resort" {
+  sketch = Sketch { town: "A,right,dead_ends", streets, sites: "" }
+  expect way(Sketch { ..sketch, banned_turns: "in,A,out" }) == (["an", "nm", "ma"], 15)
+  expect way(Sketch { ..sketch, banned_turns: "in,A,out; in,A,an" }) == (["depot"], 3600)
+}

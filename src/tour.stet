@@ -1,0 +1,37 @@
+// Puts sides in an order that needs little driving between them. Loads play no part here.
+import ./roads { Node, Roads, leaving_depot }
+import ./town { Load, Side, Town }
+
+// A required side. `seconds` covers both driving along it and collecting it.
+pub data Job { side: Side, start: Node, end: Node, load: Load, seconds: Int }
+
+pub fn Job.new(town: Town, roads: Roads, side: Side) -> Job {
+  pickup = town.required.get(side) else panic("the side is required")
+  leg = town.leg_along(side)
+  seconds = Int(town.seconds_to_drive(leg)) + pickup.seconds
+  Job { side, start: roads.start_of(leg), end: roads.end_of(leg), load: pickup.load, seconds }
+}
+
+// Each job has to be on some route from the depot and back.
+pub fn order_jobs(roads: Roads, jobs: [Job]) -> List<Job> { nearest_first(roads, jobs) }
+
+// From the depot, always goes on to the nearest job that's left.
+fn nearest_first(roads: Roads, jobs: [Job]) -> List<Job> {
+  var waiting = Map<Node, List<Job>>()
+  for job in jobs { waiting.get_or_insert(job.start, []).push(job) }
+
+  var ordered = List<Job>(), search = roads.new_search(), at = leaving_depot
+  while ordered.size < jobs.size {
+    var nearest: Job? = none
+    roads.explore_from(edit search, at, (node, _) => {
+      if edit waiting.get(node) is some(here) { nearest = here.pop() }
+      nearest is none
+    })
+
+    job = nearest else panic("a path leads to every job")
+    ordered.push(job)
+    at = job.end
+  }
+
+  ordered
+}

@@ -1,0 +1,32 @@
+import random
+import ./obstacles { find_obstacles }
+import ./samples { Sketch, random_sketch }
+
+fn possible_jobs(town: Town, roads: Roads) -> List<Job> {
+  find_obstacles(town, roads).filter_map((side, reasons) => {
+    if reasons.is_empty() { Job.new(town, roads, side) } else { none }
+  })
+}
+
+fn order_of(sketch: Sketch) -> List<Text> {
+  built = sketch.build()
+  network = Roads.new(built)
+  order_jobs(network, possible_jobs(built, network))
+    .map(job => built.map.streets[job.side.street].id)
+}
+
+test "sides are taken in the order that traffic passes them" {
+  expect order_of(Sketch { sides: "ca,right,0,0; ab,right,0,0; bc,right,0,0" })
+    == ["ab", "bc", "ca"]
+  expect order_of(Sketch { sides: "ab,left,0,0; ca,left,0,0; bc,left,0,0" }) == ["ca", "bc", "ab"]
+  expect order_of(Sketch {}) == []
+}
+
+test "an order has every job once" (seed: Int) {
+  var rng = random.new(seed)
+  built = random_sketch(edit rng).build()
+  network = Roads.new(built)
+  jobs = possible_jobs(built, network)
+  ordered = order_jobs(network, jobs)
+  expect ordered.size == jobs.size and jobs.all(job => ordered.has(job))
+}
