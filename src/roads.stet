@@ -96,7 +96,10 @@ fn Roads.path_between(self, from: Node, to: Node) -> graph.ShortestPath {
   @forward.shortest_path(from, to, @costs) else panic("both nodes are on a route from the depot")
 }
 
-pub fn Roads.cost_between(self, from: Node, to: Node) -> Int { @path_between(from, to).cost }
+pub fn Roads.cost_between(self, from: Node, to: Node) -> Int {
+  if to == entering_depot and @cost_to_depot(from) is some(cost) { return cost }
+  @path_between(from, to).cost
+}
 
 // The cheapest way to drive between two nodes.
 pub fn Roads.steps_between(self, from: Node, to: Node) -> List<Step> {
@@ -127,4 +130,12 @@ pub fn Roads.explore_from(
   while search.next() is some((node, cost)) and should_go_on(node, cost) {
     search.relax_out_edges(@forward, @costs, _ => 0)
   }
+}
+
+pub fn Roads.paths_from(self, node: Node) -> graph.ShortestPaths {
+  @forward.shortest_paths([node], @costs)
+}
+
+pub fn Roads.paths_to(self, node: Node) -> graph.ShortestPaths {
+  @backward.shortest_paths([node], @costs)
 }

@@ -1,5 +1,8 @@
 // Towns for the tests.
 import random
+import ./obstacles { find_obstacles }
+import ./roads { Roads }
+import ./tour { Job }
 import ./town { Town }
 import ./town_files { TownFiles, read_town }
 
@@ -87,4 +90,10 @@ pub fn random_sketch(edit rng: random.Rng) -> Sketch {
     sites: sites.join("; "),
     trucks: trucks.join("; "),
   }
+}
+
+pub fn possible_jobs(town: Town, roads: Roads) -> List<Job> {
+  find_obstacles(town, roads).filter_map((side, reasons) => {
+    if reasons.is_empty() { Job.new(town, roads, side) } else { none }
+  })
 }

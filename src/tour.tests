@@ -1,12 +1,5 @@
 import random
-import ./obstacles { find_obstacles }
-import ./samples { Sketch, random_sketch }
-
-fn possible_jobs(town: Town, roads: Roads) -> List<Job> {
-  find_obstacles(town, roads).filter_map((side, reasons) => {
-    if reasons.is_empty() { Job.new(town, roads, side) } else { none }
-  })
-}
+import ./samples { Sketch, possible_jobs, random_sketch }
 
 fn order_of(sketch: Sketch) -> List<Text> {
   built = sketch.build()
