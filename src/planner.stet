@@ -1,0 +1,32 @@
+// Makes a plan for a town: finds what can be collected, orders it, and divides it among the trucks.
+import ./check
+import ./disposal { Disposal }
+import ./fleet
+import ./obstacles { find_obstacles }
+import ./plan { Plan, Skip }
+import ./roads { Roads }
+import ./tour { Job, order_jobs }
+import ./town { Town }
+
+pub fn make_plan(town: Town) -> Plan {
+  plan = propose(town)
+
+  // The search isn't proved, so its plan passes the same check as one that was edited by hand.
+  if not check.find_problems(town, plan).is_empty() { panic("the planner broke a rule") }
+  plan
+}
+
+fn propose(town: Town) -> Plan {
+  roads = Roads.new(town)
+  var jobs = List<Job>(), skips = List<Skip>()
+  for side, reasons in find_obstacles(town, roads) {
+    match reasons.first() {
+      some(reason) => skips.push(Skip { side, reason })
+      none => jobs.push(Job.new(town, roads, side))
+    }
+  }
+
+  var disposal = Disposal.new(town, roads)
+  shifts = fleet.divide(roads, edit disposal, town.trucks, order_jobs(roads, jobs))
+  Plan { routes: shifts.map(shift => shift.steps(town, roads, disposal)), skips }
+}

@@ -1,0 +1,81 @@
+import random
+import ./plan_file
+import ./samples { Sketch, millbrook, random_sketch }
+
+test "any town gets a plan that keeps the rules, and that reads back from its file" (seed: Int) {
+  var rng = random.new(seed)
+  for _ in 0..5 {
+    built = random_sketch(edit rng).build()
+    proposed = propose(built)
+    expect check.find_problems(built, proposed) == []
+    text = plan_file.write_plan(built, proposed)
+    expect plan_file.read_plan(built, "plan.csv", text).plan == proposed
+  }
+}
+
+test "the example town has two sides that can't be collected" {
+  example = millbrook()
+  expect make_plan(example).skips.map(skip => "{example.name_of(skip.side)}: {skip.reason.name}")
+    == ["the right side of oak-2: no_truck", "the right side of ramp: no_way_back"]
+}
+
+// For each truck, the streets that it collects on, sorted.
+fn shares(sketch: Sketch) -> List<Text> {
+  built = sketch.build()
+  make_plan(built).routes.map(route => {
+    route
+      .filter_map(step => step.side())
+      .map(side => "{built.map.streets[side.street].id}")
+      .sorted()
+      .join(" ")
+  })
+}
+
+// Four dead ends that meet at the depot, where the site is too.
+const star = Sketch {
+  streets: "n,A,N,no,10; e,A,E,no,10; s,A,S,no,10; w,A,W,no,10",
+  sides: "n,right,1,0; e,right,1,0; s,right,0,1; w,right,0,1",
+  sites: "dump,A,yes,yes",
+}
+
+test "equal trucks get equal work, and a spare one stays at home" {
+  expect shares(Sketch { ..star, trucks: "T,9,9; U,9,9" }).map(share => share.words().count())
+    == [2, 2]
+  expect shares(Sketch { ..star, trucks: "T,9,9; U,9,9; V,9,9; W,9,9; X,9,9" }).sorted()
+    == ["", "e", "n", "s", "w"]
+}
+
+test "trucks of different sizes still share the work evenly" {
+  expect shares(Sketch { ..star, trucks: "T,9,0; U,0,9" }) == ["e n", "s w"]
+  expect shares(Sketch { ..star, trucks: "Big,9,9; Small,9,0" }) == ["s w", "e n"]
+  sides = "n,right,0,0; e,right,1,0; s,right,1,0; w,right,0,1"
+  expect shares(Sketch { ..star, sides, trucks: "T,9,0; U,0,9" }) == ["e s", "n w"]
+}
+
+test "sides that meet only at the depot, where turns are banned, are all collected" {
+  banned_turns = "n,A,e; e,A,n"
+  sketch = Sketch {
+    ..star,
+    streets: "n,A,N,no,1; e,A,E,no,1",
+    sides: "n,left,1,1; e,left,1,1",
+    banned_turns,
+  }
+
+  expect shares(sketch) == ["e n"]
+}
+
+test "a town with no trucks, or with nothing to collect" {
+  expect make_plan(Sketch { ..star, trucks: "" }.build()).skips.size == 4
+  expect make_plan(Sketch {}.build()) == Plan { routes: [[]], skips: [] }
+}
+
+test "the largest times and loads" {
+  most = "4294967295"
+  sketch = Sketch {
+    streets: "ab,A,B,no,{most}; bc,B,C,no,{most}",
+    sides: "ab,left,{most},{most}; bc,left,{most},{most}",
+    trucks: "T,{most},{most}",
+  }
+
+  expect shares(sketch) == ["ab bc"]
+}
