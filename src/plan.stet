@@ -19,6 +19,19 @@ pub fn Step.side(self) -> Side? {
   if self is :collect(leg, hand) { Side { street: leg.street, hand } } else { none }
 }
 
+pub fn Step.seconds(self, town: Town) -> Int {
+  match self {
+    :drive(leg) => town.seconds_to_drive(leg)
+    :collect(leg, hand) => {
+      side = Side { street: leg.street, hand }
+      pickup = town.required.get(side) else panic("only a checked plan is timed")
+      Int(town.seconds_to_drive(leg)) + pickup.seconds
+    }
+    :unload(site) => town.sites[site].seconds
+    :depot => 0
+  }
+}
+
 // Why a side can't be collected.
 pub table Reason    | explanation: Str {
   no_way_there      | "no legal route leads to it from the depot"
