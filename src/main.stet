@@ -4,16 +4,26 @@ import io
 import system
 import ./check
 import ./complaints
-import ./plan_file { PlanFile }
+import ./directions { directions }
+import ./plan { Plan }
+import ./plan_file
+import ./planner
 import ./sheet { Mistake }
 import ./town { Town }
 import ./town_files { TownFiles }
 
 // Routes two-compartment garbage trucks. TOWN is a folder of CSV files.
 type Command =
+  | plan(town: cli.File, PlanOptions)      // plan the routes, and print directions
   | check(town: cli.File, plan: cli.File)  // list the rules that a plan breaks
+  | show(town: cli.File, plan: cli.File)   // check a plan, and print its directions
+
+data PlanOptions {
+  out: cli.File?,  // also save the plan as CSV, to edit by hand
+}
 
 Command is cli.Cli
+PlanOptions is cli.Cli { out as "-o --out PLAN" }
 
 type Failure = broken_plan(problem_count: Int) | bad_input(Text) | lost_output(Text)
 
@@ -35,15 +45,34 @@ fn load_town(folder: Path) -> Town {
 }
 
 // If the plan breaks any rules, this prints them and fails.
-fn load_sound_plan(town: Town, named: cli.File) -> PlanFile {
+fn load_sound_plan(town: Town, named: cli.File) -> Plan {
   file = plan_file.read_plan(town, named.text(), read_text(named.path())) catch Mistake(mistake) {
     fail Failure.bad_input(mistake.describe())
   }
 
   problems = check.find_problems(town, file.plan)
-  if problems.is_empty() { return file }
+  if problems.is_empty() { return file.plan }
   print_lines(problems.map(problem => complaints.describe(town, file, problem)))
   fail Failure.broken_plan(problems.size)
+}
+
+fn save_plan(town: Town, plan: Plan, named: cli.File) {
+  text = plan_file.write_plan(town, plan)
+  io.save_or_print(named.path(), add => add(text)) catch e {
+    fail Failure.lost_output("the plan wasn't saved: {e}")
+  }
+}
+
+fn refuse_to_overwrite(folder: Path, out: cli.File) {
+  for name in town_files.names {
+    is_input = io.is_same_file(out.path(), "{folder}/{name}") catch e {
+      fail Failure.bad_input("{e}")
+    }
+
+    if is_input {
+      fail Failure.bad_input("--out would overwrite the town's {name}")
+    }
+  }
 }
 
 fn print_lines(lines: [Text]) {
@@ -54,9 +83,20 @@ fn print_lines(lines: [Text]) {
 
 fn run(command: Command) {
   match command {
+    :plan(folder, options) => {
+      town = load_town(folder.path())
+      if options.out is some(out) { refuse_to_overwrite(folder.path(), out) }
+      plan = planner.make_plan(town)
+      if options.out is some(out) { save_plan(town, plan, out) }
+      print_lines(directions(town, plan))
+    }
     :check(folder, named) => {
       _ = load_sound_plan(load_town(folder.path()), named)
       print_lines(["The plan keeps every rule."])
+    }
+    :show(folder, named) => {
+      town = load_town(folder.path())
+      print_lines(directions(town, load_sound_plan(town, named)))
     }
   }
 }

@@ -1,5 +1,8 @@
 // These tests run the real main on a simulated machine.
-import server/scenarios { CommandResult, run_command, start_command, write_file }
+import server/scenarios {
+  CommandResult, check_all_or_nothing, check_concurrent, read_file, run_command, start_command,
+  write_file,
+}
 import ./samples { Sketch }
 
 const header = "truck,action,street,from,to,side,site,reason\n"
@@ -10,7 +13,7 @@ const sound_plan = """
   T,drive,bc,B,C,,,
   T,unload,,,,,dump,
   T,drive,ca,C,A,,,
-  ,skip,bc,,,left,,no_truck
+  ,skip,bc,,,left,,no_way_there
 
   """
 
@@ -57,6 +60,67 @@ test "check lists every problem, and exits with 1" with scenarios {
         """,
       stderr: "router: the plan has 2 problems\n",
     }
+  })
+}
+
+const sound_directions = """
+  Truck T: 1 side and 1 unload in 0:03:00
+    0:00:00  Leave the depot at A.
+    0:00:00  Take ab to B. COLLECT on your right. Aboard: 4 trash and 3 recycling.
+    0:01:00  Turn onto bc to C.
+    0:02:00  UNLOAD 4 trash and 3 recycling at dump. Aboard: 0 trash and 0 recycling.
+    0:02:00  Turn onto ca to A.
+    0:03:00  Park at the depot.
+
+  Collected: 1 of 2 sides.
+  Not collected: the left side of bc, as no legal route leads to it from the depot.
+
+  """
+
+test "plan prints directions, and saves a plan if it's asked to" with scenarios {
+  with_town(() => {
+    expect run_command("plan town") == CommandResult { stdout: sound_directions }
+    expect run_command("plan town -o new.csv") == CommandResult { stdout: sound_directions }
+    expect read_file("new.csv") == sound_plan
+  })
+}
+
+test "show prints directions only for a sound plan" with scenarios {
+  with_town(() => {
+    expect run_command("show town plan.csv") == CommandResult { stdout: sound_directions }
+    write_file("plan.csv", sound_plan.replace("T,unload,,,,,dump,\n", ""))
+    shown = run_command("show town plan.csv")
+    expect shown.exit_code == 1 and shown == run_command("check town plan.csv")
+  })
+}
+
+test "a plan that can't be saved exits with 3" with scenarios {
+  with_town(() => {
+    expect run_command("plan town -o nowhere/new.csv") == CommandResult {
+      exit_code: 3,
+      stderr: "router: the plan wasn't saved: \"nowhere/new.csv\": no such file or folder\n",
+    }
+  })
+}
+
+test "plan won't overwrite the town's own files" with scenarios {
+  with_town(() => {
+    expect run_command("plan town -o ./town/sides.csv")
+      == refusal("--out would overwrite the town's sides.csv")
+  })
+}
+
+test "whatever fails, the saved plan is the old one or the new one" with scenarios {
+  with_town(() => {
+    write_file("plan.csv", header)
+    check_all_or_nothing("plan town -o plan.csv", reads: ["check town plan.csv"])
+  })
+}
+
+test "a check during a save sees a whole plan" with scenarios {
+  with_town(() => {
+    write_file("plan.csv", header)
+    check_concurrent("plan town -o plan.csv", "check town plan.csv")
   })
 }
 

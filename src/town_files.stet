@@ -5,6 +5,10 @@ import ./town {
   Hand, JunctionId, Load, Pickup, Side, Site, Street, StreetId, StreetMap, Town, Truck, Turn,
 }
 
+pub const names: List<Text> = [
+  "town.csv", "streets.csv", "banned_turns.csv", "sides.csv", "sites.csv", "trucks.csv",
+]
+
 // The text of each file.
 pub data TownFiles {
   town: Text,

@@ -26,6 +26,12 @@ printf 'street,side,trash,recycling\nab,left,1,1\n' > town/sides.csv
 printf 'id,junction,accepts_trash,accepts_recycling\ndump,A,yes,yes\n' > town/sites.csv
 printf 'id,trash,recycling\nT,5,5\n' > town/trucks.csv
 
+expect_exit 0 "$PROGRAM" plan town --out plan.csv
+expect_text out 'Collected: 1 of 1 side.'
+mv out planned
+expect_exit 0 "$PROGRAM" show town plan.csv
+diff planned out
+
 printf 'truck,action,street,from,to,side,site,reason\n' > empty.csv
 expect_exit 1 "$PROGRAM" check town empty.csv
 expect_text out 'neither collects nor skips the left side of ab'
