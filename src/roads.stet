@@ -126,6 +126,7 @@ pub fn Roads.explore_from(
   from: Node,
   should_go_on: fn(Node, Int) -> Bool,
 ) {
+  // allow(slow-guard): the list has one item
   search.start([graph.Step { to: from, cost: 0 }])
   while search.next() is some((node, cost)) and should_go_on(node, cost) {
     search.relax_out_edges(@forward, @costs, _ => 0)
@@ -133,9 +134,11 @@ pub fn Roads.explore_from(
 }
 
 pub fn Roads.paths_from(self, node: Node) -> graph.ShortestPaths {
+  // allow(slow-guard): the list has one item
   @forward.shortest_paths([node], @costs)
 }
 
 pub fn Roads.paths_to(self, node: Node) -> graph.ShortestPaths {
+  // allow(slow-guard): the list has one item
   @backward.shortest_paths([node], @costs)
 }
