@@ -142,3 +142,12 @@ pub fn Roads.paths_to(self, node: Node) -> graph.ShortestPaths {
   // allow(slow-guard): the list has one item
   @backward.shortest_paths([node], @costs)
 }
+
+// Finds the cost to `to` from every node that's less than `radius` away, in `search.paths`.
+pub fn Roads.explore_to(self, edit search: graph.Search, to: Node, radius: Int) {
+  // allow(slow-guard): the list has one item
+  search.start([graph.Step { to, cost: 0 }])
+  while search.next() is some((_, cost)) and cost < radius {
+    search.relax_out_edges(@backward, @costs, _ => 0)
+  }
+}

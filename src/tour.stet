@@ -1,5 +1,6 @@
 // Puts sides in an order that needs little driving between them. Loads play no part here.
 import ./roads { Node, Roads, leaving_depot }
+import ./shorten { shorten }
 import ./town { Load, Side, Town }
 
 // A required side. `seconds` covers both driving along it and collecting it.
@@ -13,7 +14,9 @@ pub fn Job.new(town: Town, roads: Roads, side: Side) -> Job {
 }
 
 // Each job has to be on some route from the depot and back.
-pub fn order_jobs(roads: Roads, jobs: [Job]) -> List<Job> { nearest_first(roads, jobs) }
+pub fn order_jobs(roads: Roads, jobs: [Job]) -> List<Job> {
+  shorten(roads, nearest_first(roads, jobs))
+}
 
 // From the depot, always goes on to the nearest job that's left.
 fn nearest_first(roads: Roads, jobs: [Job]) -> List<Job> {

@@ -155,3 +155,6 @@ imbalance = max(seconds) * len(seconds) / sum(seconds)
 print(f"{len(sides)} sides, {len(skipped)} skipped, {len(trucks)} trucks, planned in {elapsed:.1f} s")
 print(f"all the time is {overhead:.3f} times the collecting")
 print(f"the longest route is {imbalance:.3f} times the mean")
+
+# Routes stay reasonably short and even. Larger towns spend longer on trips to the three sites.
+assert imbalance < 1.05 and (WIDTH > 70 or overhead < 1.55)

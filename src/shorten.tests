@@ -1,0 +1,38 @@
+import random
+import ./samples { Sketch, possible_jobs, random_sketch }
+
+fn travel(roads: Roads, jobs: [Job]) -> Int {
+  var total = 0, at = leaving_depot
+  for job in jobs {
+    total += roads.cost_between(at, job.start)
+    at = job.end
+  }
+
+  total + roads.cost_between(at, entering_depot)
+}
+
+test "a loop that was left for last is taken on the way" {
+  built = Sketch {
+    streets: "ab,A,B,no,10; bc,B,C,no,10",
+    sides: "ab,right,0,0; ab,left,0,0; bc,right,0,0; bc,left,0,0",
+  }.build()
+
+  network = Roads.new(built)
+  jobs = possible_jobs(built, network)
+  expect travel(network, jobs) == 20
+  expect travel(network, shorten(network, jobs)) == 0
+}
+
+test "a shortened tour has the same jobs, and is no longer" (seed: Int) {
+  var rng = random.new(seed)
+  for _ in 0..5 {
+    built = random_sketch(edit rng).build()
+    network = Roads.new(built)
+    var jobs = possible_jobs(built, network)
+    if jobs.is_empty() { continue }
+    rng.shuffle(edit jobs)
+    shortened = shorten(network, jobs)
+    expect shortened.size == jobs.size and jobs.all(job => shortened.has(job))
+    expect travel(network, shortened) <= travel(network, jobs)
+  }
+}
