@@ -2,7 +2,7 @@
 import ./disposal { Disposal }
 import ./roads { Roads }
 import ./shift { Shift, longest_shift }
-import ./tour { Job }
+import ./tour { Job, order_jobs }
 import ./town { Truck }
 
 // Returns a shift for each truck. Every job has to fit in some truck.
@@ -23,7 +23,17 @@ pub fn divide(roads: Roads, edit disposal: Disposal, trucks: [Truck], tour: [Job
     }
   }
 
+  for number, edit shift in best { reorder(roads, edit disposal, trucks[number], edit shift) }
+
   best
+}
+
+// A stretch of the town's tour may start and end far from the depot, or have gaps where this truck
+// left jobs to others. A tour of just its own jobs is then often shorter.
+fn reorder(roads: Roads, edit disposal: Disposal, truck: Truck, edit shift: Shift) {
+  jobs = order_jobs(roads, shift.jobs)
+  other = longest_shift(roads, edit disposal, truck.capacity, jobs, Int.max_value())
+  if other.cost < shift.cost { shift = other }
 }
 
 fn longest_cost(shifts: [Shift]) -> Int { shifts.map(shift => shift.cost).max() else 0 }

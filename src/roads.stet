@@ -97,6 +97,7 @@ fn Roads.path_between(self, from: Node, to: Node) -> graph.ShortestPath {
 }
 
 pub fn Roads.cost_between(self, from: Node, to: Node) -> Int {
+  if from == leaving_depot and @cost_from_depot(to) is some(cost) { return cost }
   if to == entering_depot and @cost_to_depot(from) is some(cost) { return cost }
   @path_between(from, to).cost
 }
