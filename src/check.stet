@@ -2,6 +2,7 @@
 import ./obstacles { find_obstacles }
 import ./plan { Plan, Progress, Reason, Skip, Step }
 import ./roads { Roads }
+import ./rules
 import ./town { JunctionId, Leg, Load, Side, Town, Waste }
 
 pub type Fault =
@@ -23,17 +24,48 @@ pub data Problem { place: Place, fault: Fault }
 
 pub fn find_problems(town: Town, plan: Plan) -> List<Problem> {
   require plan.routes.size == town.trucks.size
+  claim if result.is_empty() { rules.has_legal_routes(town, plan) }
+
+  fleet_problems(town, plan) + skip_problems(town, plan.skips) + coverage_problems(town, plan)
+}
+
+fn fleet_problems(town: Town, plan: Plan) -> List<Problem> {
+  require plan.routes.size == town.trucks.size
+  claim result.is_empty() == rules.has_legal_routes(town, plan)
 
   var problems = List<Problem>()
-  for truck, route in plan.routes { problems.append(route_problems(town, truck, route)) }
+  for truck, route in plan.routes {
+    invariant problems.is_empty() == every done in 0..truck {
+      rules.is_legal_route(town, town.trucks[done].capacity, plan.routes[done])
+    }
 
-  problems + skip_problems(town, plan.skips) + coverage_problems(town, plan)
+    problems.append(route_problems(town, truck, route))
+  }
+
+  problems
+}
+
+// The checker's running account of a truck is the one that the rules give.
+spec fn follows(town: Town, progress: Progress, steps: [Step]) -> Bool {
+  rules.position(town, steps) == progress.at
+    and rules.heading(steps) == progress.arrived_by
+    and rules.aboard(town, steps, :trash) == progress.load.trash
+    and rules.aboard(town, steps, :recycling) == progress.load.recycling
+    and if progress.arrived_by is some(leg) {
+      rules.ends(town, leg) is some((_, end)) and end == progress.at
+    }
 }
 
 fn route_problems(town: Town, truck: Int, route: [Step]) -> List<Problem> {
+  claim result.is_empty() == rules.is_legal_route(town, town.trucks[truck].capacity, route)
+
   capacity = town.trucks[truck].capacity
   var problems = List<Problem>(), progress = Progress.new(town)
   for at, step in route {
+    invariant follows(town, progress, route[..at])
+    invariant problems.is_empty() == rules.is_legal_so_far(town, capacity, route[..at])
+    invariant if problems.is_empty() { progress.load.fits_in(capacity) }
+
     faults = step_faults(town, capacity, progress, step)
     problems.append(faults.map(fault => Problem { place: :step(truck, at), fault }))
     progress.advance(town, step)

@@ -7,8 +7,10 @@ pub type SiteId = index of Town.sites
 pub type Waste = trash | recycling
 pub type Hand = left | right
 
-// An amount of each waste, in whatever unit the planner uses.
-pub data Load { trash: Int = 0, recycling: Int = 0 }
+// In whatever unit the planner uses.
+pub type Amount = Int where it >= 0
+
+pub data Load { trash: Amount = 0, recycling: Amount = 0 }
 
 pub fn Load.of(self, waste: Waste) -> Int {
   match waste {

@@ -1,0 +1,125 @@
+// The rules of NOTES.md, for the prover. They read only the fields of a town and a plan, and call
+// none of the code that they judge. Keep it that way, or one slip could change both.
+import ./plan { Plan, Step }
+import ./town { Hand, JunctionId, Leg, Load, Side, Town, Turn, Waste }
+
+// Where a truck is
+
+// A leg's two junctions, in the order that it's driven.
+pub spec fn ends(town: Town, leg: Leg) -> (JunctionId, JunctionId)? {
+  street = try town.map.streets.get(Int(leg.street))
+  if leg.is_forward { (street.from, street.to) } else { (street.to, street.from) }
+}
+
+// The junction that a truck is at after these steps.
+pub spec fn position(town: Town, steps: [Step]) -> JunctionId? {
+  last = steps.last() else return town.depot
+  match last {
+    :drive(leg) | :collect(leg, _) => (try ends(town, leg)).1
+    :unload(_) | :depot => position(town, steps[..steps.size - 1])
+  }
+}
+
+// The leg that the truck's next turn is from. Unloading doesn't change it.
+pub spec fn heading(steps: [Step]) -> Leg? {
+  match try steps.last() {
+    :drive(leg) | :collect(leg, _) => leg
+    :unload(_) => heading(steps[..steps.size - 1])
+    :depot => none
+  }
+}
+
+// What it carries
+
+pub spec fn part_of(load: Load, waste: Waste) -> Int {
+  if waste == :trash { load.trash } else { load.recycling }
+}
+
+pub spec fn picked_up(town: Town, step: Step, waste: Waste) -> Int {
+  :collect(leg, hand) = step else return 0
+  pickup = town.required.get(Side { street: leg.street, hand }) else return 0
+  part_of(pickup.load, waste)
+}
+
+// Only a site that accepts a waste empties it.
+pub spec fn empties(town: Town, step: Step, waste: Waste) -> Bool {
+  :unload(id) = step else return false
+  site = town.sites.get(Int(id)) else return false
+  if waste == :trash { site.accepts_trash } else { site.accepts_recycling }
+}
+
+pub spec fn aboard(town: Town, steps: [Step], waste: Waste) -> Int {
+  last = steps.last() else return 0
+  if empties(town, last, waste) { return 0 }
+  aboard(town, steps[..steps.size - 1], waste) + picked_up(town, last, waste)
+}
+
+// What it may do next
+
+pub spec fn may_drive(town: Town, before: [Step], leg: Leg) -> Bool {
+  street = town.map.streets.get(Int(leg.street)) else return false
+  start = if leg.is_forward { street.from } else { street.to }
+  is_banned = heading(before) is some(last)
+    and town.banned.has(Turn { from: last.street, at: start, onto: leg.street })
+  position(town, before) == start and (leg.is_forward or not street.is_one_way) and not is_banned
+}
+
+// On a two-way street, traffic keeps to one hand. On a one-way street, both sides go its way.
+pub spec fn moves_with_traffic(town: Town, leg: Leg, hand: Hand) -> Bool {
+  street = town.map.streets.get(Int(leg.street)) else return false
+  if street.is_one_way { return leg.is_forward }
+  if leg.is_forward { hand == town.drives_on } else { hand != town.drives_on }
+}
+
+pub spec fn has_room(town: Town, capacity: Load, before: [Step], step: Step) -> Bool {
+  aboard(town, before, :trash) + picked_up(town, step, :trash) <= capacity.trash
+    and aboard(town, before, :recycling) + picked_up(town, step, :recycling) <= capacity.recycling
+}
+
+pub spec fn may_take(town: Town, capacity: Load, before: [Step], step: Step) -> Bool {
+  match step {
+    :drive(leg) => may_drive(town, before, leg)
+    :collect(leg, hand) => may_drive(town, before, leg)
+      and town.required.has(Side { street: leg.street, hand })
+      and moves_with_traffic(town, leg, hand)
+      and has_room(town, capacity, before, step)
+    :unload(id) => town.sites.get(Int(id)) is some(site) and position(town, before) == site.junction
+    :depot => position(town, before) == town.depot
+  }
+}
+
+// Whole routes and plans
+
+pub spec fn is_legal_so_far(town: Town, capacity: Load, steps: [Step]) -> Bool {
+  last = steps.last() else return true
+  before = steps[..steps.size - 1]
+  is_legal_so_far(town, capacity, before) and may_take(town, capacity, before, last)
+}
+
+pub spec fn is_legal_route(town: Town, capacity: Load, route: [Step]) -> Bool {
+  is_legal_so_far(town, capacity, route)
+    and position(town, route) == town.depot
+    and aboard(town, route, :trash) == 0
+    and aboard(town, route, :recycling) == 0
+}
+
+pub spec fn has_legal_routes(town: Town, plan: Plan) -> Bool {
+  plan.routes.size == town.trucks.size and every truck in 0..plan.routes.size {
+    is_legal_route(town, town.trucks[truck].capacity, plan.routes[truck])
+  }
+}
+
+pub spec fn times_collected(route: [Step], side: Side) -> Int {
+  route.count(
+    step => step is :collect(leg, hand) and leg.street == side.street and hand == side.hand
+  )
+}
+
+pub spec fn times_listed(plan: Plan, side: Side) -> Int {
+  plan.routes.sum(route => times_collected(route, side))
+    + plan.skips.count(skip => skip.side == side)
+}
+
+pub spec fn lists_each_side_once(town: Town, plan: Plan) -> Bool {
+  every side, _ in town.required { times_listed(plan, side) == 1 }
+}
