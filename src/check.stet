@@ -24,7 +24,10 @@ pub data Problem { place: Place, fault: Fault }
 
 pub fn find_problems(town: Town, plan: Plan) -> List<Problem> {
   require plan.routes.size == town.trucks.size
-  claim if result.is_empty() { rules.has_legal_routes(town, plan) }
+  claim result.is_empty()
+    == (rules.has_legal_routes(town, plan)
+      and rules.lists_each_side_once(town, plan)
+      and skip_problems(town, plan.skips).is_empty())
 
   fleet_problems(town, plan) + skip_problems(town, plan.skips) + coverage_problems(town, plan)
 }
@@ -141,10 +144,12 @@ fn skip_fault(obstacles: Map<Side, List<Reason>>, skip: Skip) -> Fault? {
 }
 
 fn coverage_problems(town: Town, plan: Plan) -> List<Problem> {
+  claim result.is_empty() == rules.lists_each_side_once(town, plan)
+
   mentions = count_mentions(plan)
   var problems = List<Problem>()
   for side, _ in town.required {
-    times = mentions.get(side) else 0
+    times = mentions.of(side)
     if times != 1 {
       fault: Fault = if times == 0 { :missed(side) } else { :repeated(side, times) }
       problems.push(Problem { place: :whole_plan, fault })
@@ -155,15 +160,50 @@ fn coverage_problems(town: Town, plan: Plan) -> List<Problem> {
 }
 
 // How many times each side is collected or skipped.
-fn count_mentions(plan: Plan) -> Map<Side, Int> {
-  var mentions = Map<Side, Int>()
-  for route in plan.routes {
-    for step in route {
-      if step.side() is some(side) { mentions.increment(side) }
+fn count_mentions(plan: Plan) -> Tally {
+  claim every side: Side { result.of(side) == rules.times_listed(plan, side) }
+
+  var mentions = Tally {}
+  for truck, route in plan.routes {
+    invariant every side: Side {
+      mentions.of(side) == rules.times_collected_by(plan.routes[..truck], side)
     }
+
+    mentions.add_route(route)
   }
 
-  for skip in plan.skips { mentions.increment(skip.side) }
+  for at, skip in plan.skips {
+    invariant every side: Side {
+      mentions.of(side)
+        == rules.times_collected_by(plan.routes, side) + rules.times_skipped(plan.skips[..at], side)
+    }
+
+    mentions.add(skip.side)
+  }
 
   mentions
+}
+
+type Tally { counts: Map<Side, Int> = Map() }
+
+fn Tally.of(self, side: Side) -> Int { @counts.get(side) else 0 }
+
+fn Tally.add(edit self, added: Side) {
+  claim every side: Side { @of(side) == (old self).of(side) + Int(side == added) }
+
+  @counts.get_or_insert(added, 0) += 1
+}
+
+fn Tally.add_route(edit self, route: [Step]) {
+  claim every side: Side {
+    @of(side) == (old self).of(side) + rules.times_collected(route, side)
+  }
+
+  for at, step in route {
+    invariant every side: Side {
+      @of(side) == (old self).of(side) + rules.times_collected(route[..at], side)
+    }
+
+    if step.side() is some(side) { @add(side) }
+  }
 }

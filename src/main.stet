@@ -8,9 +8,19 @@ import ./directions { directions }
 import ./plan { Plan }
 import ./plan_file
 import ./planner
+import ./rules
 import ./sheet { Mistake }
 import ./town { Town }
 import ./town_files { TownFiles }
+
+// No plan is saved, or given to a driver, unless it keeps the rules.
+claim before plan_file.write_plan(town, plan) {
+  rules.has_legal_routes(town, plan) and rules.lists_each_side_once(town, plan)
+}
+
+claim before directions(town, plan) {
+  rules.has_legal_routes(town, plan) and rules.lists_each_side_once(town, plan)
+}
 
 // Routes two-compartment garbage trucks. TOWN is a folder of CSV files.
 type Command =

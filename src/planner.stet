@@ -5,10 +5,13 @@ import ./fleet
 import ./obstacles { find_obstacles }
 import ./plan { Plan, Skip }
 import ./roads { Roads }
+import ./rules
 import ./tour { Job, order_jobs }
 import ./town { Town }
 
 pub fn make_plan(town: Town) -> Plan {
+  claim rules.has_legal_routes(town, result) and rules.lists_each_side_once(town, result)
+
   plan = propose(town)
 
   // The search isn't proved, so its plan passes the same check as one that was edited by hand.

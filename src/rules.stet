@@ -1,6 +1,6 @@
 // The rules of NOTES.md, for the prover. They read only the fields of a town and a plan, and call
 // none of the code that they judge. Keep it that way, or one slip could change both.
-import ./plan { Plan, Step }
+import ./plan { Plan, Skip, Step }
 import ./town { Hand, JunctionId, Leg, Load, Side, Town, Turn, Waste }
 
 // Where a truck is
@@ -49,6 +49,8 @@ pub spec fn empties(town: Town, step: Step, waste: Waste) -> Bool {
 }
 
 pub spec fn aboard(town: Town, steps: [Step], waste: Waste) -> Int {
+  claim result >= 0
+
   last = steps.last() else return 0
   if empties(town, last, waste) { return 0 }
   aboard(town, steps[..steps.size - 1], waste) + picked_up(town, last, waste)
@@ -115,9 +117,16 @@ pub spec fn times_collected(route: [Step], side: Side) -> Int {
   )
 }
 
+pub spec fn times_collected_by(routes: [List<Step>], side: Side) -> Int {
+  routes.sum(route => times_collected(route, side))
+}
+
+pub spec fn times_skipped(skips: [Skip], side: Side) -> Int {
+  skips.count(skip => skip.side == side)
+}
+
 pub spec fn times_listed(plan: Plan, side: Side) -> Int {
-  plan.routes.sum(route => times_collected(route, side))
-    + plan.skips.count(skip => skip.side == side)
+  times_collected_by(plan.routes, side) + times_skipped(plan.skips, side)
 }
 
 pub spec fn lists_each_side_once(town: Town, plan: Plan) -> Bool {
