@@ -37,13 +37,7 @@ fn fleet_problems(town: Town, plan: Plan) -> List<Problem> {
   claim result.is_empty() == rules.has_legal_routes(town, plan)
 
   var problems = List<Problem>()
-  for truck, route in plan.routes {
-    invariant problems.is_empty() == every done in 0..truck {
-      rules.is_legal_route(town, town.trucks[done].capacity, plan.routes[done])
-    }
-
-    problems.append(route_problems(town, truck, route))
-  }
+  for truck, route in plan.routes { problems.append(route_problems(town, truck, route)) }
 
   problems
 }
@@ -199,11 +193,7 @@ fn Tally.add_route(edit self, route: [Step]) {
     @of(side) == (old self).of(side) + rules.times_collected(route, side)
   }
 
-  for at, step in route {
-    invariant every side: Side {
-      @of(side) == (old self).of(side) + rules.times_collected(route[..at], side)
-    }
-
+  for step in route {
     if step.side() is some(side) { @add(side) }
   }
 }

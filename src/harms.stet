@@ -24,8 +24,6 @@ pub proof fn never_goes_the_wrong_way(
   require is_legal_route(town, capacity, route), 0 <= at < route.size, drives(route[at], leg)
   claim town.map.streets.get(Int(leg.street)) is some(street)
     and (leg.is_forward or not street.is_one_way)
-
-  starts_legally(town, capacity, route, at + 1)
 }
 
 // One street leads to the next by a turn that's allowed, however often the truck unloads between.
@@ -64,7 +62,6 @@ pub proof fn never_overflows(
   require every at in from..to { not empties(town, route[at], waste) }
   claim route[from..to].sum(step => picked_up(town, step, waste)) <= part_of(capacity, waste)
 
-  starts_legally(town, capacity, route, to)
   stays_within_capacity(town, capacity, route[..to], waste)
   stays_aboard(town, route, from, to, waste)
 }
