@@ -9,9 +9,8 @@ pub fn directions(town: Town, plan: Plan) -> List<Text> {
     lines.push("")
   }
 
-  lines.push(
-    "Collected: {town.required.size - plan.skips.size} of {town.required.size.with_noun("side", "sides")}."
-  )
+  collected = (town.required.size - plan.skips.size).with_commas()
+  lines.push("Collected: {collected} of {town.required.size.with_noun("side", "sides")}.")
   for skip in plan.skips {
     lines.push("Not collected: {town.name_of(skip.side)}, as {skip.reason.explanation}.")
   }

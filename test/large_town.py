@@ -120,6 +120,7 @@ def replay(capacity, rows):
 
 collected, seconds, collecting = zip(*(replay(trucks[truck], routes[truck]) for truck in trucks))
 assert Counter(skipped + [side for route in collected for side in route]) == Counter(list(sides))
+assert f"Collected: {len(sides) - len(skipped):,} of {len(sides):,} sides." in directions.decode()
 
 # Every load fits a truck, so a side is skipped only if no route from the depot and back has it.
 legs = {(s, a, b) for s, (a, b, _, _) in streets.items()}
