@@ -19,3 +19,20 @@
 5. Neither compartment ever overflows, a site empties only the wastes that it accepts, and every
    truck comes home empty.
 6. A hand-edited plan passes the check exactly when it keeps these rules.
+
+## Other rules
+- Each side of a one-way street takes a pass of its own, in the street's direction.
+- A side's load is never split. Both of its wastes have to fit in one empty truck.
+- A required side with no load still needs its pass, but needs no site.
+- Sites never fill up or close, and trucks don't hold each other up.
+- If several reasons keep a side from being collected, the planner gives the first in README.md's
+  list. The check accepts any that's true.
+- The planner pulls in at the depot partway only if there's no other way, or that saves an hour.
+- The planner aims for an early finish, so it uses every truck that helps. Others stay at the depot.
+- A street can't start and end at the same junction. Split a loop in two.
+- A time, a load or a capacity is from 0 to 4,294,967,295.
+- Ids are compared exactly, apart from spaces around them. Unknown columns are ignored, and so are
+  a plan's cells that their row's action doesn't need.
+- A plan's row that names something unknown, or junctions that its street doesn't join, is input
+  that can't be read. Only the first such mistake is reported.
+- `--out` replaces its file whole or not at all, and refuses to replace one of the town's files.
