@@ -1,7 +1,7 @@
 import graph
 import random
-import ./samples { Sketch, random_sketch }
-import ./town { JunctionId, Load, StreetId, Turn }
+import ./model { Load, Model, Truck, random_town }
+import ./samples { Sketch }
 
 fn reasons(sketch: Sketch) -> List<List<Reason>> {
   built = sketch.build()
@@ -34,56 +34,24 @@ test "a waste needs a site that a truck can reach and leave" {
     == [[:no_trash_site], [:no_recycling_site]]
 }
 
-// All that matters about a truck that sets out to collect one side.
-data Errand { at: JunctionId, came_by: StreetId?, has_collected: Bool, load: Load }
-
-// Everything that the truck may do next, from the spec's words.
-fn next_errands(town: Town, side: Side, load: Load, now: Errand) -> List<Errand> {
-  var next = List<Errand>()
-  for id: StreetId, street in town.map.streets {
-    if now.came_by is some(from) and town.banned.has(Turn { from, at: now.at, onto: id }) {
-      continue
-    }
-
-    for is_forward in [true, false] {
-      (start, end) = if is_forward { (street.from, street.to) } else { (street.to, street.from) }
-      if start != now.at or (street.is_one_way and not is_forward) { continue }
-      moved = Errand { ..now, at: end, came_by: id }
-      next.push(moved)
-      is_at_curb = street.is_one_way or is_forward == (side.hand == town.drives_on)
-      if id == side.street and is_at_curb and not now.has_collected {
-        next.push(Errand { ..moved, has_collected: true, load })
-      }
-    }
-  }
-
-  for site in town.sites {
-    trash = if site.accepts_trash { 0 } else { now.load.trash }
-    recycling = if site.accepts_recycling { 0 } else { now.load.recycling }
-    if site.junction == now.at { next.push(Errand { ..now, load: Load { trash, recycling } }) }
-  }
-
-  if now.at == town.depot { next.push(Errand { ..now, came_by: none }) }
-  next
+// Every state that a truck with this much room can get into.
+fn states_from(drawn: Model, room: Load, start: Truck) -> Set<Truck> {
+  graph.reachable([start], now => drawn.moves(room, now).map(move => move.after))
 }
 
-fn can_be_collected(town: Town, side: Side, load: Load) -> Bool {
-  start = Errand { at: town.depot, came_by: none, has_collected: false, load: Load {} }
-  town.trucks.any(truck => {
-    truck.capacity.trash >= load.trash and truck.capacity.recycling >= load.recycling
+fn can_be_collected(drawn: Model, side: model.Side) -> Bool {
+  alone = Model { ..drawn, sides: [side] }
+  drawn.trucks.any(room => {
+    states_from(alone, room, Truck { at: drawn.depot }).has(Truck { at: drawn.depot, collected: 1 })
   })
-    and graph
-      .reachable([start], now => next_errands(town, side, load, now))
-      .has(Errand { ..start, has_collected: true })
 }
 
 test "a side has an obstacle exactly when a search of every route can't collect it" (seed: Int) {
   var rng = random.new(seed)
   for _ in 0..5 {
-    built = random_sketch(edit rng).build()
-    obstacles = find_obstacles(built, Roads.new(built))
-    for side, pickup in built.required {
-      expect (obstacles.get(side) == []) == can_be_collected(built, side, pickup.load)
-    }
+    drawn = random_town(edit rng)
+    built = drawn.build()
+    expect find_obstacles(built, Roads.new(built)).values().map(found => found.is_empty())
+      == drawn.sides.map(side => can_be_collected(drawn, side))
   }
 }

@@ -1,11 +1,12 @@
 import random
 import ./plan_file
-import ./samples { Sketch, millbrook, random_sketch }
+import ./model { random_town }
+import ./samples { Sketch, millbrook }
 
 test "any town gets a plan that keeps the rules, and that reads back from its file" (seed: Int) {
   var rng = random.new(seed)
   for _ in 0..5 {
-    built = random_sketch(edit rng).build()
+    built = random_town(edit rng).build()
     proposed = propose(built)
     expect check.find_problems(built, proposed) == []
     text = plan_file.write_plan(built, proposed)

@@ -1,5 +1,4 @@
 // Towns for the tests.
-import random
 import ./obstacles { find_obstacles }
 import ./roads { Roads }
 import ./tour { Job }
@@ -48,48 +47,6 @@ pub fn millbrook() -> Town {
     sites: millbrook_file("sites.csv"),
     trucks: millbrook_file("trucks.csv"),
   })
-}
-
-// A small, awkward town: it has parallel streets, many bans, streets that take no time, sites
-// that accept one waste or none, and trucks that don't fit every side.
-pub fn random_sketch(edit rng: random.Rng) -> Sketch {
-  junction_count = rng.between(2, 7)
-  var streets = List<Text>(), ends = List<(Int, Int)>(), sides = List<Text>()
-  for id in 0..rng.between(1, 2 * junction_count + 2) {
-    from = rng.below(junction_count)
-    to = (from + rng.between(1, junction_count - 1)) % junction_count
-    ends.push((from, to))
-    streets.push("s{id},j{from},j{to},{rng.chance(0.3)},{rng.below(9)}")
-    for hand in ["left", "right"] {
-      if rng.chance(0.7) { sides.push("s{id},{hand},{rng.below(5)},{rng.below(4)}") }
-    }
-  }
-
-  ban_rate = rng.float() * 0.6
-  var bans = List<Text>()
-  for from, (a, b) in ends {
-    for onto, (c, d) in ends {
-      for at in [a, b] {
-        if (at == c or at == d) and rng.chance(ban_rate) { bans.push("s{from},j{at},s{onto}") }
-      }
-    }
-  }
-
-  sites = List.filled_by(rng.below(5), id => {
-    "d{id},j{ends[rng.below(ends.size)].1},{rng.chance(0.6)},{rng.chance(0.6)}"
-  })
-
-  trucks = List.filled_by(rng.below(5), id => "t{id},{rng.below(10)},{rng.below(8)}")
-  drives_on = if rng.chance(0.5) { "left" } else { "right" }
-  u_turns = if rng.chance(0.5) { "anywhere" } else { "dead_ends" }
-  Sketch {
-    town: "j{ends[0].0},{drives_on},{u_turns}",
-    streets: streets.join("; "),
-    banned_turns: bans.join("; "),
-    sides: sides.join("; "),
-    sites: sites.join("; "),
-    trucks: trucks.join("; "),
-  }
 }
 
 pub fn possible_jobs(town: Town, roads: Roads) -> List<Job> {

@@ -1,5 +1,6 @@
 import random
-import ./samples { Sketch, possible_jobs, random_sketch }
+import ./model { random_town }
+import ./samples { Sketch, possible_jobs }
 
 // A one-way ring of four streets, with a minute's detour to each site.
 const ring = "ab,A,B,yes,1; bc,B,C,yes,1; cd,C,D,yes,1; da,D,A,yes,1; x,B,X,no,30; y,D,Y,no,30"
@@ -76,7 +77,11 @@ fn least_cost(
 test "a short shift unloads in the cheapest places" (seed: Int) {
   var rng = random.new(seed)
   for _ in 0..5 {
-    built = Sketch { ..random_sketch(edit rng), trucks: "T,6,5" }.build()
+    built = model.Model {
+      ..random_town(edit rng),
+      trucks: [model.Load { trash: 6, recycling: 5 }],
+    }.build()
+
     network = Roads.new(built)
     var disposal = Disposal.new(built, network)
     jobs = rng.sample(possible_jobs(built, network), 4)

@@ -1,5 +1,6 @@
 import random
-import ./samples { Sketch, possible_jobs, random_sketch }
+import ./model { random_town }
+import ./samples { Sketch, possible_jobs }
 
 fn travel(roads: Roads, jobs: [Job]) -> Int {
   var total = 0, at = leaving_depot
@@ -26,7 +27,7 @@ test "a loop that was left for last is taken on the way" {
 test "a shortened tour has the same jobs, and is no longer" (seed: Int) {
   var rng = random.new(seed)
   for _ in 0..5 {
-    built = random_sketch(edit rng).build()
+    built = random_town(edit rng).build()
     network = Roads.new(built)
     var jobs = possible_jobs(built, network)
     if jobs.is_empty() { continue }

@@ -1,5 +1,6 @@
 import random
-import ./samples { Sketch, possible_jobs, random_sketch }
+import ./model { random_town }
+import ./samples { Sketch, possible_jobs }
 
 fn order_of(sketch: Sketch) -> List<Text> {
   built = sketch.build()
@@ -17,7 +18,7 @@ test "sides are taken in the order that traffic passes them" {
 
 test "an order has every job once" (seed: Int) {
   var rng = random.new(seed)
-  built = random_sketch(edit rng).build()
+  built = random_town(edit rng).build()
   network = Roads.new(built)
   jobs = possible_jobs(built, network)
   ordered = order_jobs(network, jobs)
