@@ -6,7 +6,10 @@ import ./town { Side, Town }
 // Returns every reason that's true of each required side. If a side has none, some truck can
 // collect it, whatever else that truck does.
 pub fn find_obstacles(town: Town, roads: Roads) -> Map<Side, List<Reason>> {
-  usable_sites = town.sites.filter(site => not roads.arrivals_at(town, site.junction).is_empty())
+  usable_sites = town.sites.filter(site => {
+    site.junction == town.depot or not roads.arrivals_at(town, site.junction).is_empty()
+  })
+
   has_trash_site = usable_sites.any(site => site.accepts_trash)
   has_recycling_site = usable_sites.any(site => site.accepts_recycling)
   var obstacles = Map<Side, List<Reason>>()

@@ -34,6 +34,11 @@ test "a waste needs a site that a truck can reach and leave" {
     == [[:no_trash_site], [:no_recycling_site]]
 }
 
+test "a site at the depot can be used, even if no street leads back to it" {
+  no_return = Sketch { streets: "ab,A,B,yes,1", sides: "ab,left,1,1", sites: "dump,A,yes,no" }
+  expect reasons(no_return) == [[:no_way_back, :no_recycling_site]]
+}
+
 // Every state that a truck with this much room can get into.
 fn states_from(drawn: Model, room: Load, start: Truck) -> Set<Truck> {
   graph.reachable([start], now => drawn.moves(room, now).map(move => move.after))
@@ -53,5 +58,43 @@ test "a side has an obstacle exactly when a search of every route can't collect 
     built = drawn.build()
     expect find_obstacles(built, Roads.new(built)).values().map(found => found.is_empty())
       == drawn.sides.map(side => can_be_collected(drawn, side))
+  }
+}
+
+// Each reason that's true of the side, in README.md's order.
+fn true_reasons(drawn: Model, side: model.Side) -> List<Reason> {
+  bare = Model { ..drawn, sides: [] }
+  reached = states_from(bare, Load {}, Truck { at: drawn.depot })
+  sites = drawn.sites.filter(site => reached.any(now => now.at == site.at and gets_home(bare, now)))
+  street = drawn.streets[side.street]
+  end = if drawn.passes(side, street.from) { street.to } else { street.from }
+  past_it = Truck { at: end, came_by: side.street }
+
+  var found = List<Reason>()
+  if not reached.has(past_it) { found.push(:no_way_there) }
+  if not gets_home(bare, past_it) { found.push(:no_way_back) }
+  if not drawn.trucks.any(room => side.load.fits_in(room)) { found.push(:no_truck) }
+  if side.load.trash > 0 and not sites.any(site => site.accepts_trash) {
+    found.push(:no_trash_site)
+  }
+
+  if side.load.recycling > 0 and not sites.any(site => site.accepts_recycling) {
+    found.push(:no_recycling_site)
+  }
+
+  found
+}
+
+fn gets_home(drawn: Model, from: Truck) -> Bool {
+  states_from(drawn, Load {}, from).any(now => now.at == drawn.depot)
+}
+
+test "a side's obstacles are exactly the reasons that are true of it" (seed: Int) {
+  var rng = random.new(seed)
+  for _ in 0..5 {
+    drawn = random_town(edit rng)
+    built = drawn.build()
+    expect find_obstacles(built, Roads.new(built)).values()
+      == drawn.sides.map(side => true_reasons(drawn, side))
   }
 }
