@@ -1,7 +1,7 @@
 // The rules of NOTES.md, for the prover. They read only the fields of a town and a plan, and call
 // none of the code that they judge. Keep it that way, or one slip could change both.
 import ./plan { Plan, Skip, Step }
-import ./town { Hand, JunctionId, Leg, Load, Side, Town, Turn, Waste }
+import ./town { Hand, JunctionId, Leg, Load, Side, Town, Bearing, Turn, Waste }
 
 // Where a truck is
 
@@ -131,4 +131,45 @@ pub spec fn times_listed(plan: Plan, side: Side) -> Int {
 
 pub spec fn lists_each_side_once(town: Town, plan: Plan) -> Bool {
   every side, _ in town.required { times_listed(plan, side) == 1 }
+}
+
+// Where a truck can get to
+
+// The street exists, and may be driven in this direction.
+pub spec fn is_open(town: Town, leg: Leg) -> Bool {
+  town.map.streets.get(Int(leg.street)) is some(street)
+    and (leg.is_forward or not street.is_one_way)
+}
+
+pub spec fn may_turn(town: Town, from: Leg, onto: Leg) -> Bool {
+  (_, corner) = ends(town, from) else return false
+  (start, _) = ends(town, onto) else return false
+  start == corner and not town.banned.has(Turn { from: from.street, at: corner, onto: onto.street })
+}
+
+// The leg can be a trip's first, going out, or its last, coming home.
+pub spec fn touches_depot(town: Town, bearing: Bearing, leg: Leg) -> Bool {
+  (start, end) = ends(town, leg) else return false
+  is_open(town, leg) and town.depot == if bearing == :out { start } else { end }
+}
+
+// The legs can be neighbors on a trip, with `near` on the depot's side.
+pub spec fn joins(town: Town, bearing: Bearing, near: Leg, far: Leg) -> Bool {
+  is_open(town, far)
+    and if bearing == :out { may_turn(town, near, far) } else { may_turn(town, far, near) }
+}
+
+// A trip's legs, listed from the depot, so a trip home is listed backward.
+pub spec data Way { legs: List<Leg> }
+
+pub spec fn is_way(town: Town, bearing: Bearing, legs: [Leg], to: Leg) -> Bool {
+  legs.size > 0
+    and touches_depot(town, bearing, legs[0])
+    and legs[legs.size - 1] == to
+    and every at in 1..legs.size { joins(town, bearing, legs[at - 1], legs[at]) }
+}
+
+// Some legal trip, of any length, ends with this leg going out, or begins with it coming home.
+pub spec fn has_way(town: Town, bearing: Bearing, leg: Leg) -> Bool {
+  any way: Way { is_way(town, bearing, way.legs, leg) }
 }

@@ -41,6 +41,9 @@ pub data Street {
 // A street, driven in one direction. Forward is from its `from` to its `to`.
 pub data Leg { street: StreetId, is_forward: Bool }
 
+// Whether a trip is from the depot, or back to it.
+pub type Bearing = out | home
+
 // The hand is as seen from the street's `from`, whichever way a truck is moving.
 pub data Side { street: StreetId, hand: Hand }
 
