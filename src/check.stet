@@ -1,7 +1,6 @@
 // Finds every place where a plan breaks a rule.
 import ./obstacles { find_obstacles }
 import ./plan { Plan, Progress, Reason, Skip, Step }
-import ./roads { Roads }
 import ./rules
 import ./town { JunctionId, Leg, Load, Side, Town, Waste }
 
@@ -24,10 +23,7 @@ pub data Problem { place: Place, fault: Fault }
 
 pub fn find_problems(town: Town, plan: Plan) -> List<Problem> {
   require plan.routes.size == town.trucks.size
-  claim result.is_empty()
-    == (rules.has_legal_routes(town, plan)
-      and rules.lists_each_side_once(town, plan)
-      and skip_problems(town, plan.skips).is_empty())
+  claim result.is_empty() == rules.keeps_every_rule(town, plan)
 
   fleet_problems(town, plan) + skip_problems(town, plan.skips) + coverage_problems(town, plan)
 }
@@ -121,7 +117,9 @@ fn end_faults(town: Town, end: Progress) -> List<Fault> {
 }
 
 fn skip_problems(town: Town, skips: [Skip]) -> List<Problem> {
-  obstacles = find_obstacles(town, Roads.new(town))
+  claim result.is_empty() == rules.gives_true_reasons(town, skips)
+
+  obstacles = find_obstacles(town)
   var problems = List<Problem>()
   for at, skip in skips {
     if skip_fault(obstacles, skip) is some(fault) {

@@ -14,13 +14,9 @@ import ./town { Town }
 import ./town_files { TownFiles }
 
 // No plan is saved, or given to a driver, unless it keeps the rules.
-claim before plan_file.write_plan(town, plan) {
-  rules.has_legal_routes(town, plan) and rules.lists_each_side_once(town, plan)
-}
+claim before plan_file.write_plan(town, plan) { rules.keeps_every_rule(town, plan) }
 
-claim before directions(town, plan) {
-  rules.has_legal_routes(town, plan) and rules.lists_each_side_once(town, plan)
-}
+claim before directions(town, plan) { rules.keeps_every_rule(town, plan) }
 
 // Routes two-compartment garbage trucks. TOWN is a folder of CSV files.
 type Command =
@@ -56,6 +52,8 @@ fn load_town(folder: Path) -> Town {
 
 // If the plan breaks any rules, this prints them and fails.
 fn load_sound_plan(town: Town, named: cli.File) -> Plan {
+  claim if succeeds { rules.keeps_every_rule(town, result) }
+
   file = plan_file.read_plan(town, named.text(), read_text(named.path())) catch Mistake(mistake) {
     fail Failure.bad_input(mistake.describe())
   }
@@ -92,6 +90,9 @@ fn print_lines(lines: [Text]) {
 }
 
 fn run(command: Command) {
+  // Exit code 0 vouches for a plan.
+  claim if succeeds { planner.make_plan returned _ or load_sound_plan returned _ }
+
   match command {
     :plan(folder, options) => {
       town = load_town(folder.path())

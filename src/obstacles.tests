@@ -3,10 +3,7 @@ import random
 import ./model { Load, Model, Truck, random_town }
 import ./samples { Sketch }
 
-fn reasons(sketch: Sketch) -> List<List<Reason>> {
-  built = sketch.build()
-  find_obstacles(built, Roads.new(built)).values()
-}
+fn reasons(sketch: Sketch) -> List<List<Reason>> { find_obstacles(sketch.build()).values() }
 
 const spur = "ab,A,B,no,1; bc,B,C,no,1"
 
@@ -55,8 +52,7 @@ test "a side has an obstacle exactly when a search of every route can't collect 
   var rng = random.new(seed)
   for _ in 0..5 {
     drawn = random_town(edit rng)
-    built = drawn.build()
-    expect find_obstacles(built, Roads.new(built)).values().map(found => found.is_empty())
+    expect find_obstacles(drawn.build()).values().map(found => found.is_empty())
       == drawn.sides.map(side => can_be_collected(drawn, side))
   }
 }
@@ -93,8 +89,7 @@ test "a side's obstacles are exactly the reasons that are true of it" (seed: Int
   var rng = random.new(seed)
   for _ in 0..5 {
     drawn = random_town(edit rng)
-    built = drawn.build()
-    expect find_obstacles(built, Roads.new(built)).values()
+    expect find_obstacles(drawn.build()).values()
       == drawn.sides.map(side => true_reasons(drawn, side))
   }
 }

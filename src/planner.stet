@@ -10,7 +10,7 @@ import ./tour { Job, order_jobs }
 import ./town { Town }
 
 pub fn make_plan(town: Town) -> Plan {
-  claim rules.has_legal_routes(town, result) and rules.lists_each_side_once(town, result)
+  claim rules.keeps_every_rule(town, result)
 
   plan = propose(town)
 
@@ -22,7 +22,7 @@ pub fn make_plan(town: Town) -> Plan {
 fn propose(town: Town) -> Plan {
   roads = Roads.new(town)
   var jobs = List<Job>(), skips = List<Skip>()
-  for side, reasons in find_obstacles(town, roads) {
+  for side, reasons in find_obstacles(town) {
     match reasons.first() {
       some(reason) => skips.push(Skip { side, reason })
       none => jobs.push(Job.new(town, roads, side))

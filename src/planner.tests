@@ -14,6 +14,19 @@ test "any town gets a plan that keeps the rules, and that reads back from its fi
   }
 }
 
+test "a side is reported for the first of its true reasons" {
+  hopeless = Sketch {
+    streets: "ab,A,B,yes,1; cb,C,B,yes,1",
+    sides: "ab,left,11,1; cb,left,11,1",
+    sites: "",
+  }
+
+  expect make_plan(hopeless.build()).skips.map(skip => skip.reason) == [:no_way_back, :no_way_there]
+  no_sites = Sketch { sides: "ab,left,11,1; bc,left,1,1; ca,left,0,1", sites: "" }
+  expect make_plan(no_sites.build()).skips.map(skip => skip.reason)
+    == [:no_truck, :no_trash_site, :no_recycling_site]
+}
+
 test "the example town has two sides that can't be collected" {
   example = millbrook()
   expect make_plan(example).skips.map(skip => "{example.name_of(skip.side)}: {skip.reason.name}")

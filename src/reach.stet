@@ -1,6 +1,6 @@
 // Finds the legs that a truck can get to from the depot, and those that it can get home from.
 import ./rules
-import ./town { JunctionId, Leg, StreetId, Town, Bearing }
+import ./town { Bearing, JunctionId, Leg, StreetId, Town }
 
 pub fn legs_with_a_way(town: Town, bearing: Bearing) -> Set<Leg> {
   claim every leg: Leg { result.has(leg) == rules.has_way(town, bearing, leg) }

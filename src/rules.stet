@@ -1,7 +1,7 @@
 // The rules of NOTES.md, for the prover. They read only the fields of a town and a plan, and call
 // none of the code that they judge. Keep it that way, or one slip could change both.
-import ./plan { Plan, Skip, Step }
-import ./town { Hand, JunctionId, Leg, Load, Side, Town, Bearing, Turn, Waste }
+import ./plan { Plan, Reason, Skip, Step }
+import ./town { Bearing, Hand, JunctionId, Leg, Load, Side, Town, Turn, Waste }
 
 // Where a truck is
 
@@ -172,4 +172,56 @@ pub spec fn is_way(town: Town, bearing: Bearing, legs: [Leg], to: Leg) -> Bool {
 // Some legal trip, of any length, ends with this leg going out, or begins with it coming home.
 pub spec fn has_way(town: Town, bearing: Bearing, leg: Leg) -> Bool {
   any way: Way { is_way(town, bearing, way.legs, leg) }
+}
+
+// Why a side is reported
+
+pub spec fn arrives_at(town: Town, leg: Leg, at: JunctionId) -> Bool {
+  ends(town, leg) is some((_, end)) and end == at
+}
+
+// A truck can be at this junction on a route from the depot and back.
+pub spec fn can_stop_at(town: Town, at: JunctionId) -> Bool {
+  at == town.depot or any leg: Leg {
+    arrives_at(town, leg, at) and has_way(town, :out, leg) and has_way(town, :home, leg)
+  }
+}
+
+pub spec fn has_site_for(town: Town, waste: Waste) -> Bool {
+  any site in town.sites {
+    can_stop_at(town, site.junction)
+      and if waste == :trash { site.accepts_trash } else { site.accepts_recycling }
+  }
+}
+
+// The side can be collected from this leg.
+pub spec fn passes(town: Town, leg: Leg, side: Side) -> Bool {
+  leg.street == side.street and moves_with_traffic(town, leg, side.hand)
+}
+
+// No reason is true of a side that isn't required.
+pub spec fn is_true_of(town: Town, side: Side, reason: Reason) -> Bool {
+  pickup = town.required.get(side) else return false
+  load = pickup.load
+  match reason {
+    :no_way_there => not any leg: Leg { passes(town, leg, side) and has_way(town, :out, leg) }
+    :no_way_back => not any leg: Leg { passes(town, leg, side) and has_way(town, :home, leg) }
+    :no_truck => every truck in town.trucks {
+      load.trash > truck.capacity.trash or load.recycling > truck.capacity.recycling
+    }
+    :no_trash_site => load.trash > 0 and not has_site_for(town, :trash)
+    :no_recycling_site => load.recycling > 0 and not has_site_for(town, :recycling)
+  }
+}
+
+pub spec fn gives_true_reasons(town: Town, skips: [Skip]) -> Bool {
+  every skip in skips { is_true_of(town, skip.side, skip.reason) }
+}
+
+// All of the rules
+
+pub spec fn keeps_every_rule(town: Town, plan: Plan) -> Bool {
+  has_legal_routes(town, plan)
+    and lists_each_side_once(town, plan)
+    and gives_true_reasons(town, plan.skips)
 }

@@ -50,7 +50,7 @@ pub fn millbrook() -> Town {
 }
 
 pub fn possible_jobs(town: Town, roads: Roads) -> List<Job> {
-  find_obstacles(town, roads).filter_map((side, reasons) => {
+  find_obstacles(town).filter_map((side, reasons) => {
     if reasons.is_empty() { Job.new(town, roads, side) } else { none }
   })
 }
