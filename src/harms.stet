@@ -1,10 +1,11 @@
-// What can never happen on a legal route, worded without the rules' own bookkeeping. If a rule
-// were stated wrongly, the checker could agree with it and these would still fail.
-import ./plan { Step }
+// What can never happen under a plan that keeps the rules, worded without their own bookkeeping. If
+// a rule were stated wrongly, the checker could agree with it and these would still fail.
+import ./plan { Plan, Reason, Step }
+import ./reach { way_begins, way_goes_on }
 import ./rules {
   aboard, empties, ends, heading, is_legal_route, is_legal_so_far, part_of, picked_up, position,
 }
-import ./town { Leg, Load, Town, Turn, Waste }
+import ./town { Leg, Load, Side, Town, Turn, Waste }
 
 spec fn drives(step: Step, leg: Leg) -> Bool {
   match step {
@@ -74,6 +75,93 @@ pub proof fn never_keeps_waste(town: Town, capacity: Load, route: [Step], at: In
 
   if every later in at + 1..route.size { not empties(town, route[later], waste) } {
     stays_aboard(town, route, at + 1, route.size, waste)
+  }
+}
+
+// No side is left out if any truck could collect it, by any legal route at all.
+pub proof fn never_leaves_out_a_collectable_side(
+  town: Town,
+  plan: Plan,
+  side: Side,
+  truck: Int,
+  route: [Step],
+  at: Int,
+  leg: Leg,
+) {
+  require rules.keeps_every_rule(town, plan)
+  require 0 <= truck < town.trucks.size, is_legal_route(town, town.trucks[truck].capacity, route)
+  require 0 <= at < route.size, route[at] == :collect(leg, side.hand), leg.street == side.street
+  claim rules.times_collected_by(plan.routes, side) == 1
+  claim every skip in plan.skips { skip.side != side }
+
+  capacity = town.trucks[truck].capacity
+  starts_legally(town, capacity, route, at + 1)
+  has_way_out(town, capacity, route[..at + 1])
+  has_way_home(town, capacity, route, at + 1)
+  has_site(town, capacity, route, at, :trash)
+  has_site(town, capacity, route, at, :recycling)
+  prove rules.passes(town, leg, side)
+  prove every reason: Reason { not rules.is_true_of(town, side, reason) }
+  prove rules.times_skipped(plan.skips, side) == 0
+}
+
+proof fn has_way_out(town: Town, capacity: Load, steps: [Step]) {
+  require is_legal_so_far(town, capacity, steps)
+  claim match heading(steps) {
+    some(leg) => rules.has_way(town, :out, leg)
+      and rules.is_open(town, leg)
+      and position(town, steps) is some(at)
+      and rules.arrives_at(town, leg, at)
+    none => position(town, steps) == town.depot
+  }
+
+  if steps.size > 0 {
+    before = steps[..steps.size - 1]
+    has_way_out(town, capacity, before)
+    if steps[steps.size - 1] is :drive(leg) | :collect(leg, _) {
+      match heading(before) {
+        some(last) => way_goes_on(town, :out, last, leg)
+        none => way_begins(town, :out, leg)
+      }
+    }
+  }
+}
+
+proof fn has_way_home(town: Town, capacity: Load, route: [Step], size: Int) {
+  require is_legal_route(town, capacity, route), 0 <= size <= route.size
+  decreases route.size - size
+  claim if heading(route[..size]) is some(leg) { rules.has_way(town, :home, leg) }
+
+  starts_legally(town, capacity, route, size)
+  has_way_out(town, capacity, route[..size])
+  if heading(route[..size]) is some(leg) {
+    if size == route.size {
+      way_begins(town, :home, leg)
+    } else {
+      starts_legally(town, capacity, route, size + 1)
+      has_way_home(town, capacity, route, size + 1)
+      match route[size] {
+        :drive(next) | :collect(next, _) => way_goes_on(town, :home, next, leg)
+        :depot => way_begins(town, :home, leg)
+        :unload(_) => {}
+      }
+    }
+  }
+}
+
+proof fn has_site(town: Town, capacity: Load, route: [Step], at: Int, waste: Waste) {
+  require is_legal_route(town, capacity, route), 0 <= at < route.size
+  claim if picked_up(town, route[at], waste) > 0 { rules.has_site_for(town, waste) }
+
+  if picked_up(town, route[at], waste) > 0 {
+    never_keeps_waste(town, capacity, route, at, waste)
+    prove every later in at + 1..route.size {
+      if empties(town, route[later], waste) { rules.has_site_for(town, waste) }
+    } by {
+      starts_legally(town, capacity, route, later + 1)
+      has_way_out(town, capacity, route[..later])
+      has_way_home(town, capacity, route, later)
+    }
   }
 }
 
