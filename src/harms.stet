@@ -49,6 +49,33 @@ pub proof fn never_jumps_or_makes_a_banned_turn(
   unloading_moves_nothing(town, route, first + 1, next)
 }
 
+// In a town that allows U-turns only at dead ends, no truck turns round where it had a choice.
+pub proof fn never_turns_round_needlessly(
+  town: Town,
+  listed: Set<Turn>,
+  capacity: Load,
+  route: [Step],
+  first: Int,
+  from: Leg,
+  next: Int,
+  onto: Leg,
+  other: Leg,
+) {
+  require rules.has_bans(town, listed, :dead_ends)
+  require is_legal_route(town, capacity, route), 0 <= first < next < route.size
+  require drives(route[first], from), drives(route[next], onto), from.street == onto.street
+  require every at in first + 1..next { route[at] is :unload(_) }
+  require rules.is_open(town, other)
+  require ends(town, from) is some((_, corner))
+    and ends(town, other) is some((start, _))
+    and start == corner
+  claim other.street == from.street
+
+  never_jumps_or_makes_a_banned_turn(town, capacity, route, first, from, next, onto)
+  never_goes_the_wrong_way(town, capacity, route, first, from)
+  never_goes_the_wrong_way(town, capacity, route, next, onto)
+}
+
 // No stretch of a route picks up more than a compartment holds, unless it visits a site that
 // accepts that waste.
 pub proof fn never_overflows(

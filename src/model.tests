@@ -150,9 +150,11 @@ pub data Truck { at: Int, came_by: Int? = none, load: Load = Load {}, collected:
 pub type Action = drive(street: Int) | collect(street: Int, side: Int) | unload(site: Int) | pull_in
 pub data Move { action: Action, seconds: Int, after: Truck }
 
-fn Street.leads_away_from(self, at: Int) -> Bool { @from == at or (@to == at and not @is_one_way) }
+pub fn Street.leads_away_from(self, at: Int) -> Bool {
+  @from == at or (@to == at and not @is_one_way)
+}
 
-fn Model.may_turn(self, from: Int, at: Int, onto: Int) -> Bool {
+pub fn Model.may_turn(self, from: Int, at: Int, onto: Int) -> Bool {
   is_dead_end = @streets.count(street => street.leads_away_from(at)) == 1
   not @bans.has(Ban { from, at, onto }) and (from != onto or @allows_any_u_turn or is_dead_end)
 }

@@ -1,7 +1,34 @@
 // The rules of NOTES.md, for the prover. They read only the fields of a town and a plan, and call
 // none of the code that they judge. Keep it that way, or one slip could change both.
 import ./plan { Plan, Reason, Skip, Step }
-import ./town { Bearing, Hand, JunctionId, Leg, Load, Side, Town, Turn, Waste }
+import ./town {
+  Bearing, Hand, JunctionId, Leg, Load, Side, Street, StreetMap, Town, Turn, UTurns, Waste,
+}
+
+// Which turns are banned
+
+pub spec fn leads_away(street: Street, at: JunctionId) -> Bool {
+  street.from == at or (street.to == at and not street.is_one_way)
+}
+
+// A U-turn where another street leads away. One on a one-way street is the wrong way anyway.
+pub spec fn is_avoidable_u_turn(map: StreetMap, turn: Turn) -> Bool {
+  street = map.streets.get(Int(turn.from)) else return false
+  turn.onto == turn.from
+    and not street.is_one_way
+    and (street.from == turn.at or street.to == turn.at)
+    and any other in 0..map.streets.size {
+      other != Int(turn.from) and leads_away(map.streets[other], turn.at)
+    }
+}
+
+// The town bans the listed turns, those that its setting for U-turns stands for, and no others.
+pub spec fn has_bans(town: Town, listed: Set<Turn>, u_turns: UTurns) -> Bool {
+  every turn: Turn {
+    town.banned.has(turn)
+      == (listed.has(turn) or (u_turns == :dead_ends and is_avoidable_u_turn(town.map, turn)))
+  }
+}
 
 // Where a truck is
 

@@ -36,7 +36,7 @@ pub data Street {
   is_one_way: Bool,
   seconds: u32,
   seconds_back: u32,
-}
+} where from != to
 
 // A street, driven in one direction. Forward is from its `from` to its `to`.
 pub data Leg { street: StreetId, is_forward: Bool }
@@ -52,6 +52,8 @@ pub data Pickup { load: Load, seconds: u32 }
 
 // A turn from a street onto the same street is a U-turn.
 pub data Turn { from: StreetId, at: JunctionId, onto: StreetId }
+
+pub type UTurns = anywhere | dead_ends
 
 pub data Site {
   id: Text,

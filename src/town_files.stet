@@ -1,8 +1,10 @@
 // Reads a town from the CSV files in its folder.
 import csv
+import ./rules
 import ./sheet { BadRow, Ids, Mistake, Name }
 import ./town {
   Hand, JunctionId, Load, Pickup, Side, Site, Street, StreetId, StreetMap, Town, Truck, Turn,
+  UTurns,
 }
 
 pub const names: List<Text> = [
@@ -18,8 +20,6 @@ pub data TownFiles {
   sites: Text,
   trucks: Text,
 }
-
-type UTurns = anywhere | dead_ends
 
 data TownRow { depot: Name, drives_on: Hand, u_turns: UTurns }
 
@@ -61,6 +61,13 @@ type NamedMap {
 }
 
 pub fn read_town(files: TownFiles) -> Town {
+  claim if succeeds {
+    read_streets(files.streets) returns named
+      and read_settings(files.town, named) returns (_, settings)
+      and read_banned_turns(files.banned_turns, named) returns listed
+      and rules.has_bans(result, listed, settings.u_turns)
+  }
+
   named = read_streets(files.streets)
   (depot, settings) = read_settings(files.town, named)
   var banned = read_banned_turns(files.banned_turns, named)
@@ -147,21 +154,47 @@ fn read_banned_turns(text: Str, named: NamedMap) -> Set<Turn> {
 
 // The U-turns at junctions where some other street leads away.
 fn avoidable_u_turns(map: StreetMap) -> List<Turn> {
+  claim every turn: Turn { result.has(turn) == rules.is_avoidable_u_turn(map, turn) }
+
   var exits = SideTable<JunctionId, Int>.filled(map.junctions, 0)
-  for street in map.streets {
+  for number, street in map.streets {
+    invariant exits.items.size == map.junctions.size
+    invariant every at: JunctionId {
+      if Int(at) < map.junctions.size { exits[at] == exit_count(map.streets[..number], at) }
+    }
+
     exits[street.from] += 1
     if not street.is_one_way { exits[street.to] += 1 }
   }
 
   var turns = List<Turn>()
   for id: StreetId, street in map.streets {
+    invariant every turn: Turn {
+      turns.has(turn) == (Int(turn.from) < id and rules.is_avoidable_u_turn(map, turn))
+    }
+
     if street.is_one_way { continue }
+    proof counts_other_exits(map.streets, Int(id), street.from)
+    proof counts_other_exits(map.streets, Int(id), street.to)
     for at in [street.from, street.to] {
       if exits[at] > 1 { turns.push(Turn { from: id, at, onto: id }) }
     }
   }
 
   turns
+}
+
+spec fn exit_count(streets: [Street], at: JunctionId) -> Int {
+  streets.count(street => rules.leads_away(street, at))
+}
+
+proof fn counts_other_exits(streets: [Street], own: Int, at: JunctionId) {
+  require 0 <= own < streets.size, rules.leads_away(streets[own], at)
+  claim (exit_count(streets, at) > 1)
+    == any other in 0..streets.size { other != own and rules.leads_away(streets[other], at) }
+
+  prove exit_count(streets, at)
+    == exit_count(streets[..own], at) + 1 + exit_count(streets[own + 1..], at)
 }
 
 fn read_sides(text: Str, named: NamedMap) -> Map<Side, Pickup> {

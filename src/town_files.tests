@@ -1,3 +1,5 @@
+import random
+import ./model { random_town }
 import ./samples { Sketch, millbrook }
 
 test "the example town is read in full" {
@@ -25,6 +27,23 @@ test "dead_ends bans a U-turn wherever another street leads away" {
   streets = "ab,A,B,no,1; bc,B,C,no,1; dc,D,C,yes,1"
   expect bans(Sketch { streets, banned_turns: "ab,B,bc" }) == ["ab B bc"]
   expect bans(Sketch { streets, town: "A,right,dead_ends" }) == ["ab B ab", "bc B bc"]
+}
+
+test "a turn that a truck can come to is banned exactly when the files say so" (seed: Int) {
+  var rng = random.new(seed)
+  drawn = random_town(edit rng)
+  built = drawn.build()
+  for from: StreetId, first in built.map.streets {
+    drawn_first = drawn.streets[Int(from)]
+    for (at, corner) in [(first.to, drawn_first.to), (first.from, drawn_first.from)] {
+      if at == first.from and drawn_first.is_one_way { continue }
+      for onto: StreetId, _ in built.map.streets {
+        if not drawn.streets[Int(onto)].leads_away_from(corner) { continue }
+        expect built.banned.has(Turn { from, at, onto })
+          != drawn.may_turn(Int(from), corner, Int(onto))
+      }
+    }
+  }
 }
 
 fn mistake_in(sketch: Sketch) -> Text {
