@@ -1,4 +1,8 @@
+import random
+import ./check
+import ./model { Model, Move, hand_name, random_town }
 import ./plan_file
+import ./planner { make_plan }
 import ./samples { millbrook }
 
 // These steps are only a sample of each kind, and not a whole route.
@@ -43,4 +47,154 @@ test clock {
   59    => "0:00:59"
   3600  => "1:00:00"
   90061 => "25:01:01"
+}
+
+// A driver who has the printed lines, and knows the drawn town but not the plan.
+
+fn time_of(seconds: Int) -> Text {
+  minutes = seconds % 3600 / 60
+  "{seconds / 3600}:{minutes.zero_pad(2)}:{(seconds % 60).zero_pad(2)}"
+}
+
+fn street_words(drawn: Model, now: model.Truck, id: Int, to: Int) -> Text {
+  name = drawn.streets[id].name
+  verb = match now.came_by {
+    none => "Take"
+    some(last) if last == id => "Make a U-turn on"
+    some(last) if name is not none and drawn.streets[last].name == name => "Continue on"
+    some(_) => "Turn onto"
+  }
+
+  if name is some(words) { "{verb} {words} (s{id}) to j{to}." } else { "{verb} s{id} to j{to}." }
+}
+
+// What a driver is told, to make this move.
+fn words_for(drawn: Model, now: model.Truck, move: Move) -> Text {
+  left = move.after.load
+  load_words = "Aboard: {left.trash} trash and {left.recycling} recycling."
+  match move.action {
+    :drive(id) => street_words(drawn, now, id, move.after.at)
+    :collect(id, side) => {
+      curb = hand_name(drawn.is_on_the_right(drawn.sides[side], now.at))
+      "{street_words(drawn, now, id, move.after.at)} COLLECT on your {curb}. {load_words}"
+    }
+    :unload(id) => {
+      var parts = List<Text>()
+      if drawn.sites[id].accepts_trash { parts.push("{now.load.trash} trash") }
+      if drawn.sites[id].accepts_recycling { parts.push("{now.load.recycling} recycling") }
+      if parts.is_empty() { parts.push("nothing") }
+      "UNLOAD {parts.join(" and ")} at d{id}. {load_words}"
+    }
+    :pull_in => "Pull in at the depot, and set out again."
+  }
+}
+
+// The move as a row of a saved plan.
+fn row_for(drawn: Model, truck: Int, now: model.Truck, move: Move) -> Text {
+  junctions = "j{now.at},j{move.after.at}"
+  match move.action {
+    :drive(id) => "t{truck},drive,s{id},{junctions},,,"
+    :collect(id, side) =>
+      "t{truck},collect,s{id},{junctions},{hand_name(drawn.sides[side].is_right)},,"
+    :unload(id) => "t{truck},unload,,,,,d{id},"
+    :pull_in => "t{truck},depot,,,,,,"
+  }
+}
+
+// Drives one truck's part of the directions, in which each line has to describe exactly one legal
+// move. Returns those moves as rows.
+fn follow(drawn: Model, truck: Int, lines: [Text]) -> List<Text> {
+  if lines == ["Truck t{truck} stays at the depot."] { return [] }
+  var now = model.Truck { at: drawn.depot }, seconds = 0, rows = List<Text>()
+  expect lines[1] == "  0:00:00  Leave the depot at j{drawn.depot}."
+  for line in lines[2..lines.size - 1] {
+    moves = drawn.moves(drawn.trucks[truck], now)
+    choices = moves.map(move => "  {time_of(seconds)}  {words_for(drawn, now, move)}")
+    expect choices.filter(choice => choice == line) == [line]
+    move = moves[choices.find(line) else panic("it's one of the choices")]
+    rows.push(row_for(drawn, truck, now, move))
+    seconds += move.seconds
+    now = move.after
+  }
+
+  expect now.at == drawn.depot and now.load == model.Load {}
+  expect lines[lines.size - 1] == "  {time_of(seconds)}  Park at the depot."
+  sides = rows.count(row => row.contains(",collect,")).with_noun("side", "sides")
+  unloads = rows.count(row => row.contains(",unload,")).with_noun("unload", "unloads")
+  expect lines[0] == "Truck t{truck}: {sides} and {unloads} in {time_of(seconds)}"
+  rows
+}
+
+table words_of(reason: Str) -> Str {
+  "no_way_there"      => "no legal route leads to it from the depot"
+  "no_way_back"       => "no legal route leads from it back to the depot"
+  "no_truck"          => "no truck has room for its load, even when empty"
+  "no_trash_site"     => "no site that a truck can reach and leave accepts its trash"
+  "no_recycling_site" => "no site that a truck can reach and leave accepts its recycling"
+  else                => "there's no such reason"
+}
+
+fn expect_directions_to_match(drawn: Model, built: Town, plan: Plan) {
+  parts = directions(built, plan).split_where(line => line.is_empty())
+  expect parts.size == drawn.trucks.size + 1
+  var driven = List<Text>()
+  for truck in 0..drawn.trucks.size { driven.append(follow(drawn, truck, parts[truck])) }
+
+  saved = plan_file.write_plan(built, plan).lines()[1..].map(row => "{row}")
+  expect driven == saved.filter(row => not row.starts_with(",skip,"))
+
+  collected = driven.count(row => row.contains(",collect,"))
+  var summary: List<Text> = [
+    "Collected: {collected} of {drawn.sides.size.with_noun("side", "sides")}.",
+  ]
+  for row in saved {
+    [_, "skip", street, _, _, hand, _, reason] = row.split(',').list() else continue
+    summary.push("Not collected: the {hand} side of {street}, as {words_of(reason)}.")
+  }
+
+  expect parts[drawn.trucks.size] == summary
+}
+
+test "a driver who follows the directions drives the saved plan" (seed: Int) {
+  var rng = random.new(seed)
+  for _ in 0..5 {
+    drawn = random_town(edit rng)
+    built = drawn.build()
+    expect_directions_to_match(drawn, built, make_plan(built))
+  }
+}
+
+// The planner seldom pulls in, and never unloads for nothing, but a plan that's edited by hand may.
+test "the same holds for routes that wander" (seed: Int) {
+  var rng = random.new(seed)
+  for _ in 0..5 {
+    town = random_town(edit rng)
+    var slow = Model { ..town, trucks: [model.Load { trash: 9, recycling: 7 }] }
+    for edit street in slow.streets { street.seconds *= 211 }  // Long enough to show hours.
+
+    // Keep the part of a random walk that ends the last time that the truck is home and empty.
+    var now = model.Truck { at: slow.depot }, rows = List<Text>(), size = 0, collected = 0
+    for _ in 0..60 {
+      move = rng.choice(slow.moves(slow.trucks[0], now)) else break
+      rows.push(row_for(slow, 0, now, move))
+      now = move.after
+      if now.at == slow.depot and now.load == model.Load {} {
+        size = rows.size
+        collected = now.collected
+      }
+    }
+
+    var sides = List<model.Side>()
+    for number, side in slow.sides {
+      if collected & (1 << number) != 0 { sides.push(side) }
+    }
+
+    drawn = Model { ..slow, sides }
+    built = drawn.build()
+    text = "truck,action,street,from,to,side,site,reason\n{rows[..size].join("\n")}"
+    edited = plan_file.read_plan(built, "plan.csv", text).plan
+    expect check.find_problems(built, edited) == []
+    expect_directions_to_match(drawn, built, edited)
+    expect plan_file.write_plan(built, edited).lines() == text.lines()
+  }
 }

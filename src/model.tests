@@ -162,8 +162,16 @@ pub fn Model.may_turn(self, from: Int, at: Int, onto: Int) -> Bool {
 // Whether a truck that leaves `start` by the side's street moves with that side's traffic.
 pub fn Model.passes(self, side: Side, start: Int) -> Bool {
   street = @streets[side.street]
-  is_on_the_right = side.is_right == (start == street.from)
-  if street.is_one_way { start == street.from } else { is_on_the_right == @drives_on_right }
+  if street.is_one_way {
+    start == street.from
+  } else {
+    @is_on_the_right(side, start) == @drives_on_right
+  }
+}
+
+// A curb is on the driver's right, or else the left.
+pub fn Model.is_on_the_right(self, side: Side, start: Int) -> Bool {
+  side.is_right == (start == @streets[side.street].from)
 }
 
 // Everything that a truck with this much room may do next.
