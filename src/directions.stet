@@ -1,6 +1,7 @@
 // Turn-by-turn directions for a plan that keeps the rules.
 import ./plan { Plan, Progress, Step }
-import ./town { Leg, Load, Site, Town, Truck }
+import ./rules
+import ./town { Hand, Leg, Load, Site, Town, Truck }
 
 pub fn directions(town: Town, plan: Plan) -> List<Text> {
   var lines = List<Text>()
@@ -22,34 +23,70 @@ fn route_lines(town: Town, truck: Truck, route: [Step]) -> List<Text> {
   if route.is_empty() { return ["Truck {truck.id} stays at the depot."] }
   sides = route.count(step => step is :collect(_, _)).with_noun("side", "sides")
   unloads = route.count(step => step is :unload(_)).with_noun("unload", "unloads")
-  total = route.sum(step => step.seconds(town))
+  marks = timeline(town, route)
+  total = marks[route.size].seconds
   var lines: List<Text> = [
     "Truck {truck.id}: {sides} and {unloads} in {clock(total)}",
     "  {clock(0)}  Leave the depot at {town.map.junctions[town.depot]}.",
   ]
 
-  var progress = Progress.new(town), elapsed = 0
-  for step in route {
-    before = progress
-    progress.advance(town, step)
-    lines.push("  {clock(elapsed)}  {instruction(town, step, before, progress.load)}")
-    elapsed += step.seconds(town)
+  for at, step in route {
+    words = instruction(town, step, marks[at].progress, marks[at + 1].progress.load)
+    lines.push("  {clock(marks[at].seconds)}  {words}")
   }
 
   lines.push("  {clock(total)}  Park at the depot.")
   lines
 }
 
+// A truck between two steps, and the time since it set out.
+data Mark { seconds: Int, progress: Progress }
+
+spec fn Mark.comes_after(self, town: Town, steps: [Step]) -> Bool {
+  @seconds == rules.time_after(town, steps)
+    and @progress.arrived_by == rules.heading(steps)
+    and @progress.load.trash == rules.aboard(town, steps, :trash)
+    and @progress.load.recycling == rules.aboard(town, steps, :recycling)
+}
+
+// A mark before each step, and one after the last.
+fn timeline(town: Town, route: [Step]) -> List<Mark> {
+  claim result.size == route.size + 1
+  claim every at, mark in result { mark.comes_after(town, route[..at]) }
+
+  var now = Mark { seconds: 0, progress: Progress.new(town) }
+  var marks: List<Mark> = [now]
+  for done, step in route {
+    invariant marks.size == done + 1 and now.comes_after(town, route[..done])
+    invariant every at, mark in marks { mark.comes_after(town, route[..at]) }
+
+    now.seconds += step.seconds(town)
+    now.progress.advance(town, step)
+    marks.push(now)
+  }
+
+  marks
+}
+
 fn instruction(town: Town, step: Step, before: Progress, load_after: Load) -> Text {
   match step {
     :drive(leg) => "{driving(town, before.arrived_by, leg)}."
-    :collect(leg, hand) => {
-      curb = if (hand == :right) == leg.is_forward { "right" } else { "left" }
-      "{driving(town, before.arrived_by, leg)}. COLLECT on your {curb}. {aboard(load_after)}"
-    }
+    :collect(leg, hand) => "{driving(town, before.arrived_by, leg)}. COLLECT on your {curb(leg, hand).name}. {aboard(load_after)}"
     :unload(site) => "UNLOAD {unloaded(town.sites[site], before.load)} at {town.sites[site].id}. {aboard(load_after)}"
     :depot => "Pull in at the depot, and set out again."
   }
+}
+
+// Which of the driver's hands a side is on.
+fn curb(leg: Leg, hand: Hand) -> Hand {
+  if (hand == :right) == leg.is_forward { :right } else { :left }
+}
+
+// No crew is sent across oncoming traffic, or to the other side of a one-way street.
+pub proof fn names_the_right_curb(town: Town, leg: Leg, hand: Hand) {
+  require rules.moves_with_traffic(town, leg, hand)
+  claim curb(leg, hand)
+    == if town.map.streets[leg.street].is_one_way { hand } else { town.drives_on }
 }
 
 fn driving(town: Town, arrived_by: Leg?, leg: Leg) -> Text {

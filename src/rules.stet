@@ -83,6 +83,27 @@ pub spec fn aboard(town: Town, steps: [Step], waste: Waste) -> Int {
   aboard(town, steps[..steps.size - 1], waste) + picked_up(town, last, waste)
 }
 
+// How long it takes
+
+pub spec fn duration(town: Town, step: Step) -> Int {
+  match step {
+    :drive(leg) => driving_time(town, leg)
+    :collect(leg, hand) => {
+      pickup = town.required.get(Side { street: leg.street, hand }) else return 0
+      driving_time(town, leg) + pickup.seconds
+    }
+    :unload(id) => if town.sites.get(Int(id)) is some(site) { site.seconds } else { 0 }
+    :depot => 0
+  }
+}
+
+spec fn driving_time(town: Town, leg: Leg) -> Int {
+  street = town.map.streets.get(Int(leg.street)) else return 0
+  if leg.is_forward { street.seconds } else { street.seconds_back }
+}
+
+pub spec fn time_after(town: Town, steps: [Step]) -> Int { steps.sum(step => duration(town, step)) }
+
 // What it may do next
 
 pub spec fn may_drive(town: Town, before: [Step], leg: Leg) -> Bool {
