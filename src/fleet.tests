@@ -1,3 +1,6 @@
+import random
+import ./best
+import ./model { random_town }
 import ./samples { Sketch, possible_jobs }
 
 test "a truck's share is put in a better order if there is one" {
@@ -7,4 +10,50 @@ test "a truck's share is put in a better order if there is one" {
   [only] = divide(network, edit disposal, built.trucks, possible_jobs(built, network))
     else panic("there's one truck")
   expect only.cost == 30
+}
+
+test "the costs that are balanced are those of the routes that are driven" (seed: Int) {
+  var rng = random.new(seed)
+  for _ in 0..5 {
+    built = random_town(edit rng).build()
+    network = Roads.new(built)
+    var disposal = Disposal.new(built, network)
+    for shift in divide(network, edit disposal, built.trucks, possible_jobs(built, network)) {
+      expect shift.cost == best.cost_of(built, shift.steps(built, network, disposal))
+    }
+  }
+}
+
+// Tries every way to cut the tour into a stretch for each truck. Returns the longest one's cost.
+fn best_cut(roads: Roads, edit disposal: Disposal, trucks: [Truck], tour: [Job]) -> Int {
+  var least = Int.max_value()
+  for size in 0..=tour.size {
+    if trucks.size == 1 and size < tour.size { continue }
+    first = longest_shift(roads, edit disposal, trucks[0].capacity, tour[..size], Int.max_value())
+    rest = if size == tour.size {
+      0
+    } else {
+      best_cut(roads, edit disposal, trucks[1..], tour[size..])
+    }
+
+    least = min(least, max(first.cost, rest))
+  }
+
+  least
+}
+
+// These trucks can carry only 16 different loads, so every stretch gets its cheapest unloads.
+test "equal trucks finish within a fifth of a percent of the best cut of the tour" (seed: Int) {
+  var rng = random.new(seed)
+  trucks = List.filled(rng.between(2, 4), model.Load { trash: 3, recycling: 3 })
+  var drawn = best.workable_town(edit rng, trucks, rng.between(2, 8))
+  scale = if rng.chance(0.5) { 1 } else { 100 }  // The margin only matters on longer routes.
+  for edit street in drawn.streets { street.seconds *= scale }
+
+  built = drawn.build()
+  network = Roads.new(built)
+  var disposal = Disposal.new(built, network)
+  tour = order_jobs(network, possible_jobs(built, network))
+  finish = longest_cost(divide(network, edit disposal, built.trucks, tour))
+  expect finish - finish / 500 <= best_cut(network, edit disposal, built.trucks, tour)
 }

@@ -1,5 +1,6 @@
 // Random towns, and all that a truck may do in one, from the words of SPEC.md and README.md. Only
 // `build` calls the program. Keep it that way, so that a slip in reading a town isn't shared.
+import graph
 import random
 import ./town { Town }
 import ./town_files { TownFiles, read_town }
@@ -219,4 +220,16 @@ pub fn Model.moves(self, room: Load, now: Truck) -> List<Move> {
   }
 
   moves
+}
+
+// Every state that a truck with this much room can get into.
+pub fn Model.states_from(self, room: Load, start: Truck) -> Set<Truck> {
+  graph.reachable([start], now => @moves(room, now).map(move => move.after))
+}
+
+pub fn Model.can_collect(self, side: Side) -> Bool {
+  alone = Model { ..self, sides: [side] }
+  @trucks.any(room => {
+    alone.states_from(room, Truck { at: @depot }).has(Truck { at: @depot, collected: 1 })
+  })
 }

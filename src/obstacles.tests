@@ -1,4 +1,3 @@
-import graph
 import random
 import ./model { Load, Model, Truck, random_town }
 import ./samples { Sketch }
@@ -36,31 +35,19 @@ test "a site at the depot can be used, even if no street leads back to it" {
   expect reasons(no_return) == [[:no_way_back, :no_recycling_site]]
 }
 
-// Every state that a truck with this much room can get into.
-fn states_from(drawn: Model, room: Load, start: Truck) -> Set<Truck> {
-  graph.reachable([start], now => drawn.moves(room, now).map(move => move.after))
-}
-
-fn can_be_collected(drawn: Model, side: model.Side) -> Bool {
-  alone = Model { ..drawn, sides: [side] }
-  drawn.trucks.any(room => {
-    states_from(alone, room, Truck { at: drawn.depot }).has(Truck { at: drawn.depot, collected: 1 })
-  })
-}
-
 test "a side has an obstacle exactly when a search of every route can't collect it" (seed: Int) {
   var rng = random.new(seed)
   for _ in 0..5 {
     drawn = random_town(edit rng)
     expect find_obstacles(drawn.build()).values().map(found => found.is_empty())
-      == drawn.sides.map(side => can_be_collected(drawn, side))
+      == drawn.sides.map(side => drawn.can_collect(side))
   }
 }
 
 // Each reason that's true of the side, in README.md's order.
 fn true_reasons(drawn: Model, side: model.Side) -> List<Reason> {
   bare = Model { ..drawn, sides: [] }
-  reached = states_from(bare, Load {}, Truck { at: drawn.depot })
+  reached = bare.states_from(Load {}, Truck { at: drawn.depot })
   sites = drawn.sites.filter(site => reached.any(now => now.at == site.at and gets_home(bare, now)))
   street = drawn.streets[side.street]
   end = if drawn.passes(side, street.from) { street.to } else { street.from }
@@ -82,7 +69,7 @@ fn true_reasons(drawn: Model, side: model.Side) -> List<Reason> {
 }
 
 fn gets_home(drawn: Model, from: Truck) -> Bool {
-  states_from(drawn, Load {}, from).any(now => now.at == drawn.depot)
+  drawn.states_from(Load {}, from).any(now => now.at == drawn.depot)
 }
 
 test "a side's obstacles are exactly the reasons that are true of it" (seed: Int) {

@@ -1,4 +1,5 @@
 import random
+import ./best
 import ./plan_file
 import ./model { random_town }
 import ./samples { Sketch, millbrook }
@@ -92,4 +93,40 @@ test "the largest times and loads" {
   }
 
   expect shares(sketch) == ["ab bc"]
+}
+
+type Fleet = one_truck | equal_trucks | mixed_trucks
+
+fn draw_trucks(edit rng: random.Rng, kind: Fleet) -> List<model.Load> {
+  usual = model.Load { trash: 6, recycling: 5 }
+  match kind {
+    :one_truck => [usual]
+    :equal_trucks => List.filled(rng.between(2, 3), usual)
+    :mixed_trucks => List.filled_by(rng.between(2, 3), _ => model.Load {
+      trash: rng.below(10),
+      recycling: rng.below(8),
+    })
+  }
+}
+
+// The search promises nothing for any one town, so this measures a fixed sample of them.
+test "small towns finish nearly as early as the best possible plan" {
+  set_time_limit(120s)
+  kind = each(Fleet.all)
+  var rng = random.new(1), lateness = List<Int>()  // In thousandths of the earliest finish.
+  for _ in 0..200 {
+    drawn = best.workable_town(edit rng, draw_trucks(edit rng, kind), 5)
+    built = drawn.build()
+    finish = make_plan(built).routes.map(route => best.cost_of(built, route)).max()
+      else panic("there's a truck")
+    earliest = best.earliest_finish(drawn)
+    expect finish >= earliest
+    lateness.push(if finish == earliest { 0 } else { 1000 * (finish - earliest) / earliest })
+  }
+
+  // When this was written, just over half were the best, the mean was 6 to 9% late, and the worst
+  // took twice as long. The limits leave a little room for ties to fall another way.
+  expect lateness.count(late => late == 0) >= 95
+  expect lateness.sum() / lateness.size < 100
+  expect lateness.all(late => late < 1200)
 }

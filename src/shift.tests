@@ -1,4 +1,5 @@
 import random
+import ./best
 import ./model { random_town }
 import ./samples { Sketch, possible_jobs }
 
@@ -90,4 +91,31 @@ test "a short shift unloads in the cheapest places" (seed: Int) {
     shift = longest_shift(network, edit disposal, capacity, jobs, Int.max_value())
     expect shift.cost == least_cost(network, edit disposal, capacity, jobs, leaving_depot, Load {})
   }
+}
+
+fn every_order(jobs: [Job]) -> List<List<Job>> {
+  if jobs.is_empty() { return [[]] }
+  var orders = List<List<Job>>()
+  for at, first in jobs {
+    var others = copy jobs
+    others.remove(at)
+    for rest in every_order(others) { orders.push([first] + rest) }
+  }
+
+  orders
+}
+
+// So the order of its sides is all that can keep a short route from being the best.
+test "in the right order, a short shift is the best possible route" (seed: Int) {
+  var rng = random.new(seed)
+  drawn = best.workable_town(edit rng, [model.Load { trash: 6, recycling: 5 }], rng.between(1, 4))
+  built = drawn.build()
+  network = Roads.new(built)
+  var disposal = Disposal.new(built, network), costs = List<Int>()
+  for jobs in every_order(possible_jobs(built, network)) {
+    shift = longest_shift(network, edit disposal, built.trucks[0].capacity, jobs, Int.max_value())
+    costs.push(best.cost_of(built, shift.steps(built, network, disposal)))
+  }
+
+  expect costs.min() == best.earliest_finish(drawn)
 }

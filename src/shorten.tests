@@ -37,3 +37,21 @@ test "a shortened tour has the same jobs, and is no longer" (seed: Int) {
     expect travel(network, shortened) <= travel(network, jobs)
   }
 }
+
+// With so few jobs, each is a neighbor of every other, so no swap is overlooked.
+test "no swap of two neighboring stretches shortens a small tour any further" (seed: Int) {
+  var rng = random.new(seed)
+  for _ in 0..5 {
+    built = random_town(edit rng).build()
+    network = Roads.new(built)
+    jobs = shorten(network, rng.sample(possible_jobs(built, network), 8))
+    for a in 0..jobs.size {
+      for b in a + 1..jobs.size {
+        for c in b + 1..=jobs.size {
+          swapped = jobs[..a] + jobs[b..c] + jobs[a..b] + jobs[c..]
+          expect travel(network, swapped) >= travel(network, jobs)
+        }
+      }
+    }
+  }
+}
