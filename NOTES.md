@@ -9,6 +9,10 @@
   out again, as a step of its own. Without that, two sides that can each be collected might fit on
   no one route.
 - **Is there a longest shift?** The spec gives none, so no side is left out for lack of time.
+- **Is it enough to avoid pull-ins and idle trucks only most of the time?** The planner weighs a
+  pull-in between one side and the next, and an idle truck by the cuts of its one tour. In about one
+  small, heavily banned town in a thousand, another way to share the sides would avoid a pull-in,
+  and more rarely it would put an idle truck to use. To rule that out, it would have to try them all.
 
 ## Rules that must always hold
 1. Every required side is collected exactly once, or reported, and never both.
@@ -18,12 +22,14 @@
 4. A truck collects one side at a time, moving with that side's traffic.
 5. Neither compartment ever overflows, a site empties only the wastes that it accepts, and every
    truck comes home empty.
-6. A hand-edited plan passes the check exactly when it keeps these rules.
+6. A hand-edited plan passes the check exactly when it keeps rules 1 to 5.
+7. The directions give the plan's own steps, with the right curb, loads and times.
 
 ## Other rules
 - Each side of a one-way street takes a pass of its own, in the street's direction.
 - A side's load is never split. Both of its wastes have to fit in one empty truck.
 - A required side with no load still needs its pass, but needs no site.
+- A site at the depot can always be used, even if no route comes back there.
 - Sites never fill up or close, and trucks don't hold each other up.
 - If several reasons keep a side from being collected, the planner gives the first in README.md's
   list. The check accepts any that's true.

@@ -51,18 +51,31 @@ short, but not the shortest possible. A town of 16,000 sides takes about 3 secon
 ## What's proved
 [src/rules.stet](src/rules.stet) states these rules, for the town and the plan as they were read:
 - Every required side is collected once or reported once, and not both.
+- A side is reported only for a reason that's true. So none is left out if any truck could collect
+  it by any legal route.
 - Every route runs unbroken from depot to depot, and never goes the wrong way or makes a banned
   turn, even across an unload.
 - A side is collected only if it's required, and only while moving with its traffic.
 - No compartment overflows, and all that's picked up reaches a site that accepts it.
 
-The checker is proved to pass a plan exactly when it keeps those rules and its `skip` rows are
-accepted. The planner's search isn't proved. Its plan is checked on every run, and it's proved that
-a plan is only saved or turned into directions if it keeps those rules.
+The checker is proved to pass a plan exactly when it keeps those rules. It's also proved that:
+- A plan is only saved or turned into directions if it keeps them.
+- The banned turns are exactly those that were read from banned_turns.csv and those that
+  `dead_ends` stands for. With `dead_ends`, a truck makes no U-turn where another street leads away,
+  unless it pulls in at the depot.
+- The times, loads and curbs that are worked out for the directions are the plan's. Putting them
+  into words is only tested.
 
-**Only tested:**
-- Whether a reported side really can't be collected, and why. This is compared with a search of
-  every possible route, on random towns.
-- That the planner always finds a plan, and that its routes are short and even.
-- Reading the files, including the bans that `dead_ends` stands for, and writing the plan, the
-  directions and the checker's messages. A separate script replays the saved plan of a large town.
+**Checked on every run:** the planner's search isn't proved. Its plan goes through the checker, and
+the program stops if that finds a problem.
+
+**Only tested,** mostly on random towns, against a [model](src/model.tests) that shares no code with
+the program:
+- That the planner always finds a plan, and gives the first true reason for a side that it reports.
+- Reading the files and writing the plan. A separate script also replays a large town's saved plan.
+- The words of the directions. A simulated driver follows them line by line, on either side of the
+  road, and has to drive exactly the saved plan. The checker's messages are tested by examples.
+- That routes are short and even. Equal trucks finish within 0.2% of the best way to cut the tour,
+  on towns of up to 8 sides. On 600 towns of 5 sides, the last truck is home as early as possible in
+  about half, and under 10% later on average, but the worst takes twice as long. A pull-in at the
+  depot counts as an hour there. On the large town, the longest route is within 5% of the mean.

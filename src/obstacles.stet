@@ -2,7 +2,7 @@
 import ./plan { Reason }
 import ./reach { legs_with_a_way }
 import ./rules
-import ./town { JunctionId, Leg, Pickup, Side, Town, Waste }
+import ./town { JunctionId, Leg, Pickup, Side, Town }
 
 // Returns every reason that's true of each required side. If a side has none, some truck can
 // collect it, whatever else that truck does.
