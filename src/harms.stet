@@ -122,12 +122,12 @@ pub proof fn never_leaves_out_a_collectable_side(
   claim every skip in plan.skips { skip.side != side }
 
   capacity = town.trucks[truck].capacity
-  starts_legally(town, capacity, route, at + 1)
   has_way_out(town, capacity, route[..at + 1])
   has_way_home(town, capacity, route, at + 1)
   has_site(town, capacity, route, at, :trash)
   has_site(town, capacity, route, at, :recycling)
-  prove rules.passes(town, leg, side)
+
+  // The route is evidence against each reason, so the plan has none to give.
   prove every reason: Reason { not rules.is_true_of(town, side, reason) }
   prove rules.times_skipped(plan.skips, side) == 0
 }
@@ -159,7 +159,6 @@ proof fn has_way_home(town: Town, capacity: Load, route: [Step], size: Int) {
   decreases route.size - size
   claim if heading(route[..size]) is some(leg) { rules.has_way(town, :home, leg) }
 
-  starts_legally(town, capacity, route, size)
   has_way_out(town, capacity, route[..size])
   if heading(route[..size]) is some(leg) {
     if size == route.size {

@@ -38,7 +38,6 @@ fn reasons_against(town: Town, access: Access, side: Side, pickup: Pickup) -> Li
   claim every reason: Reason { result.has(reason) == rules.is_true_of(town, side, reason) }
 
   leg = town.leg_along(side)
-  prove rules.passes(town, leg, side)
   Reason.all.filter(reason => match reason {
     :no_way_there => not access.out.has(leg)
     :no_way_back => not access.home.has(leg)

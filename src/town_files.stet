@@ -158,7 +158,6 @@ fn avoidable_u_turns(map: StreetMap) -> List<Turn> {
 
   var exits = SideTable<JunctionId, Int>.filled(map.junctions, 0)
   for number, street in map.streets {
-    invariant exits.items.size == map.junctions.size
     invariant every at: JunctionId {
       if Int(at) < map.junctions.size { exits[at] == exit_count(map.streets[..number], at) }
     }
@@ -174,8 +173,6 @@ fn avoidable_u_turns(map: StreetMap) -> List<Turn> {
     }
 
     if street.is_one_way { continue }
-    proof counts_other_exits(map.streets, Int(id), street.from)
-    proof counts_other_exits(map.streets, Int(id), street.to)
     for at in [street.from, street.to] {
       if exits[at] > 1 { turns.push(Turn { from: id, at, onto: id }) }
     }
@@ -186,15 +183,6 @@ fn avoidable_u_turns(map: StreetMap) -> List<Turn> {
 
 spec fn exit_count(streets: [Street], at: JunctionId) -> Int {
   streets.count(street => rules.leads_away(street, at))
-}
-
-proof fn counts_other_exits(streets: [Street], own: Int, at: JunctionId) {
-  require 0 <= own < streets.size, rules.leads_away(streets[own], at)
-  claim (exit_count(streets, at) > 1)
-    == any other in 0..streets.size { other != own and rules.leads_away(streets[other], at) }
-
-  prove exit_count(streets, at)
-    == exit_count(streets[..own], at) + 1 + exit_count(streets[own + 1..], at)
 }
 
 fn read_sides(text: Str, named: NamedMap) -> Map<Side, Pickup> {
