@@ -148,3 +148,19 @@ test "a reader that goes away ends the tool with 141" with scenarios {
     expect process.wait_for_exit(1m) == 141
   })
 }
+
+test "ditto marks in a column of notes don't hide a banned turn" with scenarios {
+  with_town(() => {
+    write_file(
+      "town/banned_turns.csv",
+      """
+        from_street,at,onto_street,note
+        ab,B,ab,school zone
+        bc,C,bc,"
+        ab,B,bc,"
+        """,
+    )
+    expect run_command("check town plan.csv")
+      == refusal("banned_turns.csv, line 3: a quote runs on over what looks like another row")
+  })
+}
