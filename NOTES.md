@@ -39,6 +39,9 @@
 - A time, a load or a capacity is from 0 to 4,294,967,295.
 - Ids are compared exactly, apart from spaces around them. Unknown columns are ignored, and so are
   a plan's cells that their row's action doesn't need.
+- A row may run over several lines, inside quotes. It's refused if its cells then hold enough commas
+  for another row, since two stray quotes, such as ditto marks, would hide the rows between them.
+  The header has to be on one line.
 - A plan's row that names something unknown, or junctions that its street doesn't join, is input
   that can't be read. Only the first such mistake is reported.
 - `--out` replaces its file whole or not at all, and refuses to replace one of the town's files.

@@ -25,6 +25,10 @@ pub fn each_row<T: csv.Csv + Owned>(
 ) {
   options = csv.RecordOptions { allow_missing: optional, trim_cells: true, unescape_formulas: true }
   var reader = csv.named_reader(text, ',') catch e { fail malformed(file, e) }
+  if spans_lines(reader.names) {
+    fail Mistake { file, line: reader.line, message: "a quote runs on past the end of the header" }
+  }
+
   for column in csv.column_names<T>() {
     if not optional.has(column) and not reader.names.any(name => name.trim() == column) {
       fail Mistake { file, line: none, message: "there's no column named {column}" }
@@ -33,6 +37,7 @@ pub fn each_row<T: csv.Csv + Owned>(
 
   while reader.next() catch e { fail malformed(file, e) } {
     if reader.row.all(cell => cell.is_blank()) { continue }
+    refuse_hidden_rows(file, reader.line, reader.row)
     row = reader.decode<T>(options) catch e {
       hint = if e.hint.is_empty() { "" } else { " ({e.hint})" }
       fail Mistake { file, line: reader.line, message: "{e.column}: {e.message}{hint}" }
@@ -43,6 +48,16 @@ pub fn each_row<T: csv.Csv + Owned>(
     }
   }
 }
+
+// Two stray quotes, such as ditto marks, make one cell of all the lines between them. A note may
+// have several lines too, but a row that's lost this way leaves all of its commas in the cells.
+fn refuse_hidden_rows(file: Str, line: Int, cells: [Text]) {
+  if spans_lines(cells) and cells.sum(cell => cell.count(",")) >= cells.size - 1 {
+    fail Mistake { file, line, message: "a quote runs on over what looks like another row" }
+  }
+}
+
+fn spans_lines(cells: [Text]) -> Bool { cells.any(cell => cell.has('\n')) }
 
 fn malformed(file: Str, error: csv.ParseError) -> Mistake {
   Mistake { file, line: error.line, message: "{error.kind.message()}" }

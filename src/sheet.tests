@@ -25,7 +25,8 @@ test "whatever quotes are in its notes, a sheet is read in full or refused" (see
   }
 }
 
-test "a note or its heading may have several lines" {
-  expect stock_lines("item,count,\"more\nnotes\"\npen,1,\"red,\nor blue\"\nink,2,")
-    == ["3:pen=1", "5:ink=2"]
+test "a note may have several lines, but the header may not" {
+  expect stock_lines("item,count,notes\npen,1,\"red,\nor blue\"\nink,2,") == ["2:pen=1", "4:ink=2"]
+  expect stock_lines("a,item,count,\"\n\",pen,1,")
+    == ["stock.csv, line 1: a quote runs on past the end of the header"]
 }
