@@ -65,3 +65,10 @@ test mistake_in {
   Sketch { sites: "s,A,yes,no; s,B,no,yes" }     => "sites.csv, line 3: site s is listed twice"
   Sketch { trucks: "T,1,1; T,2,2" }              => "trucks.csv, line 3: truck T is listed twice"
 }
+
+test "a space that's hard to see doesn't make another id" {
+  expect mistake_in(Sketch { streets: "ab,A,B,yes,1; bc,B\u{a0},C,no,1; ca,C,A,no,1" })
+    == "streets.csv, line 3: from: can't begin or end with a hidden space"
+  expect mistake_in(Sketch { trucks: "'  =1,1,1" })
+    == "trucks.csv, line 2: id: can't begin or end with a hidden space"
+}
