@@ -1,4 +1,7 @@
+import random
+import ./planner { make_plan }
 import ./samples { Sketch }
+import ./town_files { TownFiles, read_town }
 
 const header = "truck,action,street,from,to,side,site,reason\n"
 
@@ -44,4 +47,41 @@ test mistake_in {
   "T,collect,ab,A,B,,," => "side: can't be blank when the action is collect"
   ",skip,ab,,,left,,"   => "reason: can't be blank when the action is skip"
   "T,fly,ab,A,B,,,"     => "action: must be one of the allowed values (drive, collect, unload, depot, skip)"
+}
+
+const spaces: List<Text> = [" ", "\t", "\u{a0}", "\u{2009}", "\u{200b}", "\u{3000}", "\u{feff}"]
+const marks: List<Text> = ["'", "=", "-", "@", ",", ";", `"`, "/", "0", "1", "é", "TRUE"]
+
+fn quoted(cell: Str) -> Text { "\"{cell.replace(`"`, `""`)}\"" }
+
+test "an id that's accepted has no space around it, and reads back from a plan" (seed: Int) {
+  var rng = random.new(seed)
+  pieces = spaces + marks
+  for _ in 0..20 {
+    parts = List.filled_by(rng.between(1, 4), _ => "{pieces[rng.below(pieces.size)]}")
+    var ids: List<Text> = ["ab", "B", "dump", "T"]
+    ids[rng.below(ids.size)] = quoted(parts.join(""))
+    built = read_town(TownFiles {
+      ..Sketch {}.files(),
+      streets: "id,from,to,one_way,seconds\n{ids[0]},A,{ids[1]},no,1",
+      sides: "street,side,trash,recycling\n{ids[0]},left,1,1\n{ids[0]},right,99,99",
+      sites: "id,junction,accepts_trash,accepts_recycling\n{ids[2]},{ids[1]},yes,yes",
+      trucks: "id,trash,recycling\n{ids[3]},1,1",
+    }) catch _ {
+      expect parts.any(part => spaces.has(part))
+      continue
+    }
+
+    for id in [
+      built.map.streets[0].id,
+      built.map.junctions[1],
+      built.sites[0].id,
+      built.trucks[0].id,
+    ] {
+      expect not spaces.any(space => id.starts_with(space) or id.ends_with(space))
+    }
+
+    planned = make_plan(built)
+    expect read_plan(built, "plan.csv", write_plan(built, planned)).plan == planned
+  }
 }
