@@ -37,8 +37,9 @@
 - The planner aims for an early finish, so it uses every truck that helps. Others stay at the depot.
 - A street can't start and end at the same junction. Split a loop in two.
 - A time, a load or a capacity is from 0 to 4,294,967,295.
-- Ids are compared exactly, apart from spaces around them. Unknown columns are ignored, and so are
-  a plan's cells that their row's action doesn't need.
+- Ids are compared exactly, apart from plain spaces around them. One that begins or ends with
+  another kind, such as a no-break space, is refused.
+- Unknown columns are ignored, and so are a plan's cells that their row's action doesn't need.
 - A row may run over several lines, inside quotes. It's refused if its cells then hold enough commas
   for another row, since two stray quotes, such as ditto marks, would hide the rows between them.
   The header has to be on one line.

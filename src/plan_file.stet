@@ -1,19 +1,19 @@
 // A plan as a CSV file, with a row for each step and for each side that's left out.
 import csv
 import ./plan { Plan, Reason, Skip, Step }
-import ./sheet { BadRow, Ids, Name }
+import ./sheet { BadRow, Id, Ids }
 import ./town { Hand, Leg, Side, SiteId, StreetId, Town }
 
 type Action = drive | collect | unload | depot | skip
 
 data Row {
-  truck: Name? = none,
+  truck: Id? = none,
   action: Action,
-  street: Name? = none,
-  from: Name? = none,
-  to: Name? = none,
+  street: Id? = none,
+  from: Id? = none,
+  to: Id? = none,
   side: Hand? = none,
-  site: Name? = none,
+  site: Id? = none,
   reason: Reason? = none,
 }
 

@@ -10,10 +10,21 @@ pub fn Mistake.describe(self) -> Text {
 // What's wrong with one row. `each_row` adds the file and the line.
 pub data BadRow { message: Text }
 
-// An id or a name. These are printed as they are, so they can't hold control characters.
+// Names are printed as they are, so they can't hold control characters.
 pub type Name = Text
   where not it.is_blank(), "can't be blank",
     not it.chars.any(c => c.is_unsafe_to_print()), "can't hold a control character"
+
+// Plain spaces around a cell are dropped. Any other would make two ids that look the same.
+pub type Id = Name where not has_space_at_an_end(it), "can't begin or end with a hidden space"
+
+fn has_space_at_an_end(text: Str) -> Bool {
+  chars = text.char_list()
+  not chars.is_empty() and (is_any_space(chars[0]) or is_any_space(chars[chars.size - 1]))
+}
+
+// Unicode doesn't count its two zero-width spaces as white space.
+fn is_any_space(c: Char) -> Bool { c.is_space() or c is '\u{200b}' | '\u{feff}' }
 
 // Passes each row to `handle`, with its line number. The header may leave out the columns in
 // `optional`.

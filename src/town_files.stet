@@ -1,7 +1,7 @@
 // Reads a town from the CSV files in its folder.
 import csv
 import ./rules
-import ./sheet { BadRow, Ids, Mistake, Name }
+import ./sheet { BadRow, Id, Ids, Mistake, Name }
 import ./town {
   Hand, JunctionId, Load, Pickup, Side, Site, Street, StreetId, StreetMap, Town, Truck, Turn,
   UTurns,
@@ -21,30 +21,24 @@ pub data TownFiles {
   trucks: Text,
 }
 
-data TownRow { depot: Name, drives_on: Hand, u_turns: UTurns }
+data TownRow { depot: Id, drives_on: Hand, u_turns: UTurns }
 
 data StreetRow {
-  id: Name,
+  id: Id,
   name: Name?,
-  from: Name,
-  to: Name,
+  from: Id,
+  to: Id,
   one_way: Bool,
   seconds: u32,
   seconds_back: u32?,
 }
 
-data TurnRow { from_street: Name, at: Name, onto_street: Name }
-data SideRow { street: Name, side: Hand, trash: u32, recycling: u32, seconds: u32? }
+data TurnRow { from_street: Id, at: Id, onto_street: Id }
+data SideRow { street: Id, side: Hand, trash: u32, recycling: u32, seconds: u32? }
 
-data SiteRow {
-  id: Name,
-  junction: Name,
-  accepts_trash: Bool,
-  accepts_recycling: Bool,
-  seconds: u32?,
-}
+data SiteRow { id: Id, junction: Id, accepts_trash: Bool, accepts_recycling: Bool, seconds: u32? }
 
-data TruckRow { id: Name, trash: u32, recycling: u32 }
+data TruckRow { id: Id, trash: u32, recycling: u32 }
 
 TownRow is csv.Csv
 StreetRow is csv.Csv
