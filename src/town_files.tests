@@ -72,3 +72,11 @@ test "a space that's hard to see doesn't make another id" {
   expect mistake_in(Sketch { trucks: "'  =1,1,1" })
     == "trucks.csv, line 2: id: can't begin or end with a hidden space"
 }
+
+test "times under the heading Seconds aren't dropped" {
+  sides = "street,side,trash,recycling,Seconds\nab,left,1,1,500"
+  expect read_town(TownFiles { ..Sketch {}.files(), sides }) fails Mistake {
+    message: "the column Seconds has to be named seconds",
+    ..,
+  }
+}
