@@ -38,16 +38,18 @@ fn millbrook_file(name: Str) -> Text {
   bytes.utf8_lossy()
 }
 
-pub fn millbrook() -> Town {
-  read_town(TownFiles {
+pub fn millbrook_sheets() -> TownFiles {
+  TownFiles {
     town: millbrook_file("town.csv"),
     streets: millbrook_file("streets.csv"),
     banned_turns: millbrook_file("banned_turns.csv"),
     sides: millbrook_file("sides.csv"),
     sites: millbrook_file("sites.csv"),
     trucks: millbrook_file("trucks.csv"),
-  })
+  }
 }
+
+pub fn millbrook() -> Town { read_town(millbrook_sheets()) }
 
 pub fn possible_jobs(town: Town, roads: Roads) -> List<Job> {
   find_obstacles(town).filter_map((side, reasons) => {

@@ -80,3 +80,36 @@ test "times under the heading Seconds aren't dropped" {
     ..,
   }
 }
+
+// Every heading of the example, so this covers a new optional column once the example has it.
+test "no other case or punctuation in a heading changes a town unnoticed" {
+  files = samples.millbrook_sheets()
+  var texts = [
+    files.town,
+    files.streets,
+    files.banned_turns,
+    files.sides,
+    files.sites,
+    files.trucks,
+  ]
+  edit text = texts[each(0..6)]
+  (header, some(rows)) = text.cut('\n') else panic("each file has rows")
+  var headings = header.split(',').map(heading => "{heading}")
+  edit heading = headings[each(0..headings.size)]
+  heading = each(
+    heading.upper_ascii(),
+    heading.replace("_", " "),
+    heading.replace("_", ""),
+    "[{heading}]",
+    "{heading}\u{a0}",
+  )
+  text = "{headings.join(",")}\n{rows}"
+
+  [town, streets, banned_turns, sides, sites, trucks] = texts
+  changed = read_town(TownFiles { town, streets, banned_turns, sides, sites, trucks }) catch e {
+    expect e.message.contains("column")
+    return
+  }
+
+  expect changed == millbrook()
+}
