@@ -39,7 +39,8 @@
 - A time, a load or a capacity is from 0 to 4,294,967,295.
 - Ids are compared exactly, apart from plain spaces around them. One that begins or ends with
   another kind, such as a no-break space, is refused.
-- Unknown columns are ignored, and so are a plan's cells that their row's action doesn't need.
+- Unknown columns are ignored, and so are a plan's cells that their row's action doesn't need. But
+  a heading is refused if only its case or punctuation keeps it from being a column that's missing.
 - A row may run over several lines, inside quotes. It's refused if its cells then hold enough commas
   for another row, since two stray quotes, such as ditto marks, would hide the rows between them.
   The header has to be on one line.

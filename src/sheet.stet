@@ -1,5 +1,6 @@
 // Reads the CSV files that a planner keeps, and says where a mistake in one is.
 import csv
+import unicode
 
 pub data Mistake { file: Text, line: Int?, message: Text }
 
@@ -36,16 +37,7 @@ pub fn each_row<T: csv.Csv + Owned>(
 ) {
   options = csv.RecordOptions { allow_missing: optional, trim_cells: true, unescape_formulas: true }
   var reader = csv.named_reader(text, ',') catch e { fail malformed(file, e) }
-  if spans_lines(reader.names) {
-    fail Mistake { file, line: reader.line, message: "a quote runs on past the end of the header" }
-  }
-
-  for column in csv.column_names<T>() {
-    if not optional.has(column) and not reader.names.any(name => name.trim() == column) {
-      fail Mistake { file, line: none, message: "there's no column named {column}" }
-    }
-  }
-
+  check_header(file, reader, csv.column_names<T>(), optional)
   while reader.next() catch e { fail malformed(file, e) } {
     if reader.row.all(cell => cell.is_blank()) { continue }
     refuse_hidden_rows(file, reader.line, reader.row)
@@ -58,6 +50,34 @@ pub fn each_row<T: csv.Csv + Owned>(
       fail Mistake { file, line: reader.line, message: e.message }
     }
   }
+}
+
+fn check_header(file: Str, reader: csv.Reader, columns: [Text], optional: [Str]) {
+  if spans_lines(reader.names) {
+    fail Mistake { file, line: reader.line, message: "a quote runs on past the end of the header" }
+  }
+
+  for column in columns {
+    if reader.names.any(name => name.trim() == column) { continue }
+
+    // Otherwise an optional column would be ignored as unknown, and nobody would notice.
+    if reader.names.first_where(name => bare(name) == bare(column)) is some(name) {
+      fail Mistake {
+        file,
+        line: none,
+        message: "the column {name.trim()} has to be named {column}",
+      }
+    }
+
+    if not optional.has(column) {
+      fail Mistake { file, line: none, message: "there's no column named {column}" }
+    }
+  }
+}
+
+// A heading without its case, spaces or punctuation.
+fn bare(heading: Str) -> List<Char> {
+  heading.lower_ascii().char_list().filter(c => unicode.is_letter(c) or c.is_digit())
 }
 
 // Two stray quotes, such as ditto marks, make one cell of all the lines between them. A note may
