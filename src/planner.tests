@@ -67,6 +67,23 @@ test "trucks of different sizes still share the work evenly" {
   expect shares(Sketch { ..star, sides, trucks: "T,9,0; U,0,9" }) == ["e s", "n w"]
 }
 
+// A star with a dead end for each load. Returns the most sides that any one truck collects.
+fn largest_share(loads: [Text], trucks: [Text]) -> Int {
+  sketch = Sketch {
+    ..star,
+    streets: List.filled_by(loads.size, id => "s{id},A,J{id},no,10").join("; "),
+    sides: List.filled_by(loads.size, id => "s{id},right,{loads[id]}").join("; "),
+    trucks: List.filled_by(trucks.size, id => "T{id},{trucks[id]}").join("; "),
+  }
+
+  shares(sketch).map(share => share.words().count()).max() else panic("there's a truck")
+}
+
+test "sides that need one kind of truck aren't all left to the last of that kind" {
+  loads: List<Text> = ["1,1", "1,1", "9,1", "9,1", "9,1", "1,9", "1,9", "1,9"]
+  expect largest_share(loads, ["9,1", "9,1", "1,9", "1,9"]) == 2
+}
+
 test "sides that meet only at the depot, where turns are banned, are all collected" {
   banned_turns = "n,A,e; e,A,n"
   sketch = Sketch {
