@@ -84,6 +84,29 @@ test "sides that need one kind of truck aren't all left to the last of that kind
   expect largest_share(loads, ["9,1", "9,1", "1,9", "1,9"]) == 2
 }
 
+// Each side takes the same time here, so the best possible share is known for a town of any size.
+test "two kinds of truck share a star's sides as evenly as they can" (seed: Int) {
+  var rng = random.new(seed)
+  kinds = List.filled_by(2, _ => model.Load { trash: rng.below(4), recycling: rng.below(4) })
+  counts = List.filled_by(2, _ => rng.between(1, 4))
+  var trucks = List.filled(counts[0], kinds[0]) + List.filled(counts[1], kinds[1])
+  rng.shuffle(edit trucks)
+  loads = List
+    .filled_by(40, _ => model.Load { trash: rng.below(4), recycling: rng.below(4) })
+    .filter(load => kinds.any(kind => load.fits_in(kind)))
+
+  // The whole fleet has to take every side, and each kind those that the other can't.
+  var least = loads.size.ceil_div(trucks.size)
+  for kind in 0..2 {
+    own_count = loads.count(load => not load.fits_in(kinds[1 - kind]))
+    least = max(least, own_count.ceil_div(counts[kind]))
+  }
+
+  expect largest_share(loads.map(cells_of), trucks.map(cells_of)) == least
+}
+
+fn cells_of(load: model.Load) -> Text { "{load.trash},{load.recycling}" }
+
 test "sides that meet only at the depot, where turns are banned, are all collected" {
   banned_turns = "n,A,e; e,A,n"
   sketch = Sketch {
