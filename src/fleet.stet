@@ -5,17 +5,49 @@ import ./shift { Shift, longest_shift }
 import ./tour { Job, order_jobs }
 import ./town { Truck }
 
+// Which jobs a truck takes out of turn, before the rest of the tour.
+type Priority =
+  | last_chance     // Those that fit no later truck. This breaks up the tour the least.
+  | fewest_chances  // Those that fit the fewest, so they don't pile up for the last of one kind.
+
+// A job that no truck has taken yet, and how many of the trucks that are still to choose it fits.
+data Waiting { job: Job, chances: Int }
+
 // Returns a shift for each truck. Every job has to fit in some truck.
 pub fn divide(roads: Roads, edit disposal: Disposal, trucks: [Truck], tour: [Job]) -> List<Shift> {
+  usual = divide_by(roads, edit disposal, trucks, tour, :last_chance)
+
+  // If trucks differ only in size, a job that fits one fits every later one, so priorities agree.
+  if differ_only_in_size(trucks) { return usual }
+  other = divide_by(roads, edit disposal, trucks, tour, :fewest_chances)
+  if longest_cost(other) < longest_cost(usual) { other } else { usual }
+}
+
+fn differ_only_in_size(trucks: [Truck]) -> Bool {
+  trucks.all(a => trucks.all(b => a.capacity.fits_in(b.capacity) or b.capacity.fits_in(a.capacity)))
+}
+
+fn divide_by(
+  roads: Roads,
+  edit disposal: Disposal,
+  trucks: [Truck],
+  tour: [Job],
+  priority: Priority,
+) -> List<Shift> {
   order = pickiest_first(trucks, tour)
-  var best = divide_within(roads, edit disposal, trucks, order, tour, Int.max_value())
+  waiting = tour.map(job => {
+    Waiting { job, chances: trucks.count(truck => job.load.fits_in(truck.capacity)) }
+  })
+
+  var best = divide_within(roads, edit disposal, trucks, order, waiting, priority, Int.max_value())
     else panic("with no time limit, a truck takes every job that fits")
 
   // Search for the tightest limit that leaves no job over, to within a fifth of a percent.
   var too_tight = -1, enough = longest_cost(best)
   while enough - too_tight > 1 + enough / 500 {
     limit = too_tight + (enough - too_tight) / 2
-    if divide_within(roads, edit disposal, trucks, order, tour, limit) is some(shifts) {
+    if divide_within(roads, edit disposal, trucks, order, waiting, priority, limit)
+        is some(shifts) {
       enough = longest_cost(shifts)
       best = shifts
     } else {
@@ -50,20 +82,26 @@ fn divide_within(
   edit disposal: Disposal,
   trucks: [Truck],
   order: [Int],
-  tour: [Job],
+  tour: [Waiting],
+  priority: Priority,
   max_cost: Int,
 ) -> List<Shift>? {
   var shifts = trucks.map(_ => Shift {}), remaining = copy tour
-  for turn, number in order {
+  for number in order {
     capacity = trucks[number].capacity
-    later = order[turn + 1..]
+    var offered = remaining.filter(waiting => waiting.job.load.fits_in(capacity))
+    match priority {
+      :last_chance => offered.sort_by(waiting => waiting.chances > 1)
+      :fewest_chances => offered.sort_by(waiting => waiting.chances)
+    }
 
-    // A job that no later truck can take goes first, so that it isn't stranded.
-    var offered = remaining.filter(job => job.load.fits_in(capacity))
-    offered.sort_by(job => later.any(other => job.load.fits_in(trucks[other].capacity)))
-    shifts[number] = longest_shift(roads, edit disposal, capacity, offered, max_cost)
+    jobs = offered.map(waiting => waiting.job)
+    shifts[number] = longest_shift(roads, edit disposal, capacity, jobs, max_cost)
     taken = Set.of(shifts[number].jobs.map(job => job.side))
-    remaining.retain(job => not taken.has(job.side))
+    remaining.retain(waiting => not taken.has(waiting.job.side))
+    for edit waiting in remaining {
+      if waiting.job.load.fits_in(capacity) { waiting.chances -= 1 }
+    }
   }
 
   if remaining.is_empty() { shifts } else { none }

@@ -67,11 +67,12 @@ test "trucks of different sizes still share the work evenly" {
   expect shares(Sketch { ..star, sides, trucks: "T,9,0; U,0,9" }) == ["e s", "n w"]
 }
 
-// A star with a dead end for each load. Returns the most sides that any one truck collects.
+// A star with a dead end for each load, and a spare one so that there's always a depot. Returns the
+// most sides that any one truck collects.
 fn largest_share(loads: [Text], trucks: [Text]) -> Int {
   sketch = Sketch {
     ..star,
-    streets: List.filled_by(loads.size, id => "s{id},A,J{id},no,10").join("; "),
+    streets: List.filled_by(loads.size + 1, id => "s{id},A,J{id},no,10").join("; "),
     sides: List.filled_by(loads.size, id => "s{id},right,{loads[id]}").join("; "),
     trucks: List.filled_by(trucks.size, id => "T{id},{trucks[id]}").join("; "),
   }
