@@ -14,7 +14,7 @@ STREETS = [
     if max(far) < WIDTH
 ]
 SIDES = [f"{street},{side},75,25" for street, _, _ in STREETS for side in ["left", "right"]]
-TRASH, RECYCLING = "yes,no", "no,yes"
+TRASH, RECYCLING, BOTH = "yes,no", "no,yes", "yes,yes"
 
 
 def write(name, *rows):
@@ -47,3 +47,7 @@ write("sides", "street,side,trash,recycling", *SIDES)
 write("trucks", "id,trash,recycling", *(f"T{n},8000,4000" for n in range(8)))
 
 expect_steady_growth(TRASH, [RECYCLING, RECYCLING])
+expect_steady_growth(RECYCLING, [TRASH, TRASH])
+expect_steady_growth(TRASH, [TRASH, RECYCLING])
+expect_steady_growth(BOTH, [RECYCLING, RECYCLING])
+expect_steady_growth(BOTH, [BOTH, BOTH])
