@@ -37,12 +37,19 @@ fn Bay.can_empty(self, emptying: Emptying) -> Bool {
 // The cost includes the time spent unloading at each of the bays.
 data Way { cost: Int, bays: List<Size> }
 
-pub type Disposal { bays: List<Bay>, known_ways: Map<(Node, Node, Emptying), Way?> = Map() }
+pub type Disposal {
+  bays: List<Bay>,
+  trash_only: List<Size>,  // The numbers of the bays that accept just one waste.
+  recycling_only: List<Size>,
+  known_ways: Map<(Node, Node, Emptying), Way?> = Map(),
+}
 
 pub fn Disposal.new(town: Town, roads: Roads) -> Disposal {
-  var bays = List<Bay>()
+  var bays = List<Bay>(), trash_only = List<Size>(), recycling_only = List<Size>()
   for id: SiteId, site in town.sites {
     for node in roads.arrivals_at(town, site.junction) {
+      if site.accepts_trash and not site.accepts_recycling { trash_only.push(bays.size) }
+      if site.accepts_recycling and not site.accepts_trash { recycling_only.push(bays.size) }
       bays.push(Bay {
         id,
         site,
@@ -53,7 +60,7 @@ pub fn Disposal.new(town: Town, roads: Roads) -> Disposal {
     }
   }
 
-  Disposal { bays }
+  Disposal { bays, trash_only, recycling_only }
 }
 
 // Returns none if no site will take what has to be emptied.
@@ -87,12 +94,11 @@ fn Disposal.cheapest_way(self, roads: Roads, from: Node, to: Node, emptying: Emp
     if bay.can_empty(emptying) {
       best = Way { cost, bays: [number] }
     } else if emptying == :both and (bay.can_empty(:trash) or bay.can_empty(:recycling)) {
-      rest: Emptying = if bay.can_empty(:trash) { :recycling } else { :trash }
-      for next_number, next in @bays {
+      partners = if bay.can_empty(:trash) { @recycling_only[..] } else { @trash_only[..] }
+      for next_number in partners {
+        next = @bays[next_number]
         total = arrival + next.cost_from(bay.node) + next.cost_to(to)
-        if next.can_empty(rest) and not next.can_empty(:both) and beats(total, best) {
-          best = Way { cost: total, bays: [number, next_number] }
-        }
+        if beats(total, best) { best = Way { cost: total, bays: [number, next_number] } }
       }
     }
   }
