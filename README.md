@@ -54,7 +54,8 @@ short, but not the shortest possible. A town of 16,000 sides takes about 3 secon
 - A side is reported only for a reason that's true. So none is left out if any truck could collect
   it by any legal route.
 - Every route runs unbroken from depot to depot, and never goes the wrong way or makes a banned
-  turn, even across an unload.
+  turn, even across an unload. The one way round a ban is at the depot, where a truck may pull in
+  and set out again by any street.
 - A side is collected only if it's required, and only while moving with its traffic.
 - No compartment overflows, and all that's picked up reaches a site that accepts it.
 

@@ -49,6 +49,30 @@ pub proof fn never_jumps_or_makes_a_banned_turn(
   unloading_moves_nothing(town, route, first + 1, next)
 }
 
+// Pulling in is the only way round a ban, and only at the depot. It never moves a truck.
+pub proof fn only_the_depot_gets_round_a_ban(
+  town: Town,
+  capacity: Load,
+  route: [Step],
+  first: Int,
+  from: Leg,
+  next: Int,
+  onto: Leg,
+) {
+  require is_legal_route(town, capacity, route), 0 <= first < next < route.size
+  require drives(route[first], from), drives(route[next], onto)
+  require every at in first + 1..next { route[at] is :unload(_) | :depot }
+  claim ends(town, from) is some((_, corner))
+    and ends(town, onto) is some((start, _))
+    and start == corner
+    and if town.banned.has(Turn { from: from.street, at: corner, onto: onto.street }) {
+      corner == town.depot and any at in first + 1..next { route[at] is :depot }
+    }
+
+  starts_legally(town, capacity, route, next + 1)
+  stopping_moves_nothing(town, capacity, route, first + 1, next)
+}
+
 // In a town that allows U-turns only at dead ends, no truck turns round where it had a choice.
 pub proof fn never_turns_round_needlessly(
   town: Town,
@@ -206,6 +230,16 @@ proof fn unloading_moves_nothing(town: Town, steps: [Step], from: Int, to: Int) 
   claim heading(steps[..to]) == heading(steps[..from])
 
   if from < to { unloading_moves_nothing(town, steps, from, to - 1) }
+}
+
+proof fn stopping_moves_nothing(town: Town, capacity: Load, steps: [Step], from: Int, to: Int) {
+  require 0 <= from <= to <= steps.size, is_legal_so_far(town, capacity, steps[..to])
+  require every at in from..to { steps[at] is :unload(_) | :depot }
+  claim position(town, steps[..to]) == position(town, steps[..from])
+  claim heading(steps[..to]) == heading(steps[..from])
+    or (position(town, steps[..to]) == town.depot and any at in from..to { steps[at] is :depot })
+
+  if from < to { stopping_moves_nothing(town, capacity, steps, from, to - 1) }
 }
 
 proof fn stays_within_capacity(town: Town, capacity: Load, steps: [Step], waste: Waste) {
