@@ -103,10 +103,21 @@ test "a plan that can't be saved exits with 3" with scenarios {
   })
 }
 
+const sheets: List<Text> = ["town", "streets", "banned_turns", "sides", "sites", "trucks"]
+
 test "plan won't overwrite the town's own files" with scenarios {
+  name = each(sheets)
   with_town(() => {
-    expect run_command("plan town -o ./town/sides.csv")
-      == refusal("--out would overwrite the town's sides.csv")
+    expect run_command("plan town -o ./town/{name}.csv")
+      == refusal("--out would overwrite the town's {name}.csv")
+  })
+}
+
+test "a town's file that can't be read isn't taken as empty" with scenarios {
+  name = each(sheets)
+  with_town(() => {
+    write_file("town/{name}.csv", [0xff])
+    expect run_command("plan town") == refusal("\"town/{name}.csv\": it isn't UTF-8 text")
   })
 }
 

@@ -39,5 +39,8 @@ expect_text out 'neither collects nor skips the left side of ab'
 expect_exit 2 "$PROGRAM" check town missing
 expect_text err 'no such file or folder'
 
+expect_exit 3 sh -c '"$PROGRAM" plan town >&-'
+expect_text err 'the output is incomplete'
+
 expect_exit 0 "$PROGRAM" --help
 expect_text out usage
