@@ -11,7 +11,7 @@ Build it with `stet build -o tmp/router`, and try it on the example town:
     tmp/router show examples/millbrook tmp/plan.csv         # check a plan, and print its directions
 
 The exit code is 0 for a sound plan, even one that reports sides, 1 for a plan that breaks a rule,
-2 for input that can't be read, and 3 for output that can't be written.
+2 for input that can't be read, and 3 for output that can't be written. A closed pipe gives 141.
 
 ## The town
 A town is a folder of six CSV files, as in [examples/millbrook](examples/millbrook). Columns in
@@ -46,7 +46,7 @@ or without one.
 It makes one short tour of all the sides, and cuts that into stretches so that the last truck is
 home early. For each stretch it chooses when to unload, where, and which compartments. Routes are
 short, but not the shortest possible. A town of 16,000 sides takes about 3 seconds, and one of
-85,000 about a minute.
+85,000 about a minute. Each site adds about 5 MB of memory at the smaller size.
 
 ## What's proved
 [src/rules.stet](src/rules.stet) states these rules, for the town and the plan as they were read:
@@ -80,3 +80,4 @@ the program:
   on towns of up to 8 sides. On 600 towns of 5 sides, the last truck is home as early as possible in
   about half, and under 10% later on average, but the worst takes twice as long. A pull-in at the
   depot counts as an hour there. On the large town, the longest route is within 5% of the mean.
+  Where every side takes the same time to fetch, two kinds of truck share them as evenly as they can.
