@@ -9,6 +9,7 @@ import ./town_files { TownFiles, read_town }
 // of two-way streets, with the depot at A and a site for both wastes at C.
 pub data Sketch {
   town: Text = "A,right,anywhere",
+  week: Text? = none,  // The cells for shift_seconds and days.
   streets: Text = "ab,A,B,no,10; bc,B,C,no,10; ca,C,A,no,10",
   banned_turns: Text = "",
   sides: Text = "",
@@ -20,7 +21,10 @@ fn sheet_of(header: Str, rows: Str) -> Text { "{header}\n{rows.replace("; ", "\n
 
 pub fn Sketch.files(self) -> TownFiles {
   TownFiles {
-    town: sheet_of("depot,drives_on,u_turns", @town),
+    town: match @week {
+      some(week) => sheet_of("depot,drives_on,u_turns,shift_seconds,days", "{@town},{week}")
+      none => sheet_of("depot,drives_on,u_turns", @town)
+    },
     streets: sheet_of("id,from,to,one_way,seconds", @streets),
     banned_turns: sheet_of("from_street,at,onto_street", @banned_turns),
     sides: sheet_of("street,side,trash,recycling", @sides),

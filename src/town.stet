@@ -72,6 +72,12 @@ pub fn Site.accepts(self, waste: Waste) -> Bool {
 
 pub data Truck { id: Text, capacity: Load }
 
+// A day's number, a count of days or a shift's seconds.
+pub type Positive = Int where 1 <= it <= 4_294_967_295
+
+// No route may be longer than the shift. Work that doesn't fit the days goes on into further ones.
+pub data Week { shift_seconds: Positive, days: Positive }
+
 pub data StreetMap { junctions: List<Text> = [], streets: List<Street> = [] }
 
 pub data Town {
@@ -82,6 +88,7 @@ pub data Town {
   trucks: List<Truck>,
   depot: JunctionId,
   drives_on: Hand,
+  week: Week?,  // Without one, each truck has one route, of any length.
 }
 
 pub fn Town.start_of(self, leg: Leg) -> JunctionId {

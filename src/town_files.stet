@@ -3,8 +3,8 @@ import csv
 import ./rules
 import ./sheet { BadRow, Id, Ids, Mistake, Name }
 import ./town {
-  Hand, JunctionId, Load, Pickup, Side, Site, Street, StreetId, StreetMap, Town, Truck, Turn,
-  UTurns,
+  Hand, JunctionId, Load, Pickup, Positive, Side, Site, Street, StreetId, StreetMap, Town, Truck,
+  Turn, UTurns, Week,
 }
 
 pub const names: List<Text> = [
@@ -21,7 +21,13 @@ pub data TownFiles {
   trucks: Text,
 }
 
-data TownRow { depot: Id, drives_on: Hand, u_turns: UTurns }
+data TownRow {
+  depot: Id,
+  drives_on: Hand,
+  u_turns: UTurns,
+  shift_seconds: Positive?,
+  days: Positive?,
+}
 
 data StreetRow {
   id: Id,
@@ -75,6 +81,7 @@ pub fn read_town(files: TownFiles) -> Town {
     trucks: read_trucks(files.trucks),
     depot,
     drives_on: settings.drives_on,
+    week: settings.week(),
   }
 }
 
@@ -116,13 +123,19 @@ fn NamedMap.junction_named(edit self, name: Str) -> JunctionId {
 
 fn read_settings(text: Str, named: NamedMap) -> (JunctionId, TownRow) {
   var settings: (JunctionId, TownRow)? = none
-  sheet.each_row<TownRow>("town.csv", text, [], (row, _) => {
+  sheet.each_row<TownRow>("town.csv", text, ["shift_seconds", "days"], (row, _) => {
     if settings is not none { fail BadRow { message: "there can be only one depot" } }
+    if (row.shift_seconds is none) != (row.days is none) {
+      fail BadRow { message: "give both shift_seconds and days, or neither" }
+    }
+
     settings = (named.junction_ids.find(row.depot), row)
   })
 
   settings else fail Mistake { file: "town.csv", line: none, message: "there's no depot" }
 }
+
+fn TownRow.week(self) -> Week? { Week { shift_seconds: try @shift_seconds, days: try @days } }
 
 fn read_banned_turns(text: Str, named: NamedMap) -> Set<Turn> {
   var banned = Set<Turn>()

@@ -66,6 +66,24 @@ test mistake_in {
   Sketch { trucks: "T,1,1; T,2,2" }              => "trucks.csv, line 3: truck T is listed twice"
 }
 
+test "a week has a shift and a number of days, or neither" {
+  expect Sketch {}.build().week is none and Sketch { week: "," }.build().week is none
+  expect Sketch { week: "1,4294967295" }.build().week == Week { shift_seconds: 1, days: 4294967295 }
+  expect Sketch { week: "4294967295,1" }.build().week == Week { shift_seconds: 4294967295, days: 1 }
+
+  by_itself = "town.csv, line 2: give both shift_seconds and days, or neither"
+  expect mistake_in(Sketch { week: each("60,", ",5") }) == by_itself
+  town = "depot,drives_on,u_turns,{each("days", "shift_seconds")}\nA,right,anywhere,5"
+  expect read_town(TownFiles { ..Sketch {}.files(), town }) fails Mistake { line: some(2), .. }
+}
+
+test "a shift and a number of days are from 1 to 4,294,967,295" {
+  number = each("0", "-1", "4294967296")
+  range = "must be 1 to 4294967295"
+  expect mistake_in(Sketch { week: "{number},5" }) == "town.csv, line 2: shift_seconds: {range}"
+  expect mistake_in(Sketch { week: "60,{number}" }) == "town.csv, line 2: days: {range}"
+}
+
 test "a space that's hard to see doesn't make another id" {
   expect mistake_in(Sketch { streets: "ab,A,B,yes,1; bc,B\u{a0},C,no,1; ca,C,A,no,1" })
     == "streets.csv, line 3: from: can't begin or end with a hidden space"
