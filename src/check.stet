@@ -1,6 +1,6 @@
 // Finds every place where a plan breaks a rule.
 import ./obstacles { find_obstacles }
-import ./plan { Plan, Progress, Reason, Skip, Step }
+import ./plan { Plan, Progress, Reason, Route, Skip, Step }
 import ./rules
 import ./town { JunctionId, Leg, Load, Side, Town, Waste }
 
@@ -17,23 +17,22 @@ pub type Fault =
   | missed(Side)
   | repeated(Side, times: Int)
 
-pub type Place = step(truck: Int, at: Int) | route_end(truck: Int) | skip(at: Int) | whole_plan
+pub type Place = step(route: Int, at: Int) | route_end(route: Int) | skip(at: Int) | whole_plan
 
 pub data Problem { place: Place, fault: Fault }
 
 pub fn find_problems(town: Town, plan: Plan) -> List<Problem> {
-  require plan.routes.size == town.trucks.size
+  require plan.is_timetable_for(town)
   claim result.is_empty() == rules.keeps_every_rule(town, plan)
 
   fleet_problems(town, plan) + skip_problems(town, plan.skips) + coverage_problems(town, plan)
 }
 
 fn fleet_problems(town: Town, plan: Plan) -> List<Problem> {
-  require plan.routes.size == town.trucks.size
   claim result.is_empty() == rules.has_legal_routes(town, plan)
 
   var problems = List<Problem>()
-  for truck, route in plan.routes { problems.append(route_problems(town, truck, route)) }
+  for number, route in plan.routes { problems.append(route_problems(town, number, route)) }
 
   problems
 }
@@ -49,22 +48,22 @@ spec fn follows(town: Town, progress: Progress, steps: [Step]) -> Bool {
     }
 }
 
-fn route_problems(town: Town, truck: Int, route: [Step]) -> List<Problem> {
-  claim result.is_empty() == rules.is_legal_route(town, town.trucks[truck].capacity, route)
+fn route_problems(town: Town, number: Int, route: Route) -> List<Problem> {
+  claim result.is_empty() == rules.may_run(town, route)
 
-  capacity = town.trucks[truck].capacity
+  capacity = town.trucks[route.truck].capacity
   var problems = List<Problem>(), progress = Progress.new(town)
-  for at, step in route {
-    invariant follows(town, progress, route[..at])
-    invariant problems.is_empty() == rules.is_legal_so_far(town, capacity, route[..at])
+  for at, step in route.steps {
+    invariant follows(town, progress, route.steps[..at])
+    invariant problems.is_empty() == rules.is_legal_so_far(town, capacity, route.steps[..at])
     invariant if problems.is_empty() { progress.load.fits_in(capacity) }
 
     faults = step_faults(town, capacity, progress, step)
-    problems.append(faults.map(fault => Problem { place: :step(truck, at), fault }))
+    problems.append(faults.map(fault => Problem { place: :step(number, at), fault }))
     progress.advance(town, step)
   }
 
-  problems + end_faults(town, progress).map(fault => Problem { place: :route_end(truck), fault })
+  problems + end_faults(town, progress).map(fault => Problem { place: :route_end(number), fault })
 }
 
 fn step_faults(town: Town, capacity: Load, before: Progress, step: Step) -> List<Fault> {
@@ -156,12 +155,12 @@ fn count_mentions(plan: Plan) -> Tally {
   claim every side: Side { result.of(side) == rules.times_listed(plan, side) }
 
   var mentions = Tally {}
-  for truck, route in plan.routes {
+  for number, route in plan.routes {
     invariant every side: Side {
-      mentions.of(side) == rules.times_collected_by(plan.routes[..truck], side)
+      mentions.of(side) == rules.times_collected_by(plan.routes[..number], side)
     }
 
-    mentions.add_route(route)
+    mentions.add_route(route.steps)
   }
 
   for at, skip in plan.skips {

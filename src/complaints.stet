@@ -6,14 +6,18 @@ import ./town { Town }
 pub fn describe(town: Town, file: PlanFile, problem: Problem) -> Text {
   fault = describe_fault(town, problem.fault)
   match problem.place {
-    :step(truck, at) => "line {file.step_lines[truck][at]}: truck {town.trucks[truck].id} {fault}"
-    :route_end(truck) => {
-      line = file.step_lines[truck].last() else panic("an idle truck breaks no rule")
-      "line {line}: truck {town.trucks[truck].id} {fault}"
+    :step(route, at) => "line {file.step_lines[route][at]}: {truck_on(town, file, route)} {fault}"
+    :route_end(route) => {
+      line = file.step_lines[route].last() else panic("a route that was read has a step")
+      "line {line}: {truck_on(town, file, route)} {fault}"
     }
     :skip(at) => "line {file.skip_lines[at]}: the plan {fault}"
     :whole_plan => "the plan {fault}"
   }
+}
+
+fn truck_on(town: Town, file: PlanFile, route: Int) -> Text {
+  "truck {town.trucks[file.plan.routes[route].truck].id}"
 }
 
 fn describe_fault(town: Town, fault: Fault) -> Text {

@@ -5,8 +5,12 @@ import ./town { Hand, Leg, Load, Site, Town, Truck }
 
 pub fn directions(town: Town, plan: Plan) -> List<Text> {
   var lines = List<Text>()
-  for truck, route in plan.routes {
-    lines.append(route_lines(town, town.trucks[truck], route))
+  for number, truck in town.trucks {
+    match plan.routes.first_where(route => route.truck == number) {
+      some(route) => lines.append(route_lines(town, truck, route.steps))
+      none => lines.push("Truck {truck.id} stays at the depot.")
+    }
+
     lines.push("")
   }
 
@@ -20,7 +24,6 @@ pub fn directions(town: Town, plan: Plan) -> List<Text> {
 }
 
 fn route_lines(town: Town, truck: Truck, route: [Step]) -> List<Text> {
-  if route.is_empty() { return ["Truck {truck.id} stays at the depot."] }
   sides = route.count(step => step is :collect(_, _)).with_noun("side", "sides")
   unloads = route.count(step => step is :unload(_)).with_noun("unload", "unloads")
   marks = timeline(town, route)

@@ -1,6 +1,6 @@
 // A plan: what each truck does, and which sides are left out. One that was edited by hand may
 // break any of the rules.
-import ./town { Hand, JunctionId, Leg, Load, Side, SiteId, Town }
+import ./town { Hand, JunctionId, Leg, Load, Positive, Side, SiteId, Town }
 
 pub type Step =
   | drive(Leg)
@@ -43,8 +43,22 @@ pub table Reason    | explanation: Str {
 
 pub data Skip { side: Side, reason: Reason }
 
-// There's a route for each of the town's trucks, in their order. An idle truck's has no steps.
-pub data Plan { routes: List<List<Step>>, skips: List<Skip> }
+// What one truck does on one day. `truck` is its position among the town's trucks.
+pub data Route { day: Positive = 1, truck: Int, steps: List<Step> }
+
+// The routes go by day, and then by truck. An idle truck has none.
+pub data Plan { routes: List<Route>, skips: List<Skip> }
+
+// Reading and planning both give such a plan, whatever else may be wrong with it.
+pub fn Plan.is_timetable_for(self, town: Town) -> Bool {
+  @routes.all(route => 0 <= route.truck < town.trucks.size)
+    and (town.week is not none or @routes.all(route => route.day == 1))
+    and every at in 1..@routes.size { @routes[at - 1].comes_before(@routes[at]) }
+}
+
+fn Route.comes_before(self, other: Route) -> Bool {
+  @day < other.day or (@day == other.day and @truck < other.truck)
+}
 
 // A truck, partway along its route.
 pub data Progress { at: JunctionId, arrived_by: Leg? = none, load: Load = Load {} }

@@ -1,8 +1,8 @@
 // A plan as a CSV file, with a row for each step and for each side that's left out.
 import csv
-import ./plan { Plan, Reason, Skip, Step }
+import ./plan { Plan, Reason, Route, Skip, Step }
 import ./sheet { BadRow, Id, Ids }
-import ./town { Hand, Leg, Side, SiteId, StreetId, Town }
+import ./town { Hand, Leg, Positive, Side, SiteId, StreetId, Town }
 
 type Action = drive | collect | unload | depot | skip
 
@@ -22,9 +22,9 @@ Row is csv.Csv
 pub fn write_plan(town: Town, plan: Plan) -> Text {
   var out = csv.Writer.for_people(',', line_ending: :lf)
   out.write_header<Row>()
-  for truck, route in plan.routes {
-    for step in route {
-      add_row(edit out, step_row(town, town.trucks[truck].id, step))
+  for route in plan.routes {
+    for step in route.steps {
+      add_row(edit out, step_row(town, town.trucks[route.truck].id, step))
     }
   }
 
@@ -65,12 +65,8 @@ pub data PlanFile { plan: Plan, step_lines: List<List<Int>>, skip_lines: List<In
 // Fails if a row makes no sense in this town. Whether the plan keeps the rules is left to check.
 pub fn read_plan(town: Town, name: Str, text: Str) -> PlanFile {
   ids = TownIds.new(town)
-  var file = PlanFile {
-    plan: Plan { routes: town.trucks.map(_ => List<Step>()), skips: [] },
-    step_lines: town.trucks.map(_ => List<Int>()),
-    skip_lines: [],
-  }
-
+  var file = PlanFile { plan: Plan { routes: [], skips: [] }, step_lines: [], skip_lines: [] }
+  var steps = Map<(Positive, Int), List<(Step, Int)>>()  // With their lines, by day and truck.
   sheet.each_row<Row>(name, text, [], (row, line) => {
     step: Step = match row.action {
       :drive => :drive(read_leg(town, ids, row))
@@ -85,9 +81,14 @@ pub fn read_plan(town: Town, name: Str, text: Str) -> PlanFile {
     }
 
     truck = ids.trucks.find(row.truck else fail row.lacks("truck"))
-    file.plan.routes[truck].push(step)
-    file.step_lines[truck].push(line)
+    steps.get_or_insert((1, truck), []).push((step, line))
   })
+
+  for entry in steps.entry_list().sorted_by(entry => entry.key) {
+    (day, truck) = entry.key
+    file.plan.routes.push(Route { day, truck, steps: entry.value.map(((step, _)) => step) })
+    file.step_lines.push(entry.value.map(((_, line)) => line))
+  }
 
   file
 }

@@ -18,7 +18,7 @@ test "every kind of row is written as it was read" {
     """
   file = read_plan(triangle, "plan.csv", text)
   expect write_plan(triangle, file.plan) == text
-  expect file.step_lines == [[2, 3, 4], [], [5, 6]] and file.skip_lines == [7]
+  expect file.step_lines == [[2, 3, 4], [5, 6]] and file.skip_lines == [7]
 }
 
 test "ids that a spreadsheet would run or split are protected, and read back" {
@@ -27,7 +27,7 @@ test "ids that a spreadsheet would run or split are protected, and read back" {
     Step.drive(Leg { street: StreetId.at(odd.map.streets, at), is_forward: true })
   })
 
-  original = Plan { routes: [steps], skips: [] }
+  original = Plan { routes: [Route { truck: 0, steps }], skips: [] }
   text = write_plan(odd, original)
   expect text.contains(`"'@T","drive","'=1+1","A","C, north"`)
   expect read_plan(odd, "plan.csv", text).plan == original

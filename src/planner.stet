@@ -3,7 +3,7 @@ import ./check
 import ./disposal { Disposal }
 import ./fleet
 import ./obstacles { find_obstacles }
-import ./plan { Plan, Skip }
+import ./plan { Plan, Route, Skip }
 import ./roads { Roads }
 import ./rules
 import ./tour { Job, order_jobs }
@@ -31,5 +31,11 @@ fn propose(town: Town) -> Plan {
 
   var disposal = Disposal.new(town, roads)
   shifts = fleet.divide(roads, edit disposal, town.trucks, order_jobs(roads, jobs))
-  Plan { routes: shifts.map(shift => shift.steps(town, roads, disposal)), skips }
+  var routes = List<Route>()
+  for truck, shift in shifts {
+    if shift.jobs.is_empty() { continue }
+    routes.push(Route { truck, steps: shift.steps(town, roads, disposal) })
+  }
+
+  Plan { routes, skips }
 }

@@ -37,8 +37,11 @@ test "the example town has two sides that can't be collected" {
 // For each truck, the streets that it collects on, sorted.
 fn shares(sketch: Sketch) -> List<Text> {
   built = sketch.build()
-  make_plan(built).routes.map(route => {
-    route
+  routes = make_plan(built).routes
+  List.filled_by(built.trucks.size, truck => {
+    routes
+      .filter(route => route.truck == truck)
+      .flat_map(route => route.steps)
       .filter_map(step => step.side())
       .map(side => "{built.map.streets[side.street].id}")
       .sorted()
@@ -122,7 +125,7 @@ test "sides that meet only at the depot, where turns are banned, are all collect
 
 test "a town with no trucks, or with nothing to collect" {
   expect make_plan(Sketch { ..star, trucks: "" }.build()).skips.size == 4
-  expect make_plan(Sketch {}.build()) == Plan { routes: [[]], skips: [] }
+  expect make_plan(Sketch {}.build()) == Plan { routes: [], skips: [] }
 }
 
 test "the largest times and loads" {
@@ -158,7 +161,7 @@ test "small towns finish nearly as early as the best possible plan" {
   for _ in 0..200 {
     drawn = best.workable_town(edit rng, draw_trucks(edit rng, kind), 5)
     built = drawn.build()
-    finish = make_plan(built).routes.map(route => best.cost_of(built, route)).max()
+    finish = make_plan(built).routes.map(route => best.cost_of(built, route.steps)).max()
       else panic("there's a truck")
     earliest = best.earliest_finish(drawn)
     expect finish >= earliest

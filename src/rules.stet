@@ -1,6 +1,6 @@
 // The rules of NOTES.md, for the prover. They read only the fields of a town and a plan, and call
 // none of the code that they judge. Keep it that way, or one slip could change both.
-import ./plan { Plan, Reason, Skip, Step }
+import ./plan { Plan, Reason, Route, Skip, Step }
 import ./town {
   Bearing, Hand, JunctionId, Leg, Load, Side, Street, StreetMap, Town, Turn, UTurns, Waste,
 }
@@ -153,9 +153,21 @@ pub spec fn is_legal_route(town: Town, capacity: Load, route: [Step]) -> Bool {
     and aboard(town, route, :recycling) == 0
 }
 
+pub spec fn may_run(town: Town, route: Route) -> Bool {
+  truck = town.trucks.get(route.truck) else return false
+  is_legal_route(town, truck.capacity, route.steps)
+}
+
 pub spec fn has_legal_routes(town: Town, plan: Plan) -> Bool {
-  plan.routes.size == town.trucks.size and every truck in 0..plan.routes.size {
-    is_legal_route(town, town.trucks[truck].capacity, plan.routes[truck])
+  every route in plan.routes { may_run(town, route) }
+}
+
+// A town without a shift has only day 1.
+pub spec fn has_one_route_a_day(town: Town, routes: [Route]) -> Bool {
+  every later in 0..routes.size {
+    (town.week is not none or routes[later].day == 1) and every at in 0..later {
+      routes[at].truck != routes[later].truck or routes[at].day != routes[later].day
+    }
   }
 }
 
@@ -165,8 +177,8 @@ pub spec fn times_collected(route: [Step], side: Side) -> Int {
   )
 }
 
-pub spec fn times_collected_by(routes: [List<Step>], side: Side) -> Int {
-  routes.sum(route => times_collected(route, side))
+pub spec fn times_collected_by(routes: [Route], side: Side) -> Int {
+  routes.sum(route => times_collected(route.steps, side))
 }
 
 pub spec fn times_skipped(skips: [Skip], side: Side) -> Int {
@@ -270,6 +282,7 @@ pub spec fn gives_true_reasons(town: Town, skips: [Skip]) -> Bool {
 
 pub spec fn keeps_every_rule(town: Town, plan: Plan) -> Bool {
   has_legal_routes(town, plan)
+    and has_one_route_a_day(town, plan.routes)
     and lists_each_side_once(town, plan)
     and gives_true_reasons(town, plan.skips)
 }
