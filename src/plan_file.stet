@@ -7,6 +7,7 @@ import ./town { Hand, Leg, Positive, Side, SiteId, StreetId, Town }
 type Action = drive | collect | unload | depot | skip
 
 data Row {
+  day: Text? = none,  // It's read as a number only for a step, since a skip's is ignored.
   truck: Id? = none,
   action: Action,
   street: Id? = none,
@@ -21,10 +22,13 @@ Row is csv.Csv
 
 pub fn write_plan(town: Town, plan: Plan) -> Text {
   var out = csv.Writer.for_people(',', line_ending: :lf)
-  out.write_header<Row>()
+  columns = csv.column_names<Row>().filter(name => name != "day" or town.week is not none)
+  out.write_row(columns)
+  out.use_header(columns)
   for route in plan.routes {
+    day: Text? = if town.week is none { none } else { "{route.day}" }
     for step in route.steps {
-      add_row(edit out, step_row(town, town.trucks[route.truck].id, step))
+      add_row(edit out, Row { ..step_row(town, town.trucks[route.truck].id, step), day })
     }
   }
 
@@ -67,7 +71,7 @@ pub fn read_plan(town: Town, name: Str, text: Str) -> PlanFile {
   ids = TownIds.new(town)
   var file = PlanFile { plan: Plan { routes: [], skips: [] }, step_lines: [], skip_lines: [] }
   var steps = Map<(Positive, Int), List<(Step, Int)>>()  // With their lines, by day and truck.
-  sheet.each_row<Row>(name, text, [], (row, line) => {
+  sheet.each_row<Row>(name, text, ["day"], (row, line) => {
     step: Step = match row.action {
       :drive => :drive(read_leg(town, ids, row))
       :collect => :collect(read_leg(town, ids, row), row.side else fail row.lacks("side"))
@@ -81,7 +85,7 @@ pub fn read_plan(town: Town, name: Str, text: Str) -> PlanFile {
     }
 
     truck = ids.trucks.find(row.truck else fail row.lacks("truck"))
-    steps.get_or_insert((1, truck), []).push((step, line))
+    steps.get_or_insert((read_day(town, row), truck), []).push((step, line))
   })
 
   for entry in steps.entry_list().sorted_by(entry => entry.key) {
@@ -111,6 +115,18 @@ fn TownIds.new(town: Town) -> TownIds {
 fn Row.lacks(self, column: Str) -> BadRow {
   BadRow { message: "{column}: can't be blank when the action is {@action.name}" }
 }
+
+fn read_day(town: Town, row: Row) -> Positive {
+  cell = row.day else return 1
+  day = parse_day(cell) else fail BadRow { message: "day: must be 1 to 4294967295" }
+  if town.week is none and day != 1 {
+    fail BadRow { message: "day: must be 1, since the town has no shift" }
+  }
+
+  day
+}
+
+fn parse_day(cell: Str) -> Positive? { Positive.of(try cell.to_int()) }
 
 fn read_leg(town: Town, ids: TownIds, row: Row) -> Leg {
   id = ids.streets.find(row.street else fail row.lacks("street"))

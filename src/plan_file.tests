@@ -49,6 +49,55 @@ test mistake_in {
   "T,fly,ab,A,B,,,"     => "action: must be one of the allowed values (drive, collect, unload, depot, skip)"
 }
 
+test "rows of different days and trucks may be interleaved, and are saved in order" {
+  triangle = Sketch { week: "60,2", trucks: "T,1,1; U,1,1" }.build()
+  text = """
+    day,{header}4294967295,T,depot,,,,,,
+    1,U,drive,ab,A,B,,,
+    someday,,skip,ca,,,left,,no_truck
+    ,T,drive,ca,A,C,,,
+    10,T,depot,,,,,,
+    ,U,drive,ab,B,A,,,
+    9,U,depot,,,,,,
+    """
+  file = read_plan(triangle, "plan.csv", text)
+  expect file.step_lines == [[5], [3, 7], [8], [6], [2]] and file.skip_lines == [4]
+  expect write_plan(triangle, file.plan) == """
+    day,{header}1,T,drive,ca,A,C,,,
+    1,U,drive,ab,A,B,,,
+    1,U,drive,ab,B,A,,,
+    9,U,depot,,,,,,
+    10,T,depot,,,,,,
+    4294967295,T,depot,,,,,,
+    ,,skip,ca,,,left,,no_truck
+
+    """
+}
+
+test "a plan with no column of days is all on day 1" {
+  file = read_plan(Sketch { week: "60,2" }.build(), "plan.csv", "{header}T,depot,,,,,,")
+  expect file.plan.routes == [Route { day: 1, truck: 0, steps: [:depot] }]
+}
+
+fn day_in(week: Str, cell: Str) -> Text {
+  text = "day,{header}{cell},T,depot,,,,,,"
+  file = read_plan(Sketch { week }.build(), "plan.csv", text) catch e { return e.message }
+  "{file.plan.routes[0].day}"
+}
+
+test day_in {
+  "60,2", " 3 "        => "3"
+  "60,2", " "          => "1"
+  "60,2", "0"          => "day: must be 1 to 4294967295"
+  "60,2", "-1"         => "day: must be 1 to 4294967295"
+  "60,2", "4294967296" => "day: must be 1 to 4294967295"
+  "60,2", "1.5"        => "day: must be 1 to 4294967295"
+  "60,2", "Monday"     => "day: must be 1 to 4294967295"
+  ",", ""              => "1"
+  ",", "1"             => "1"
+  ",", "2"             => "day: must be 1, since the town has no shift"
+}
+
 const spaces: List<Text> = [" ", "\t", "\u{a0}", "\u{2009}", "\u{200b}", "\u{3000}", "\u{feff}"]
 const marks: List<Text> = ["'", "=", "-", "@", ",", ";", `"`, "/", "0", "1", "é", "TRUE"]
 
