@@ -1,17 +1,12 @@
 // Turn-by-turn directions for a plan that keeps the rules.
-import ./plan { Plan, Progress, Step }
+import ./plan { Plan, Progress, Route, Step }
 import ./rules
-import ./town { Hand, Leg, Load, Site, Town, Truck }
+import ./town { Hand, Leg, Load, Site, StreetId, Town, Week }
 
 pub fn directions(town: Town, plan: Plan) -> List<Text> {
-  var lines = List<Text>()
-  for number, truck in town.trucks {
-    match plan.routes.first_where(route => route.truck == number) {
-      some(route) => lines.append(route_lines(town, truck, route.steps))
-      none => lines.push("Truck {truck.id} stays at the depot.")
-    }
-
-    lines.push("")
+  var lines = match town.week {
+    some(week) => lines_by_day(town, plan.routes) + week_summary(town, week, plan.routes)
+    none => lines_by_truck(town, plan.routes)
   }
 
   collected = (town.required.size - plan.skips.size).with_commas()
@@ -23,13 +18,77 @@ pub fn directions(town: Town, plan: Plan) -> List<Text> {
   lines
 }
 
-fn route_lines(town: Town, truck: Truck, route: [Step]) -> List<Text> {
-  sides = route.count(step => step is :collect(_, _)).with_noun("side", "sides")
+fn lines_by_truck(town: Town, routes: [Route]) -> List<Text> {
+  var lines = List<Text>()
+  for number, truck in town.trucks {
+    match routes.first_where(route => route.truck == number) {
+      some(route) => lines.append(route_lines(town, "Truck {truck.id}", route.steps))
+      none => lines.push("Truck {truck.id} stays at the depot.")
+    }
+
+    lines.push("")
+  }
+
+  lines
+}
+
+fn lines_by_day(town: Town, routes: [Route]) -> List<Text> {
+  var lines = List<Text>()
+  for route in routes {
+    title = "Day {route.day}, truck {town.trucks[route.truck].id}"
+    lines.append(route_lines(town, title, route.steps))
+    lines.push("")
+  }
+
+  lines
+}
+
+fn week_summary(town: Town, week: Week, routes: [Route]) -> List<Text> {
+  var lines = routes.chunks_by(route => route.day).map(same_day => day_line(town, same_day))
+  needed = Set.of(routes.map(route => route.truck)).size.with_commas()
+  lines.push("Needed: {needed} of {town.trucks.size.with_noun("truck", "trucks")}.")
+  lines.append(split_lines(town, routes))
+  if routes.last() is some(last) and last.day > week.days {
+    lines.push("Over: the work runs to day {last.day}, and the week ends on day {week.days}.")
+  }
+
+  lines
+}
+
+fn day_line(town: Town, routes: [Route]) -> Text {
+  count = routes.size.with_noun("route", "routes")
+  sides = routes.sum(route => side_count(route.steps)).with_noun("side", "sides")
+  seconds = routes.sum(route => timeline(town, route.steps)[route.steps.size].seconds)
+  "Day {routes[0].day}: {count} and {sides} in {clock(seconds)}"
+}
+
+fn split_lines(town: Town, routes: [Route]) -> List<Text> {
+  var days = SideTable<StreetId, List<Int>>.filled(town.map.streets, [])
+  for route in routes {
+    for side in route.steps.filter_map(step => step.side()) {
+      days[side.street].push_unique(route.day)
+    }
+  }
+
+  var lines = List<Text>()
+  for id: StreetId, street in town.map.streets {
+    if days[id] is [first, second] {
+      lines.push("Split: {street.id}, on days {first} and {second}.")
+    }
+  }
+
+  lines
+}
+
+fn side_count(route: [Step]) -> Int { route.count(step => step is :collect(_, _)) }
+
+fn route_lines(town: Town, title: Str, route: [Step]) -> List<Text> {
+  sides = side_count(route).with_noun("side", "sides")
   unloads = route.count(step => step is :unload(_)).with_noun("unload", "unloads")
   marks = timeline(town, route)
   total = marks[route.size].seconds
   var lines: List<Text> = [
-    "Truck {truck.id}: {sides} and {unloads} in {clock(total)}",
+    "{title}: {sides} and {unloads} in {clock(total)}",
     "  {clock(0)}  Leave the depot at {town.map.junctions[town.depot]}.",
   ]
 

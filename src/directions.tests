@@ -3,7 +3,7 @@ import ./check
 import ./model { Model, Move, hand_name, random_town }
 import ./plan_file
 import ./planner { make_plan }
-import ./samples { millbrook }
+import ./samples { Sketch, millbrook }
 
 // These steps are only a sample of each kind, and not a whole route.
 test "directions say where to turn, collect and unload" {
@@ -41,6 +41,41 @@ test "directions say where to turn, collect and unload" {
     "Collected: 10 of 11 sides.",
     "Not collected: the right side of ramp, as no legal route leads from it back to the depot.",
   ]
+}
+
+test "a week with no routes needs no trucks" {
+  expect directions(Sketch { week: "60,5" }.build(), Plan { routes: [], skips: [] })
+    == ["Needed: 0 of 1 truck.", "Collected: 0 of 0 sides."]
+}
+
+// The summary of a week whose steps are only a sample, and not whole routes.
+fn summary(week: Str) -> List<Text> {
+  sides = "ca,left,0,0; ca,right,0,0; bc,left,0,0; bc,right,0,0; ab,left,0,0; ab,right,0,0"
+  built = Sketch { week, sides, trucks: "T,1,1; U,1,1" }.build()
+  text = """
+    day,truck,action,street,from,to,side,site,reason
+    10,U,collect,ca,C,A,right,,
+    2,U,collect,ca,A,C,left,,
+    9,U,collect,ab,A,B,right,,
+    9,U,collect,bc,B,C,right,,
+    9,T,collect,bc,C,B,left,,
+    10,U,collect,ab,B,A,left,,
+    """
+  lines = directions(built, plan_file.read_plan(built, "plan.csv", text).plan)
+  copy lines.split_where(line => line.is_empty())[4]
+}
+
+test "split streets are listed in the town's order, and the week's last day isn't over" {
+  expect summary("60,10") == [
+    "Day 2: 1 route and 1 side in 0:00:10",
+    "Day 9: 2 routes and 3 sides in 0:00:30",
+    "Day 10: 1 route and 2 sides in 0:00:20",
+    "Needed: 2 of 2 trucks.",
+    "Split: ab, on days 9 and 10.",
+    "Split: ca, on days 2 and 10.",
+    "Collected: 6 of 6 sides.",
+  ]
+  expect summary("60,9")[6] == "Over: the work runs to day 10, and the week ends on day 9."
 }
 
 test clock {

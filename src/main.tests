@@ -4,6 +4,7 @@ import server/scenarios {
   write_file,
 }
 import ./samples { Sketch }
+import ./town_files { TownFiles }
 
 const header = "truck,action,street,from,to,side,site,reason\n"
 
@@ -25,6 +26,10 @@ fn with_town(scene: fn()) {
     sides: "ab,right,4,3; bc,left,11,0",
   }.files()
 
+  with_files(files, scene)
+}
+
+fn with_files(files: TownFiles, scene: fn()) {
   scenarios.run(
     main,
     autostart: false,
@@ -173,5 +178,80 @@ test "ditto marks in a column of notes don't hide a banned turn" with scenarios 
     )
     expect run_command("check town plan.csv")
       == refusal("banned_turns.csv, line 3: a quote runs on over what looks like another row")
+  })
+}
+
+// A one-way loop, in a town that has a shift. The rows have ; between them.
+fn loop_town(week: Str, sides: Str, trucks: Str = "T1,1000,500; T2,1000,500") -> TownFiles {
+  streets = "elm,Yard,Park,yes,60; oak,Park,Dump,yes,120; back,Dump,Yard,yes,180"
+  TownFiles {
+    ..Sketch { town: "Yard,right,anywhere", week, streets, trucks }.files(),
+    sides: "street,side,trash,recycling,seconds\n{sides.replace("; ", "\n")}",
+    sites: "id,junction,accepts_trash,accepts_recycling,seconds\nTip,Dump,yes,yes,300",
+  }
+}
+
+const elm_and_oak = "elm,right,100,20,240; oak,right,150,30,300"
+
+test "a shift without days, or days without a shift, exits with 2" with scenarios {
+  with_files(loop_town(each(",5", "1200,"), elm_and_oak), () => {
+    expect run_command("plan town")
+      == refusal("town.csv, line 2: give both shift_seconds and days, or neither")
+  })
+}
+
+test "show accepts a gap, a day past the week and a split street, and says so" with scenarios {
+  trucks = "T1,1000,500; T2,1000,500; T3,1000,500"
+  plan = """
+    day,truck,action,street,from,to,side,site,reason
+    3,T1,collect,elm,Yard,Park,left,,
+    1,T3,drive,elm,Yard,Park,,,
+    ,T1,collect,elm,Yard,Park,right,,
+    3,T1,drive,oak,Park,Dump,,,
+    1,T3,collect,oak,Park,Dump,right,,
+    ,T1,drive,oak,Park,Dump,,,
+    3,T1,unload,,,,,Tip,
+    1,T3,unload,,,,,Tip,
+    ,T1,unload,,,,,Tip,
+    3,T1,drive,back,Dump,Yard,,,
+    1,T3,drive,back,Dump,Yard,,,
+    ,T1,drive,back,Dump,Yard,,,
+    """
+  stdout = """
+    Day 1, truck T1: 1 side and 1 unload in 0:15:00
+      0:00:00  Leave the depot at Yard.
+      0:00:00  Take elm to Park. COLLECT on your right. Aboard: 100 trash and 20 recycling.
+      0:05:00  Turn onto oak to Dump.
+      0:07:00  UNLOAD 100 trash and 20 recycling at Tip. Aboard: 0 trash and 0 recycling.
+      0:12:00  Turn onto back to Yard.
+      0:15:00  Park at the depot.
+
+    Day 1, truck T3: 1 side and 1 unload in 0:16:00
+      0:00:00  Leave the depot at Yard.
+      0:00:00  Take elm to Park.
+      0:01:00  Turn onto oak to Dump. COLLECT on your right. Aboard: 150 trash and 30 recycling.
+      0:08:00  UNLOAD 150 trash and 30 recycling at Tip. Aboard: 0 trash and 0 recycling.
+      0:13:00  Turn onto back to Yard.
+      0:16:00  Park at the depot.
+
+    Day 3, truck T1: 1 side and 1 unload in 0:14:00
+      0:00:00  Leave the depot at Yard.
+      0:00:00  Take elm to Park. COLLECT on your left. Aboard: 80 trash and 10 recycling.
+      0:04:00  Turn onto oak to Dump.
+      0:06:00  UNLOAD 80 trash and 10 recycling at Tip. Aboard: 0 trash and 0 recycling.
+      0:11:00  Turn onto back to Yard.
+      0:14:00  Park at the depot.
+
+    Day 1: 2 routes and 2 sides in 0:31:00
+    Day 3: 1 route and 1 side in 0:14:00
+    Needed: 2 of 3 trucks.
+    Split: elm, on days 1 and 3.
+    Over: the work runs to day 3, and the week ends on day 2.
+    Collected: 3 of 3 sides.
+
+    """
+  with_files(loop_town("960,2", "elm,left,80,10,180; {elm_and_oak}", trucks), () => {
+    write_file("plan.csv", plan)
+    expect run_command("show town plan.csv") == CommandResult { stdout }
   })
 }
