@@ -48,16 +48,16 @@ fn next_legs(town: Town, bearing: Bearing, exits: Exits, near: Leg) -> List<Leg>
 }
 
 // The open legs at each junction: those that leave it going out, or that enter it coming home.
-type Exits { legs: Map<JunctionId, List<Leg>> = Map() }
+pub type Exits { legs: Map<JunctionId, List<Leg>> = Map() }
 
-fn Exits.at(self, junction: JunctionId) -> List<Leg> { @legs.get(junction) else [] }
+pub fn Exits.at(self, junction: JunctionId) -> List<Leg> { @legs.get(junction) else [] }
 
-spec fn is_exit(town: Town, bearing: Bearing, junction: JunctionId, leg: Leg) -> Bool {
+pub spec fn is_exit(town: Town, bearing: Bearing, junction: JunctionId, leg: Leg) -> Bool {
   (start, end) = rules.ends(town, leg) else return false
   rules.is_open(town, leg) and junction == if bearing == :out { start } else { end }
 }
 
-spec fn lists_exits(town: Town, bearing: Bearing, exits: Exits) -> Bool {
+pub spec fn lists_exits(town: Town, bearing: Bearing, exits: Exits) -> Bool {
   every junction: JunctionId {
     every leg: Leg {
       exits.at(junction).has(leg) == is_exit(town, bearing, junction, leg)
@@ -65,7 +65,7 @@ spec fn lists_exits(town: Town, bearing: Bearing, exits: Exits) -> Bool {
   }
 }
 
-fn Exits.new(town: Town, bearing: Bearing) -> Exits {
+pub fn Exits.new(town: Town, bearing: Bearing) -> Exits {
   claim lists_exits(town, bearing, result)
 
   var exits = Exits {}
