@@ -101,3 +101,15 @@ test "a side is skipped only for a reason that's true" {
   expect problems(Sketch { sides: "ab,right,10,0" }, "{skip}no_truck")
     == ["line 2: the plan skips the right side of ab, which can be collected"]
 }
+
+test "no_time is true only of a side that has no other reason, and only with a shift" {
+  skip = ",skip,ab,,,right,,"
+  late = Sketch { sides: "ab,right,1,0", week: "29,1" }
+  expect problems(late, "{skip}no_time") == []
+  expect problems(late, "{skip}no_truck")
+    == ["line 2: the plan skips the right side of ab for no_truck, but the reason is no_time"]
+  expect problems(Sketch { ..late, trucks: "" }, "{skip}no_time")
+    == ["line 2: the plan skips the right side of ab for no_time, but the reason is no_truck"]
+  expect problems(Sketch { ..late, week: each("30,1", ",") }, "{skip}no_time")
+    == ["line 2: the plan skips the right side of ab, which can be collected"]
+}

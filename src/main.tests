@@ -255,3 +255,50 @@ test "show accepts a gap, a day past the week and a split street, and says so" w
     expect run_command("show town plan.csv") == CommandResult { stdout }
   })
 }
+
+test "a side that there's no time for is reported, unless it has another reason" with scenarios {
+  stdout = """
+    Day 1, truck T1: 1 side and 1 unload in 0:15:00
+      0:00:00  Leave the depot at Yard.
+      0:00:00  Take elm to Park. COLLECT on your right. Aboard: 100 trash and 20 recycling.
+      0:05:00  Turn onto oak to Dump.
+      0:07:00  UNLOAD 100 trash and 20 recycling at Tip. Aboard: 0 trash and 0 recycling.
+      0:12:00  Turn onto back to Yard.
+      0:15:00  Park at the depot.
+
+    Day 1: 1 route and 1 side in 0:15:00
+    Needed: 1 of 2 trucks.
+    Collected: 1 of 3 sides.
+    Not collected: the left side of elm, as no truck has room for its load, even when empty.
+    Not collected: the right side of oak, as no truck can collect it, unload and be home within the shift.
+
+    """
+  with_files(loop_town("959,5", "elm,left,1001,0,5000; {elm_and_oak}"), () => {
+    expect run_command("plan town") == CommandResult { stdout }
+  })
+}
+
+test "a load isn't carried over to the next day, and a route may take the whole shift"
+    with scenarios {
+  plan = """
+    day,truck,action,street,from,to,side,site,reason
+    1,T1,collect,elm,Yard,Park,right,,
+    1,T1,drive,oak,Park,Dump,,,
+    1,T1,drive,back,Dump,Yard,,,
+    2,T1,drive,elm,Yard,Park,,,
+    2,T1,drive,oak,Park,Dump,,,
+    2,T1,unload,,,,,Tip,
+    2,T1,drive,back,Dump,Yard,,,
+    ,,skip,oak,,,right,,no_time
+    """
+  stdout = """
+    line 4: truck T1 ends with 100 of trash still aboard
+    line 9: the plan skips the right side of oak, which can be collected
+
+    """
+  with_files(loop_town("960,5", "elm,right,100,0,240; oak,right,150,30,300", "T1,1000,500"), () => {
+    write_file("plan.csv", plan)
+    expect run_command("check town plan.csv")
+      == CommandResult { exit_code: 1, stdout, stderr: "router: the plan has 2 problems\n" }
+  })
+}

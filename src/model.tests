@@ -21,6 +21,8 @@ pub data Load { trash: Int = 0, recycling: Int = 0 }
 pub data Side { street: Int, is_right: Bool, load: Load, seconds: Int? }
 pub data Site { at: Int, accepts_trash: Bool, accepts_recycling: Bool, seconds: Int? }
 
+pub data Week { shift_seconds: Int, days: Int }
+
 pub data Model {
   depot: Int,
   drives_on_right: Bool,
@@ -30,6 +32,7 @@ pub data Model {
   sides: List<Side>,
   sites: List<Site>,
   trucks: List<Load>,
+  week: Week? = none,
 }
 
 pub fn Load.fits_in(self, room: Load) -> Bool {
@@ -103,6 +106,12 @@ pub fn random_town(edit rng: random.Rng) -> Model {
   }
 }
 
+// The same, with a shift that's too short for some sides, and a week that's often overrun.
+pub fn random_town_with_week(edit rng: random.Rng) -> Model {
+  week = Week { shift_seconds: rng.between(1, 60), days: rng.between(1, 4) }
+  Model { ..random_town(edit rng), week }
+}
+
 // Its files
 
 pub fn hand_name(is_right: Bool) -> Str {
@@ -121,8 +130,10 @@ fn sheet_of<T>(header: Str, items: [T], row: fn(Int, T) -> Text) -> Text {
 
 pub fn Model.build(self) -> Town {
   u_turns = if @allows_any_u_turn { "anywhere" } else { "dead_ends" }
+  settings = "j{@depot},{hand_name(@drives_on_right)},{u_turns}"
+  week = "{cell(@week?.shift_seconds)},{cell(@week?.days)}"
   read_town(TownFiles {
-    town: "depot,drives_on,u_turns\nj{@depot},{hand_name(@drives_on_right)},{u_turns}",
+    town: "depot,drives_on,u_turns,shift_seconds,days\n{settings},{week}",
     streets: sheet_of("id,name,from,to,one_way,seconds,seconds_back", @streets, (id, street) => {
       times = "{street.seconds},{cell(street.seconds_back)}"
       "s{id},{street.name else ""},j{street.from},j{street.to},{street.is_one_way},{times}"
@@ -227,6 +238,7 @@ pub fn Model.states_from(self, room: Load, start: Truck) -> Set<Truck> {
   graph.reachable([start], now => @moves(room, now).map(move => move.after))
 }
 
+// Whatever the shift.
 pub fn Model.can_collect(self, side: Side) -> Bool {
   alone = Model { ..self, sides: [side] }
   @trucks.any(room => {

@@ -1,11 +1,12 @@
 // Works out what, if anything, keeps a side from being collected.
 import ./plan { Reason }
+import ./quickest { Trips }
 import ./reach { legs_with_a_way }
 import ./rules
 import ./town { JunctionId, Leg, Pickup, Side, Town }
 
 // Returns every reason that's true of each required side. If a side has none, some truck can
-// collect it, whatever else that truck does.
+// collect it: on a day of its own if there's a shift, and otherwise whatever else that truck does.
 pub fn find_obstacles(town: Town) -> Map<Side, List<Reason>> {
   claim every side: Side {
     every reason: Reason {
@@ -38,17 +39,32 @@ fn reasons_against(town: Town, access: Access, side: Side, pickup: Pickup) -> Li
   claim every reason: Reason { result.has(reason) == rules.is_true_of(town, side, reason) }
 
   leg = town.leg_along(side)
-  Reason.all.filter(reason => match reason {
+  reasons = Reason.all.filter(reason => match reason {
     :no_way_there => not access.out.has(leg)
     :no_way_back => not access.home.has(leg)
     :no_truck => not town.trucks.any(truck => pickup.load.fits_in(truck.capacity))
     :no_trash_site => pickup.load.trash > 0 and not access.has_trash_site
     :no_recycling_site => pickup.load.recycling > 0 and not access.has_recycling_site
+    :no_time => false
   })
+
+  if reasons.is_empty() and town.week is some(week) and access.trips is some(trips) {
+    is_quick =
+      trips.seconds_to_fetch(leg, pickup) is some(seconds) and seconds <= week.shift_seconds
+    if not is_quick { return [:no_time] }
+  }
+
+  reasons
 }
 
 // What the town's trucks can get to.
-type Access { out: Set<Leg>, home: Set<Leg>, has_trash_site: Bool, has_recycling_site: Bool }
+type Access {
+  out: Set<Leg>,
+  home: Set<Leg>,
+  has_trash_site: Bool,
+  has_recycling_site: Bool,
+  trips: Trips?,  // Only a town that has a shift needs them.
+}
 
 spec fn Access.describes(self, town: Town) -> Bool {
   (every leg: Leg { @out.has(leg) == rules.has_way(town, :out, leg) })
@@ -68,6 +84,7 @@ fn Access.new(town: Town) -> Access {
     home,
     has_trash_site: town.sites.any(site => site.accepts_trash and stops.has(site.junction)),
     has_recycling_site: town.sites.any(site => site.accepts_recycling and stops.has(site.junction)),
+    trips: town.week.map(_ => Trips.new(town)),
   }
 }
 

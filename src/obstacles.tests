@@ -1,5 +1,6 @@
 import random
-import ./model { Load, Model, Truck, random_town }
+import ./best
+import ./model { Load, Model, Truck, random_town, random_town_with_week }
 import ./samples { Sketch }
 
 fn reasons(sketch: Sketch) -> List<List<Reason>> { find_obstacles(sketch.build()).values() }
@@ -65,6 +66,11 @@ fn true_reasons(drawn: Model, side: model.Side) -> List<Reason> {
     found.push(:no_recycling_site)
   }
 
+  if found.is_empty() and drawn.week is some(week) {
+    seconds = best.quickest_route(drawn, [side]) else panic("nothing else is in the way")
+    if seconds > week.shift_seconds { found.push(:no_time) }
+  }
+
   found
 }
 
@@ -75,8 +81,16 @@ fn gets_home(drawn: Model, from: Truck) -> Bool {
 test "a side's obstacles are exactly the reasons that are true of it" (seed: Int) {
   var rng = random.new(seed)
   for _ in 0..5 {
-    drawn = random_town(edit rng)
-    expect find_obstacles(drawn.build()).values()
-      == drawn.sides.map(side => true_reasons(drawn, side))
+    for drawn in [random_town(edit rng), random_town_with_week(edit rng)] {
+      expect find_obstacles(drawn.build()).values()
+        == drawn.sides.map(side => true_reasons(drawn, side))
+    }
   }
+}
+
+test "a side lacks time only if its quickest route is over the shift, and nothing else is wrong" {
+  sides = "ab,right,0,0; ab,left,1,0; bc,right,11,0"
+  expect reasons(Sketch { sides, week: "40,1" }) == [[], [], [:no_truck]]
+  expect reasons(Sketch { sides, week: "39,1" }) == [[], [:no_time], [:no_truck]]
+  expect reasons(Sketch { sides, week: "19,1" }) == [[:no_time], [:no_time], [:no_truck]]
 }

@@ -39,6 +39,7 @@ pub table Reason    | explanation: Str {
   no_truck          | "no truck has room for its load, even when empty"
   no_trash_site     | "no site that a truck can reach and leave accepts its trash"
   no_recycling_site | "no site that a truck can reach and leave accepts its recycling"
+  no_time           | "no truck can collect it, unload and be home within the shift"
 }
 
 pub data Skip { side: Side, reason: Reason }

@@ -104,6 +104,10 @@ spec fn driving_time(town: Town, leg: Leg) -> Int {
 
 pub spec fn time_after(town: Town, steps: [Step]) -> Int { steps.sum(step => duration(town, step)) }
 
+pub spec fn fits_shift(town: Town, route: [Step]) -> Bool {
+  if town.week is some(week) { time_after(town, route) <= week.shift_seconds }
+}
+
 // What it may do next
 
 pub spec fn may_drive(town: Town, before: [Step], leg: Leg) -> Bool {
@@ -259,10 +263,8 @@ pub spec fn passes(town: Town, leg: Leg, side: Side) -> Bool {
   leg.street == side.street and moves_with_traffic(town, leg, side.hand)
 }
 
-// No reason is true of a side that isn't required.
-pub spec fn is_true_of(town: Town, side: Side, reason: Reason) -> Bool {
-  pickup = town.required.get(side) else return false
-  load = pickup.load
+// The reason would keep the side from being collected, however long a route may be.
+pub spec fn rules_out(town: Town, side: Side, load: Load, reason: Reason) -> Bool {
   match reason {
     :no_way_there => not any leg: Leg { passes(town, leg, side) and has_way(town, :out, leg) }
     :no_way_back => not any leg: Leg { passes(town, leg, side) and has_way(town, :home, leg) }
@@ -271,7 +273,30 @@ pub spec fn is_true_of(town: Town, side: Side, reason: Reason) -> Bool {
     }
     :no_trash_site => load.trash > 0 and not has_site_for(town, :trash)
     :no_recycling_site => load.recycling > 0 and not has_site_for(town, :recycling)
+    :no_time => false
   }
+}
+
+// A route of any length, which may collect other sides too.
+pub spec data Errand { steps: List<Step> }
+
+pub spec fn collects_in_time(town: Town, side: Side, route: [Step]) -> Bool {
+  times_collected(route, side) > 0
+    and fits_shift(town, route)
+    and any truck in town.trucks { is_legal_route(town, truck.capacity, route) }
+}
+
+pub spec fn has_time_for(town: Town, side: Side) -> Bool {
+  any errand: Errand { collects_in_time(town, side, errand.steps) }
+}
+
+// No reason is true of a side that isn't required.
+pub spec fn is_true_of(town: Town, side: Side, reason: Reason) -> Bool {
+  pickup = town.required.get(side) else return false
+  if reason != :no_time { return rules_out(town, side, pickup.load, reason) }
+  town.week is not none
+    and (every other: Reason { not rules_out(town, side, pickup.load, other) })
+    and not has_time_for(town, side)
 }
 
 pub spec fn gives_true_reasons(town: Town, skips: [Skip]) -> Bool {
