@@ -11,8 +11,10 @@ pub const leaving_depot: Node = 0
 pub const entering_depot: Node = 1
 
 // Pulling in at the depot gets round a banned turn there. Searches charge an hour for it, so that
-// it's a last resort.
-const depot_stop_cost: u32 = 3600
+// it's a last resort. But with a shift, costs have to be true times, and it takes none.
+fn depot_stop_cost(town: Town) -> u32 {
+  if town.week is none { 3600 } else { 0 }
+}
 
 pub type Roads {
   legs: List<Leg>,
@@ -54,7 +56,9 @@ fn links_between(town: Town, legs: [Leg]) -> List<Link> {
   var exits = SideTable<JunctionId, List<Size>>.filled(town.map.junctions, [])
   for number, leg in legs { exits[town.start_of(leg)].push(number) }
 
-  var links: List<Link> = [Link { from: entering_depot, to: leaving_depot, cost: depot_stop_cost }]
+  var links: List<Link> = [
+    Link { from: entering_depot, to: leaving_depot, cost: depot_stop_cost(town) },
+  ]
   for exit in exits[town.depot] {
     links.push(Link { from: leaving_depot, to: start_node(exit) })
   }

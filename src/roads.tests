@@ -27,3 +27,9 @@ test "a path pulls in at the depot only as a last resort" {
   expect way(Sketch { ..sketch, banned_turns: "in,A,out" }) == (["an", "nm", "ma"], 15)
   expect way(Sketch { ..sketch, banned_turns: "in,A,out; in,A,an" }) == (["depot"], 3600)
 }
+
+test "with a shift, pulling in is free, and is done only to get round a ban" {
+  sketch = Sketch { town: "A,right,dead_ends", week: "60,1", streets, sites: "" }
+  expect way(sketch) == ([], 0)
+  expect way(Sketch { ..sketch, banned_turns: "in,A,out" }) == (["depot"], 0)
+}
