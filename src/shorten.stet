@@ -7,8 +7,10 @@ import ./tour { Job }
 // How many nearby stops are tried as the one to follow each stop.
 const neighbor_count = 12
 
-// A job, or the depot, which is stop 0 and closes the tour into a ring.
-data Stop { start: Node, end: Node }
+// A job, or the depot. Stop 0 is the base, which closes the tour into a ring.
+pub data Stop { start: Node, end: Node }
+
+pub const depot = Stop { start: entering_depot, end: leaving_depot }
 
 // A stop to go on to, and the cost of getting there.
 data Hop { to: Size, cost: Int }
@@ -17,7 +19,7 @@ type Ring {
   stops: List<Stop>,
   neighbors: List<List<Hop>>,  // For each stop, nearest first.
   hops: List<Hop>,             // For each stop, the one that it takes now.
-  order: List<Size>,           // The stops in turn, from the depot.
+  order: List<Size>,           // The stops in turn, from the base.
   positions: List<Size>,       // For each stop, where it is in `order`.
 }
 
@@ -25,9 +27,9 @@ type Ring {
 // changes places with the one that ends at c. `slack` is the saving, if c's new hop were free.
 data Swap { a: Size, b: Size, c: Size, from_a: Hop, from_b: Hop, slack: Int }
 
-pub fn shorten(roads: Roads, jobs: [Job]) -> List<Job> {
+pub fn shorten(roads: Roads, jobs: [Job], base: Stop = depot) -> List<Job> {
   if jobs.size < 2 { return copy jobs }
-  var search = roads.new_search(), ring = Ring.new(roads, edit search, jobs)
+  var search = roads.new_search(), ring = Ring.new(roads, edit search, base, jobs)
 
   // Each swap saves at least a second, so this ends.
   var has_improved = true
@@ -41,8 +43,8 @@ pub fn shorten(roads: Roads, jobs: [Job]) -> List<Job> {
   ring.order[1..].map(stop => jobs[stop - 1])
 }
 
-fn Ring.new(roads: Roads, edit search: graph.Search, jobs: [Job]) -> Ring {
-  var stops: List<Stop> = [Stop { start: entering_depot, end: leaving_depot }]
+fn Ring.new(roads: Roads, edit search: graph.Search, base: Stop, jobs: [Job]) -> Ring {
+  var stops: List<Stop> = [base]
   for job in jobs { stops.push(Stop { start: job.start, end: job.end }) }
 
   hops = List.filled_by(stops.size, from => {
@@ -130,7 +132,7 @@ fn Ring.apply(edit self, swap: Swap, from_c: Hop) {
   @hops[swap.b] = swap.from_b
   @hops[swap.c] = from_c
 
-  // Swapping any two of the three stretches gives the same ring, so move the two without the depot.
+  // Swapping any two of the three stretches gives the same ring, so move the two without the base.
   cuts = [swap.a, swap.b, swap.c].map(stop => @positions[stop] + 1).sorted()
   @order[cuts[0]..cuts[1]].reverse()
   @order[cuts[1]..cuts[2]].reverse()

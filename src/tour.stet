@@ -1,6 +1,6 @@
 // Puts sides in an order that needs little driving between them. Loads play no part here.
-import ./roads { Node, Roads, leaving_depot }
-import ./shorten { shorten }
+import ./roads { Node, Roads }
+import ./shorten { Stop, depot, shorten }
 import ./town { Load, Side, Town }
 
 // A required side. `seconds` covers both driving along it and collecting it.
@@ -15,15 +15,23 @@ pub fn Job.new(town: Town, roads: Roads, side: Side) -> Job {
 
 // Each job has to be on some route from the depot and back.
 pub fn order_jobs(roads: Roads, jobs: [Job]) -> List<Job> {
-  shorten(roads, nearest_first(roads, jobs))
+  shorten(roads, nearest_first(roads, depot, jobs))
 }
 
-// From the depot, always goes on to the nearest job that's left.
-fn nearest_first(roads: Roads, jobs: [Job]) -> List<Job> {
+// Works more jobs into a ring, whose last job leads back to its first. The depot is no part of it,
+// so for jobs that are close together, no search has to cross the town.
+pub fn widen_ring(roads: Roads, ring: [Job], added: [Job]) -> List<Job> {
+  last = ring.last() else panic("a ring has a job")
+  base = Stop { start: last.start, end: last.end }
+  shorten(roads, nearest_first(roads, base, added) + ring[..ring.size - 1], base) + [last]
+}
+
+// From the base, always goes on to the nearest job that's left.
+fn nearest_first(roads: Roads, base: Stop, jobs: [Job]) -> List<Job> {
   var waiting = Map<Node, List<Job>>()
   for job in jobs { waiting.get_or_insert(job.start, []).push(job) }
 
-  var ordered = List<Job>(), search = roads.new_search(), at = leaving_depot
+  var ordered = List<Job>(), search = roads.new_search(), at = base.end
   while ordered.size < jobs.size {
     var nearest: Job? = none
     roads.explore_from(edit search, at, (node, _) => {

@@ -24,3 +24,24 @@ test "an order has every job once" (seed: Int) {
   ordered = order_jobs(network, jobs)
   expect ordered.size == jobs.size and jobs.all(job => ordered.has(job))
 }
+
+test "jobs that are added to a ring go where traffic passes them, far from the depot" {
+  streets = "da,D,A,no,99; ab,A,B,no,1; bc,B,C,no,1; ce,C,E,no,1; ea,E,A,no,1"
+  sides = "ce,right,0,0; ab,right,0,0; ea,right,0,0; bc,right,0,0"
+  built = Sketch { town: "D,right,anywhere", streets, sides }.build()
+  network = Roads.new(built)
+  jobs = possible_jobs(built, network)
+  expect widen_ring(network, jobs[..2], jobs[2..]).map(job => built.map.streets[job.side.street].id)
+    == ["bc", "ce", "ea", "ab"]
+}
+
+test "a wider ring has every job once" (seed: Int) {
+  var rng = random.new(seed)
+  built = random_town(edit rng).build()
+  network = Roads.new(built)
+  jobs = possible_jobs(built, network)
+  for size in 1..=jobs.size {
+    ring = widen_ring(network, jobs[..size], jobs[size..])
+    expect ring.size == jobs.size and jobs.all(job => ring.has(job))
+  }
+}
