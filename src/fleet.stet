@@ -23,6 +23,23 @@ pub fn divide(roads: Roads, edit disposal: Disposal, trucks: [Truck], tour: [Job
   if longest_cost(other) < longest_cost(usual) { other } else { usual }
 }
 
+// Returns a shift for each truck, or none if this cut of the tour doesn't fit in the time.
+pub fn divide_in_time(
+  roads: Roads,
+  edit disposal: Disposal,
+  trucks: [Truck],
+  tour: [Job],
+  seconds: Int,
+) -> List<Shift>? {
+  order = pickiest_first(trucks, tour)
+  waiting = with_chances(trucks, tour)
+  divide_within(roads, edit disposal, trucks, order, waiting, :last_chance, seconds)
+}
+
+fn with_chances(trucks: [Truck], tour: [Job]) -> List<Waiting> {
+  tour.map(job => Waiting { job, chances: trucks.count(truck => job.load.fits_in(truck.capacity)) })
+}
+
 fn differ_only_in_size(trucks: [Truck]) -> Bool {
   trucks.all(a => trucks.all(b => a.capacity.fits_in(b.capacity) or b.capacity.fits_in(a.capacity)))
 }
@@ -35,10 +52,7 @@ fn divide_by(
   priority: Priority,
 ) -> List<Shift> {
   order = pickiest_first(trucks, tour)
-  waiting = tour.map(job => {
-    Waiting { job, chances: trucks.count(truck => job.load.fits_in(truck.capacity)) }
-  })
-
+  waiting = with_chances(trucks, tour)
   var best = divide_within(roads, edit disposal, trucks, order, waiting, priority, Int.max_value())
     else panic("with no time limit, a truck takes every job that fits")
 

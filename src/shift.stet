@@ -140,7 +140,7 @@ fn cheapest_home(costs: Costs, candidates: [Candidate]) -> Candidate {
   finished.min_by(candidate => candidate.cost) else panic("a job fits in the empty truck")
 }
 
-fn final_emptying(load: Load) -> Emptying {
+pub fn final_emptying(load: Load) -> Emptying {
   match (load.trash > 0, load.recycling > 0) {
     (false, false) => :nothing
     (true, false) => :trash

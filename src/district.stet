@@ -1,0 +1,164 @@
+// Gives a crew of trucks a day's work: one block, and as many of those around it as fit the shift.
+import ./blocks { Block }
+import ./disposal { Disposal }
+import ./fleet
+import ./roads { Node, Roads, entering_depot, leaving_depot }
+import ./shift { Shift, final_emptying }
+import ./tour { Job, widen_ring }
+import ./town { Truck }
+
+// How many of a ring's jobs are tried as the first. A block of two needs both, to be sure to fit.
+const start_count = 4
+
+// A district is full once this many blocks have each failed to fit.
+const max_misses = 3
+
+// The blocks, and which of them have a day.
+pub type Backlog {
+  blocks: List<Block>,
+  is_taken: List<Bool>,
+  starting_at: Map<Node, List<Size>>,
+  shift_seconds: Int,
+}
+
+pub fn Backlog.new(blocks: [Block], shift_seconds: Int) -> Backlog {
+  var starting_at = Map<Node, List<Size>>()
+  for number, block in blocks {
+    for job in block.jobs { starting_at.get_or_insert(job.start, []).push_unique(number) }
+  }
+
+  Backlog { blocks: copy blocks, is_taken: blocks.map(_ => false), starting_at, shift_seconds }
+}
+
+pub fn Backlog.has(self, number: Size) -> Bool { not @is_taken[number] }
+
+// Returns a shift for each truck. Between them, they have to be able to collect the first block.
+pub fn Backlog.take_district(
+  edit self,
+  roads: Roads,
+  edit disposal: Disposal,
+  trucks: [Truck],
+  first: Size,
+) -> List<Shift> {
+  @is_taken[first] = true
+  var shifts = @share(roads, edit disposal, trucks, @blocks[first].jobs)
+    else panic("the crew was chosen for this block")
+  @grow(roads, edit disposal, trucks, edit shifts)
+
+  // The crew has to stop when its busiest truck does, but the others may have time left.
+  if trucks.size > 1 {
+    for at, truck in trucks {
+      if shifts[at].jobs.is_empty() { continue }
+      @grow(roads, edit disposal, [truck], edit shifts[at..at + 1])
+    }
+  }
+
+  shifts
+}
+
+// Adds twice as many blocks each time until they don't fit, and then half as many.
+fn Backlog.grow(
+  edit self,
+  roads: Roads,
+  edit disposal: Disposal,
+  trucks: [Truck],
+  edit shifts: [Shift],
+) {
+  everyone = List.filled_by(trucks.size, number => Int(number))
+  var ring = shifts.flat_map(shift => shift.jobs), passed = passed_by(roads, shifts)
+  center = ring[0].start
+  var count = 1, is_doubling = true, missed = List<Size>()
+  while missed.size < max_misses {
+    offered = @handiest(roads, passed, center, count, (number, block) => {
+      not missed.has(number) and block.crew_among(trucks, everyone) is not none
+    })
+
+    if offered.is_empty() { return }
+    wider = widen_ring(roads, ring, offered.flat_map(number => @blocks[number].jobs))
+    if @share(roads, edit disposal, trucks, wider) is some(longer) {
+      for at, shift in longer { shifts[at] = shift }
+      for number in offered { @is_taken[number] = true }
+      ring = wider
+      passed = passed_by(roads, shifts)
+      count = if is_doubling { count * 2 } else { count.ceil_div(2) }
+    } else {
+      if offered.size == 1 { missed.push(offered[0]) }
+      is_doubling = false
+      count = offered.size.ceil_div(2)
+    }
+  }
+}
+
+// The start of each leg that's driven just to get from one job to the next.
+fn passed_by(roads: Roads, shifts: [Shift]) -> List<Node> {
+  var nodes = List<Node>()
+  for shift in shifts {
+    for at in 1..shift.jobs.size {
+      between = roads.steps_between(shift.jobs[at - 1].end, shift.jobs[at].start)
+      nodes.append(between.filter_map(step => step.leg()).map(leg => roads.start_of(leg)))
+    }
+  }
+
+  nodes
+}
+
+// Up to `count` blocks: those that are passed anyway, and then those nearest the center. Nearness
+// alone leaves a ragged edge, which one-way streets and bans on U-turns make slow to drive.
+fn Backlog.handiest(
+  self,
+  roads: Roads,
+  passed: [Node],
+  center: Node,
+  count: Int,
+  is_wanted: fn(Size, Block) -> Bool,
+) -> List<Size> {
+  var found = Set<Size>()
+  for node in passed { found.extend(@waiting_at(node, is_wanted)) }
+
+  var search = roads.new_search()
+  roads.explore_from(edit search, center, (node, _) => {
+    found.extend(@waiting_at(node, is_wanted))
+    found.size < count
+  })
+
+  copy found.keys().first_items(count)
+}
+
+fn Backlog.waiting_at(self, node: Node, is_wanted: fn(Size, Block) -> Bool) -> List<Size> {
+  here = @starting_at.get(node) else return []
+  here.filter(number => @has(number) and is_wanted(number, @blocks[number]))
+}
+
+// A shift for each truck, if a way is found for them to do all of the ring in time.
+fn Backlog.share(
+  self,
+  roads: Roads,
+  edit disposal: Disposal,
+  trucks: [Truck],
+  ring: [Job],
+) -> List<Shift>? {
+  best = best_start(roads, edit disposal, ring)
+  for turn in 0..ring.size by ring.size.ceil_div(start_count) {
+    start = (best + turn) % ring.size
+    tour = ring[start..] + ring[..start]
+    if fleet.divide_in_time(roads, edit disposal, trucks, tour, @shift_seconds) is some(shifts) {
+      return shifts
+    }
+  }
+
+  none
+}
+
+// Where it costs least to join the ring from the depot, and to leave it for home.
+fn best_start(roads: Roads, edit disposal: Disposal, ring: [Job]) -> Size {
+  costs = List.filled_by(ring.size, at => {
+    (last, first) = (ring[(at - 1).floor_mod(ring.size)], ring[at])
+    home = disposal.cost(roads, last.end, entering_depot, final_emptying(last.load))
+    saved = disposal.cost(roads, last.end, first.start, :nothing)
+    roads.cost_between(leaving_depot, first.start)
+      + (home else panic("a job's waste has a site"))
+      - (saved else panic("a path leads to every job"))
+  })
+
+  costs.find_min_by(cost => cost) else panic("a ring has a job")
+}
