@@ -6,8 +6,9 @@ import ./tour { Job }
 import ./town { Load, Truck }
 
 // Both sides of a street, or else one side that may have any day. A truck can collect it all in one
-// shift exactly when it has room for one of the loads in `needs`.
-pub data Block { jobs: List<Job>, needs: List<Load> }
+// shift exactly when it has room for one of the loads in `needs`. `chances` is how many
+// of the town's trucks can.
+pub data Block { jobs: List<Job>, needs: List<Load>, chances: Int = 0 }
 
 // Each job has to fit some truck, and a shift, by itself.
 pub fn find_blocks(
@@ -31,7 +32,7 @@ pub fn find_blocks(
     for job in sides { blocks.push(Block { jobs: [job], needs: [job.load] }) }
   }
 
-  blocks
+  blocks.map(block => Block { ..block, chances: trucks.count(truck => block.suits(truck)) })
 }
 
 // A compartment holds both sides' waste, or else is emptied between them, so only four sizes of
@@ -54,7 +55,7 @@ fn needs_of(roads: Roads, edit disposal: Disposal, a: Job, b: Job, seconds: Int)
   needs
 }
 
-pub fn Block.suits(self, truck: Truck) -> Bool { @needs.any(need => need.fits_in(truck.capacity)) }
+fn Block.suits(self, truck: Truck) -> Bool { @needs.any(need => need.fits_in(truck.capacity)) }
 
 // The first of the free trucks that can collect the block alone, or else the first two that can
 // take a side each.

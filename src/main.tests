@@ -302,3 +302,79 @@ test "a load isn't carried over to the next day, and a route may take the whole 
       == CommandResult { exit_code: 1, stdout, stderr: "router: the plan has 2 problems\n" }
   })
 }
+
+test "a route that takes the whole shift needs one truck" with scenarios {
+  stdout = """
+    Day 1, truck T1: 2 sides and 1 unload in 0:20:00
+      0:00:00  Leave the depot at Yard.
+      0:00:00  Take elm to Park. COLLECT on your right. Aboard: 100 trash and 20 recycling.
+      0:05:00  Turn onto oak to Dump. COLLECT on your right. Aboard: 250 trash and 50 recycling.
+      0:12:00  UNLOAD 250 trash and 50 recycling at Tip. Aboard: 0 trash and 0 recycling.
+      0:17:00  Turn onto back to Yard.
+      0:20:00  Park at the depot.
+
+    Day 1: 1 route and 2 sides in 0:20:00
+    Needed: 1 of 2 trucks.
+    Collected: 2 of 2 sides.
+
+    """
+  with_files(loop_town("1200,5", elm_and_oak), () => {
+    expect run_command("plan town -o plan.csv") == CommandResult { stdout }
+    expect run_command("show town plan.csv") == CommandResult { stdout }
+  })
+}
+
+test "a truck pulls in at the depot if that's the only way to be home in time" with scenarios {
+  files = TownFiles {
+    ..loop_town("900,5", "elm,right,100,20,200"),
+    streets: "id,from,to,one_way,seconds\nelm,Yard,Park,no,100\ntip,Yard,Dump,no,100\nlong,Park,Dump,yes,600",
+    banned_turns: "from_street,at,onto_street\nelm,Yard,tip",
+  }
+
+  stdout = """
+    Day 1, truck T1: 1 side and 1 unload in 0:15:00
+      0:00:00  Leave the depot at Yard.
+      0:00:00  Take elm to Park. COLLECT on your right. Aboard: 100 trash and 20 recycling.
+      0:05:00  Make a U-turn on elm to Yard.
+      0:06:40  Pull in at the depot, and set out again.
+      0:06:40  Take tip to Dump.
+      0:08:20  UNLOAD 100 trash and 20 recycling at Tip. Aboard: 0 trash and 0 recycling.
+      0:13:20  Make a U-turn on tip to Yard.
+      0:15:00  Park at the depot.
+
+    Day 1: 1 route and 1 side in 0:15:00
+    Needed: 1 of 2 trucks.
+    Collected: 1 of 1 side.
+
+    """
+  with_files(files, () => { expect run_command("plan town") == CommandResult { stdout } })
+}
+
+test "two trucks collect a street on the same day if neither can take both sides" with scenarios {
+  stdout = """
+    Day 1, truck T1: 1 side and 1 unload in 0:15:00
+      0:00:00  Leave the depot at Yard.
+      0:00:00  Take elm to Park. COLLECT on your left. Aboard: 100 trash and 0 recycling.
+      0:05:00  Turn onto oak to Dump.
+      0:07:00  UNLOAD 100 trash and 0 recycling at Tip. Aboard: 0 trash and 0 recycling.
+      0:12:00  Turn onto back to Yard.
+      0:15:00  Park at the depot.
+
+    Day 1, truck T2: 1 side and 1 unload in 0:14:00
+      0:00:00  Leave the depot at Yard.
+      0:00:00  Take elm to Park. COLLECT on your right. Aboard: 0 trash and 80 recycling.
+      0:04:00  Turn onto oak to Dump.
+      0:06:00  UNLOAD 0 trash and 80 recycling at Tip. Aboard: 0 trash and 0 recycling.
+      0:11:00  Turn onto back to Yard.
+      0:14:00  Park at the depot.
+
+    Day 1: 2 routes and 2 sides in 0:29:00
+    Needed: 2 of 2 trucks.
+    Collected: 2 of 2 sides.
+
+    """
+  sides = "elm,left,100,0,240; elm,right,0,80,180"
+  with_files(loop_town("1000,5", sides, "T1,500,0; T2,0,500"), () => {
+    expect run_command("plan town") == CommandResult { stdout }
+  })
+}

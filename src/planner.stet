@@ -6,8 +6,10 @@ import ./obstacles { find_obstacles }
 import ./plan { Plan, Route, Skip }
 import ./roads { Roads }
 import ./rules
+import ./shift { Shift }
 import ./tour { Job, order_jobs }
 import ./town { Town }
+import ./week { Outing, plan_week }
 
 pub fn make_plan(town: Town) -> Plan {
   claim rules.keeps_every_rule(town, result)
@@ -30,12 +32,20 @@ fn propose(town: Town) -> Plan {
   }
 
   var disposal = Disposal.new(town, roads)
-  shifts = fleet.divide(roads, edit disposal, town.trucks, order_jobs(roads, jobs))
-  var routes = List<Route>()
-  for truck, shift in shifts {
-    if shift.jobs.is_empty() { continue }
-    routes.push(Route { truck, steps: shift.steps(town, roads, disposal) })
+  outings = match town.week {
+    some(week) => plan_week(roads, edit disposal, town.trucks, week, jobs)
+    none => on_one_day(fleet.divide(roads, edit disposal, town.trucks, order_jobs(roads, jobs)))
   }
 
+  routes = outings.map(outing => {
+    Route { day: outing.day, truck: outing.truck, steps: outing.shift.steps(town, roads, disposal) }
+  })
+
   Plan { routes, skips }
+}
+
+fn on_one_day(shifts: [Shift]) -> List<Outing> {
+  List
+    .filled_by(shifts.size, truck => Outing { day: 1, truck, shift: shifts[truck] })
+    .filter(outing => not outing.shift.jobs.is_empty())
 }

@@ -1,17 +1,19 @@
 import random
 import ./best
 import ./plan_file
-import ./model { random_town }
+import ./model { random_town, random_town_with_week }
 import ./samples { Sketch, millbrook }
 
 test "any town gets a plan that keeps the rules, and that reads back from its file" (seed: Int) {
   var rng = random.new(seed)
   for _ in 0..5 {
-    built = random_town(edit rng).build()
-    proposed = propose(built)
-    expect check.find_problems(built, proposed) == []
-    text = plan_file.write_plan(built, proposed)
-    expect plan_file.read_plan(built, "plan.csv", text).plan == proposed
+    for drawn in [random_town(edit rng), random_town_with_week(edit rng)] {
+      built = drawn.build()
+      proposed = propose(built)
+      expect check.find_problems(built, proposed) == []
+      text = plan_file.write_plan(built, proposed)
+      expect plan_file.read_plan(built, "plan.csv", text).plan == proposed
+    }
   }
 }
 

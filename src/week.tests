@@ -1,0 +1,103 @@
+import random
+import ./best
+import ./model { Model, random_town_with_week }
+import ./plan { Route }
+import ./planner { make_plan }
+import ./samples { Sketch }
+
+// Each route's day and truck, in a star of dead ends that meet at the depot, where the site is too.
+// A street takes the seconds that are given for it each way, and has the same load on both sides.
+fn star_week(week: Str, trucks: Str, streets: [(Int, Str)]) -> Text {
+  built = Sketch {
+    week,
+    trucks,
+    streets: List.filled_by(streets.size, id => "s{id},A,J{id},no,{streets[id].0}").join("; "),
+    sides: List
+      .filled_by(streets.size, id => "s{id},left,{streets[id].1}; s{id},right,{streets[id].1}")
+      .join("; "),
+    sites: "dump,A,yes,yes",
+  }.build()
+
+  make_plan(built).routes.map(route => "{route.day}{built.trucks[route.truck].id}").join(" ")
+}
+
+test "the week uses as few trucks as it can, and runs over only when they're all out" {
+  five = List.filled(5, (10, "1,1"))
+  trucks = "T,9,9; U,9,9; V,9,9"
+  expect star_week("20,4294967295", trucks, five) == "1T 2T 3T 4T 5T"
+  expect star_week("20,5", trucks, five) == "1T 2T 3T 4T 5T"
+  expect star_week("20,4", trucks, five) == "1T 1U 2T 3T 4T"
+  expect star_week("20,2", trucks, five) == "1T 1U 1V 2T 2U"
+  expect star_week("20,1", trucks, five) == "1T 1U 1V 2T 2U"
+  expect star_week("60,5", trucks, five) == "1T 2T"
+}
+
+test "the largest times and loads" {
+  most = "4294967295"
+  streets = List.filled(2, (2147483647, "{most},{most}"[..]))
+  expect star_week("{most},{most}", "T,{most},{most}", streets) == "1T 2T 3T 4T"
+  expect star_week("{most},{most}", "T,{most},{most}; U,{most},{most}", streets) == "1T 1U 2T 2U"
+}
+
+fn could_share_a_day(drawn: Model, a: model.Side, b: model.Side) -> Bool {
+  if fits_one_route(drawn, [a, b]) { return true }
+  for first, one in drawn.trucks {
+    for second, other in drawn.trucks {
+      is_enough = first != second
+        and fits_one_route(Model { ..drawn, trucks: [one] }, [a])
+        and fits_one_route(Model { ..drawn, trucks: [other] }, [b])
+      if is_enough { return true }
+    }
+  }
+
+  false
+}
+
+fn fits_one_route(drawn: Model, sides: [model.Side]) -> Bool {
+  week = drawn.week else panic("the town has a shift")
+  best.quickest_route(drawn, sides) is some(seconds) and seconds <= week.shift_seconds
+}
+
+fn days_on(routes: [Route], street: Int) -> Set<Int> {
+  collecting = routes.filter(route => {
+    route.steps.any(step => step.side() is some(side) and Int(side.street) == street)
+  })
+
+  Set.of(collecting.map(route => Int(route.day)))
+}
+
+// Half of the towns have equal trucks, which would otherwise be rare.
+fn draw(edit rng: random.Rng) -> Model {
+  var drawn = random_town_with_week(edit rng)
+  if rng.chance(0.5) { drawn.trucks = drawn.trucks.map(_ => drawn.trucks[0]) }
+  drawn
+}
+
+test "a street gets two days only if the fleet couldn't collect it in one" (seed: Int) {
+  var rng = random.new(seed)
+  for _ in 0..20 {
+    drawn = draw(edit rng)
+    routes = make_plan(drawn.build()).routes
+    for street, sides in drawn.sides.group_by(side => side.street) {
+      if days_on(routes, street).size > 1 {
+        expect not could_share_a_day(drawn, sides[0], sides[1])
+      }
+    }
+  }
+}
+
+test "days have no gaps, and of equal trucks the first listed go out" (seed: Int) {
+  var rng = random.new(seed)
+  for _ in 0..20 {
+    drawn = draw(edit rng)
+    routes = make_plan(drawn.build()).routes
+    for route in routes {
+      expect route.steps.any(step => step is :collect(_, _))
+      expect route.day == 1 or routes.any(other => other.day == route.day - 1)
+      for earlier in 0..route.truck {
+        if drawn.trucks[earlier] != drawn.trucks[route.truck] { continue }
+        expect routes.any(other => other.day == route.day and other.truck == earlier)
+      }
+    }
+  }
+}
