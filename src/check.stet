@@ -13,6 +13,7 @@ pub type Fault =
   | overflow(Waste, load: Int, capacity: Int)
   | ends_away(JunctionId)
   | ends_loaded(Waste, load: Int)
+  | overlong(day: Int, seconds: Int, shift_seconds: Int)
   | false_reason(Skip, true_reason: Reason?)
   | missed(Side)
   | repeated(Side, times: Int)
@@ -63,7 +64,8 @@ fn route_problems(town: Town, number: Int, route: Route) -> List<Problem> {
     progress.advance(town, step)
   }
 
-  problems + end_faults(town, progress).map(fault => Problem { place: :route_end(number), fault })
+  last_faults = end_faults(town, progress) + shift_faults(town, route)
+  problems + last_faults.map(fault => Problem { place: :route_end(number), fault })
 }
 
 fn step_faults(town: Town, capacity: Load, before: Progress, step: Step) -> List<Fault> {
@@ -113,6 +115,15 @@ fn end_faults(town: Town, end: Progress) -> List<Fault> {
   if end.load.trash != 0 { faults.push(:ends_loaded(:trash, end.load.trash)) }
   if end.load.recycling != 0 { faults.push(:ends_loaded(:recycling, end.load.recycling)) }
   faults
+}
+
+fn shift_faults(town: Town, route: Route) -> List<Fault> {
+  claim result.is_empty() == rules.fits_shift(town, route.steps)
+
+  week = town.week else return []
+  seconds = route.steps.sum(step => step.seconds(town))
+  if seconds <= week.shift_seconds { return [] }
+  [:overlong(route.day, seconds, week.shift_seconds)]
 }
 
 fn skip_problems(town: Town, skips: [Skip]) -> List<Problem> {

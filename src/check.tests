@@ -113,3 +113,18 @@ test "no_time is true only of a side that has no other reason, and only with a s
   expect problems(Sketch { ..late, week: each("30,1", ",") }, "{skip}no_time")
     == ["line 2: the plan skips the right side of ab, which can be collected"]
 }
+
+test "a route may take the whole shift but no more, and pulling in takes no time" {
+  route = "{ab}; {ba}; {pull_in}; {ab}; {ba}"
+  expect problems(Sketch { week: "40,1" }, route) == []
+  expect problems(Sketch { week: "39,1" }, route)
+    == ["line 6: truck T works 0:00:40 on day 1, but the shift is 0:00:39"]
+}
+
+test "a route that breaks other rules is still timed" {
+  expect problems(Sketch { week: "19,1" }, "{collect_ab}; {bc}") == [
+    "line 2: truck T lists the right side of ab, which isn't required",
+    "line 3: truck T ends at C, and not at the depot",
+    "line 3: truck T works 0:00:20 on day 1, but the shift is 0:00:19",
+  ]
+}

@@ -1,5 +1,6 @@
 // Says what's wrong with a plan, in the planner's own names.
 import ./check { Fault, Problem }
+import ./directions { clock }
 import ./plan_file { PlanFile }
 import ./town { Town }
 
@@ -35,6 +36,8 @@ fn describe_fault(town: Town, fault: Fault) -> Text {
       "overfills its {waste.name} compartment: {load}, with room for {capacity}"
     :ends_away(at) => "ends at {town.map.junctions[at]}, and not at the depot"
     :ends_loaded(waste, load) => "ends with {load} of {waste.name} still aboard"
+    :overlong(day, seconds, shift_seconds) =>
+      "works {clock(seconds)} on day {day}, but the shift is {clock(shift_seconds)}"
     :false_reason(skip, none) => "skips {town.name_of(skip.side)}, which can be collected"
     :false_reason(skip, some(reason)) =>
       "skips {town.name_of(skip.side)} for {skip.reason.name}, but the reason is {reason.name}"

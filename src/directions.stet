@@ -177,6 +177,6 @@ fn unloaded(site: Site, load: Load) -> Text {
 fn amounts(load: Load) -> Text { "{load.trash} trash and {load.recycling} recycling" }
 fn aboard(load: Load) -> Text { "Aboard: {amounts(load)}." }
 
-fn clock(seconds: Int) -> Text {
+pub fn clock(seconds: Int) -> Text {
   "{seconds / 3600}:{(seconds / 60 % 60).zero_pad(2)}:{(seconds % 60).zero_pad(2)}"
 }

@@ -378,3 +378,25 @@ test "two trucks collect a street on the same day if neither can take both sides
     expect run_command("plan town") == CommandResult { stdout }
   })
 }
+
+test "a route that's a second too long is reported at its last line" with scenarios {
+  plan = """
+    day,truck,action,street,from,to,side,site,reason
+    1,T1,collect,elm,Yard,Park,right,,
+    1,T1,drive,oak,Park,Dump,,,
+    1,T1,unload,,,,,Tip,
+    1,T1,drive,back,Dump,Yard,,,
+    2,T1,drive,elm,Yard,Park,,,
+    2,T1,collect,oak,Park,Dump,right,,
+    2,T1,unload,,,,,Tip,
+    2,T1,drive,back,Dump,Yard,,,
+    """
+  with_files(loop_town("959,5", elm_and_oak, "T1,1000,500"), () => {
+    write_file("plan.csv", plan)
+    expect run_command("{each("check", "show")} town plan.csv") == CommandResult {
+      exit_code: 1,
+      stdout: "line 9: truck T1 works 0:16:00 on day 2, but the shift is 0:15:59\n",
+      stderr: "router: the plan has 1 problem\n",
+    }
+  })
+}

@@ -24,8 +24,10 @@ pub fn Step.seconds(self, town: Town) -> Int {
     :drive(leg) => town.seconds_to_drive(leg)
     :collect(leg, hand) => {
       side = Side { street: leg.street, hand }
-      pickup = town.required.get(side) else panic("only a checked plan is timed")
-      Int(town.seconds_to_drive(leg)) + pickup.seconds
+      driving = Int(town.seconds_to_drive(leg))
+
+      // A plan that's edited by hand may collect a side that isn't required.
+      if town.required.get(side) is some(pickup) { driving + pickup.seconds } else { driving }
     }
     :unload(site) => town.sites[site].seconds
     :depot => 0

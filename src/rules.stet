@@ -89,7 +89,8 @@ pub spec fn duration(town: Town, step: Step) -> Int {
   match step {
     :drive(leg) => driving_time(town, leg)
     :collect(leg, hand) => {
-      pickup = town.required.get(Side { street: leg.street, hand }) else return 0
+      side = Side { street: leg.street, hand }
+      pickup = town.required.get(side) else return driving_time(town, leg)
       driving_time(town, leg) + pickup.seconds
     }
     :unload(id) => if town.sites.get(Int(id)) is some(site) { site.seconds } else { 0 }
@@ -159,7 +160,7 @@ pub spec fn is_legal_route(town: Town, capacity: Load, route: [Step]) -> Bool {
 
 pub spec fn may_run(town: Town, route: Route) -> Bool {
   truck = town.trucks.get(route.truck) else return false
-  is_legal_route(town, truck.capacity, route.steps)
+  is_legal_route(town, truck.capacity, route.steps) and fits_shift(town, route.steps)
 }
 
 pub spec fn has_legal_routes(town: Town, plan: Plan) -> Bool {
