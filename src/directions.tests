@@ -1,6 +1,6 @@
 import random
 import ./check
-import ./model { Model, Move, hand_name, random_town }
+import ./model { Model, Move, hand_name, random_town, random_town_with_week }
 import ./plan_file
 import ./planner { make_plan }
 import ./samples { Sketch, millbrook }
@@ -136,10 +136,9 @@ fn row_for(drawn: Model, truck: Int, now: model.Truck, move: Move) -> Text {
   }
 }
 
-// Drives one truck's part of the directions, in which each line has to describe exactly one legal
-// move. Returns those moves as rows.
-fn follow(drawn: Model, truck: Int, lines: [Text]) -> List<Text> {
-  if lines == ["Truck t{truck} stays at the depot."] { return [] }
+// Drives one route's part of the directions, in which each line has to describe exactly one legal
+// move. Returns those moves as rows, and the seconds that they take.
+fn follow(drawn: Model, truck: Int, title: Str, lines: [Text]) -> (List<Text>, Int) {
   var now = model.Truck { at: drawn.depot }, seconds = 0, rows = List<Text>()
   expect lines[1] == "  0:00:00  Leave the depot at j{drawn.depot}."
   for line in lines[2..lines.size - 1] {
@@ -156,8 +155,8 @@ fn follow(drawn: Model, truck: Int, lines: [Text]) -> List<Text> {
   expect lines[lines.size - 1] == "  {time_of(seconds)}  Park at the depot."
   sides = rows.count(row => row.contains(",collect,")).with_noun("side", "sides")
   unloads = rows.count(row => row.contains(",unload,")).with_noun("unload", "unloads")
-  expect lines[0] == "Truck t{truck}: {sides} and {unloads} in {time_of(seconds)}"
-  rows
+  expect lines[0] == "{title}: {sides} and {unloads} in {time_of(seconds)}"
+  (rows, seconds)
 }
 
 table words_of(reason: Str) -> Str {
@@ -166,6 +165,7 @@ table words_of(reason: Str) -> Str {
   "no_truck"          => "no truck has room for its load, even when empty"
   "no_trash_site"     => "no site that a truck can reach and leave accepts its trash"
   "no_recycling_site" => "no site that a truck can reach and leave accepts its recycling"
+  "no_time"           => "no truck can collect it, unload and be home within the shift"
   else                => "there's no such reason"
 }
 
@@ -173,21 +173,28 @@ fn expect_directions_to_match(drawn: Model, built: Town, plan: Plan) {
   parts = directions(built, plan).split_where(line => line.is_empty())
   expect parts.size == drawn.trucks.size + 1
   var driven = List<Text>()
-  for truck in 0..drawn.trucks.size { driven.append(follow(drawn, truck, parts[truck])) }
+  for truck in 0..drawn.trucks.size {
+    if parts[truck] == ["Truck t{truck} stays at the depot."] { continue }
+    driven.append(follow(drawn, truck, "Truck t{truck}", parts[truck]).0)
+  }
 
   saved = plan_file.write_plan(built, plan).lines()[1..].map(row => "{row}")
   expect driven == saved.filter(row => not row.starts_with(",skip,"))
+  expect parts[drawn.trucks.size] == last_lines(drawn, saved)
+}
 
-  collected = driven.count(row => row.contains(",collect,"))
+// The lines that say what's collected, for these rows of a saved plan.
+fn last_lines(drawn: Model, saved: [Text]) -> List<Text> {
+  collected = saved.count(row => row.contains(",collect,"))
   var summary: List<Text> = [
     "Collected: {collected} of {drawn.sides.size.with_noun("side", "sides")}.",
   ]
   for row in saved {
-    [_, "skip", street, _, _, hand, _, reason] = row.split(',').list() else continue
+    [.., "skip", street, _, _, hand, _, reason] = row.split(',').list() else continue
     summary.push("Not collected: the {hand} side of {street}, as {words_of(reason)}.")
   }
 
-  expect parts[drawn.trucks.size] == summary
+  summary
 }
 
 test "a driver who follows the directions drives the saved plan" (seed: Int) {
@@ -196,6 +203,61 @@ test "a driver who follows the directions drives the saved plan" (seed: Int) {
     drawn = random_town(edit rng)
     built = drawn.build()
     expect_directions_to_match(drawn, built, make_plan(built))
+  }
+}
+
+// A route, as its driver found it to be.
+data Driven { day: Int, truck: Int, rows: List<Text>, seconds: Int }
+
+fn week_lines(drawn: Model, routes: [Driven]) -> List<Text> {
+  var lines = List<Text>()
+  last_day = routes.map(route => route.day).max() else 0
+  for day in 1..=last_day {
+    today = routes.filter(route => route.day == day)
+    sides = today.flat_map(route => route.rows).count(row => row.contains(",collect,"))
+    counts = "{today.size.with_noun("route")} and {sides.with_noun("side")}"
+    lines.push("Day {day}: {counts} in {time_of(today.sum(route => route.seconds))}")
+  }
+
+  needed = routes.group_by(route => route.truck).size
+  lines.push("Needed: {needed} of {drawn.trucks.size.with_noun("truck")}.")
+  for street in 0..drawn.streets.size {
+    visits = routes.filter(route => route.rows.any(row => row.contains(",collect,s{street},")))
+    if visits is [first, second] and first.day != second.day {
+      lines.push("Split: s{street}, on days {first.day} and {second.day}.")
+    }
+  }
+
+  if drawn.week is some(week) and last_day > week.days {
+    lines.push("Over: the work runs to day {last_day}, and the week ends on day {week.days}.")
+  }
+
+  lines
+}
+
+test "drivers who follow a week's directions drive the saved plan, in time" (seed: Int) {
+  var rng = random.new(seed)
+  for _ in 0..10 {
+    drawn = random_town_with_week(edit rng)
+    built = drawn.build()
+    planned = make_plan(built)
+    parts = directions(built, planned).split_where(line => line.is_empty())
+    var routes = List<Driven>()
+    for day in 1..=drawn.sides.size {
+      for truck in 0..drawn.trucks.size {
+        title = "Day {day}, truck t{truck}"
+        if not parts[routes.size][0].starts_with(title) { continue }
+        (rows, seconds) = follow(drawn, truck, title, parts[routes.size])
+        expect drawn.week is some(week) and seconds <= week.shift_seconds
+        routes.push(Driven { day, truck, rows: rows.map(row => "{day},{row}"), seconds })
+      }
+    }
+
+    saved = plan_file.write_plan(built, planned).lines()[1..].map(row => "{row}")
+    expect routes.flat_map(route => route.rows)
+      == saved.filter(row => not row.starts_with(",,skip,"))
+    expect parts.size == routes.size + 1
+    expect parts[routes.size] == week_lines(drawn, routes) + last_lines(drawn, saved)
   }
 }
 
