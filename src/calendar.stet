@@ -30,6 +30,12 @@ pub fn Calendar.crew_for(self, block: Block) -> Crew {
   (best else panic("the whole fleet can collect any block")).0
 }
 
+// Adds whichever of the first `count` trucks are free that day.
+pub fn Calendar.with_helpers(self, crew: Crew, count: Int) -> Crew {
+  trucks = @free[crew.day - 1].filter(number => number < count or crew.trucks.has(number))
+  Crew { ..crew, trucks }
+}
+
 pub fn Calendar.book(edit self, day: Positive, truck: Int) {
   if day == @free.size { @free.push(copy @free[day - 1]) }
   @free[day - 1].retain(number => number != truck)

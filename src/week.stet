@@ -4,11 +4,23 @@ import ./calendar { Calendar }
 import ./disposal { Disposal }
 import ./district { Backlog }
 import ./roads { Roads, entering_depot, leaving_depot }
-import ./shift { Shift }
-import ./tour { Job }
-import ./town { Positive, Truck, Week }
+import ./shift { Shift, longest_shift }
+import ./tour { Job, order_jobs }
+import ./town { Load, Positive, Truck, Week }
 
 pub data Outing { day: Positive, truck: Int, shift: Shift }
+
+// One way to plan. The first `crew_size` trucks share a district each day, and any others work
+// alone unless a street needs two.
+data Style { crew_size: Int }
+
+// Lower is better, and the first field matters most.
+data Score { last_day: Int, routes: Int, late_routes: Int, trucks: Int }
+Score is Ordered
+
+// A town of up to this many jobs is planned in every style. A larger one is planned until it's
+// within a twentieth of its target.
+const few_jobs = 200
 
 // Returns the outings by day, and then by truck. Each job has to fit some truck, and the shift.
 pub fn plan_week(
@@ -18,11 +30,77 @@ pub fn plan_week(
   week: Week,
   jobs: [Job],
 ) -> List<Outing> {
+  if jobs.is_empty() { return [] }
+
   // Districts start from the hardest blocks, so that those left for last are easy to fit in.
   var blocks = find_blocks(roads, edit disposal, trucks, jobs, week.shift_seconds)
   blocks.sort_by(block => (block.chances, -remoteness(roads, block)))
-  outings = attempt(roads, edit disposal, trucks, week, blocks)
-  outings.sorted_by(outing => (outing.day, outing.truck))
+  target = route_target(roads, edit disposal, trucks, week, jobs)
+  first = Style { crew_size: trucks_for(target, trucks, week) }
+  var best = attempt(roads, edit disposal, trucks, week, blocks, first)
+  for style in other_styles(first, trucks) {
+    if jobs.size > few_jobs and score(best, week).routes <= target + target / 20 { break }
+    other = attempt(roads, edit disposal, trucks, week, blocks, style)
+    if score(other, week) < score(best, week) { best = other }
+  }
+
+  // A crew that proved larger than the week needs has left days unused.
+  crew_size = trucks_for(best.size, trucks, week)
+  if crew_size < score(best, week).trucks {
+    other = attempt(roads, edit disposal, trucks, week, blocks, Style { crew_size })
+    if score(other, week) < score(best, week) { best = other }
+  }
+
+  best.sorted_by(outing => (outing.day, outing.truck))
+}
+
+// About how many routes it would take if any truck could take any job, on any day.
+fn route_target(
+  roads: Roads,
+  edit disposal: Disposal,
+  trucks: [Truck],
+  week: Week,
+  jobs: [Job],
+) -> Int {
+  var room = Load {}
+  for truck in trucks {
+    room.trash = max(room.trash, truck.capacity.trash)
+    room.recycling = max(room.recycling, truck.capacity.recycling)
+  }
+
+  tour = order_jobs(roads, jobs)
+  var done = 0, count = 0
+  while done < tour.size {
+    done += longest_shift(roads, edit disposal, room, tour[done..], week.shift_seconds).jobs.size
+    count += 1
+  }
+
+  count
+}
+
+fn trucks_for(route_count: Int, trucks: [Truck], week: Week) -> Int {
+  min(route_count.ceil_div(week.days), trucks.size)
+}
+
+// Larger crews tend to need fewer routes, but more trucks.
+fn other_styles(first: Style, trucks: [Truck]) -> List<Style> {
+  var styles = List<Style>(), crew_size = first.crew_size
+  while crew_size < trucks.size {
+    crew_size = min(2 * crew_size, trucks.size)
+    styles.push(Style { crew_size })
+  }
+
+  styles
+}
+
+fn score(outings: [Outing], week: Week) -> Score {
+  late = outings.filter_map(outing => if outing.day > week.days { outing.day } else { none })
+  Score {
+    last_day: late.max() else week.days,
+    routes: outings.size,
+    late_routes: late.size,
+    trucks: Set.of(outings.map(outing => outing.truck)).size,
+  }
 }
 
 // Roughly how long a route for just this block would take.
@@ -39,12 +117,13 @@ fn attempt(
   trucks: [Truck],
   week: Week,
   blocks: [Block],
+  style: Style,
 ) -> List<Outing> {
   var calendar = Calendar.new(trucks, week.days)
   var backlog = Backlog.new(blocks, week.shift_seconds), outings = List<Outing>()
   for number, block in blocks {
     if not backlog.has(number) { continue }
-    crew = calendar.crew_for(block)
+    crew = calendar.with_helpers(calendar.crew_for(block), style.crew_size)
     members = crew.trucks.map(truck => trucks[truck])
     for at, shift in backlog.take_district(roads, edit disposal, members, number) {
       if shift.jobs.is_empty() { continue }

@@ -26,7 +26,7 @@ test "the week uses as few trucks as it can, and runs over only when they're all
   trucks = "T,9,9; U,9,9; V,9,9"
   expect star_week("20,4294967295", trucks, five) == "1T 2T 3T 4T 5T"
   expect star_week("20,5", trucks, five) == "1T 2T 3T 4T 5T"
-  expect star_week("20,4", trucks, five) == "1T 1U 2T 3T 4T"
+  expect star_week("20,4", trucks, five) == "1T 1U 2T 2U 3T"
   expect star_week("20,2", trucks, five) == "1T 1U 1V 2T 2U"
   expect star_week("20,1", trucks, five) == "1T 1U 1V 2T 2U"
   expect star_week("60,5", trucks, five) == "1T 2T"
@@ -100,4 +100,18 @@ test "days have no gaps, and of equal trucks the first listed go out" (seed: Int
       }
     }
   }
+}
+
+test "two trucks share a street if that saves a route" {
+  streets = "a,A,B,yes,1; b,B,C,yes,1; c,C,D,yes,1; d,D,A,yes,1"
+  sides = "a,left,2,0; a,right,2,0; b,left,2,0; b,right,2,0; c,left,2,0; c,right,2,0"
+  ring = Sketch {
+    streets,
+    sides,
+    sites: "dump,A,yes,yes",
+    week: "4,5",
+    trucks: "T,6,0; U,6,0; V,6,0",
+  }
+
+  expect make_plan(ring.build()).routes.map(route => (route.day, route.truck)) == [(1, 0), (1, 1)]
 }
