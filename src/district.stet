@@ -7,11 +7,9 @@ import ./shift { Shift, final_emptying }
 import ./tour { Job, widen_ring }
 import ./town { Truck }
 
-// How many of a ring's jobs are tried as the first. A block of two needs both, to be sure to fit.
-const start_count = 4
-
-// A district is full once this many blocks have each failed to fit.
-const max_misses = 3
+// How many of a ring's jobs are tried as its first, and how many blocks may fail to fit before a
+// district is full. A block of two jobs is only sure to fit if each is tried first.
+pub type Patience = Int where it >= 2
 
 // The blocks, and which of them have a day.
 pub type Backlog {
@@ -19,15 +17,22 @@ pub type Backlog {
   is_taken: List<Bool>,
   starting_at: Map<Node, List<Size>>,
   shift_seconds: Int,
+  patience: Patience,
 }
 
-pub fn Backlog.new(blocks: [Block], shift_seconds: Int) -> Backlog {
+pub fn Backlog.new(blocks: [Block], shift_seconds: Int, patience: Patience) -> Backlog {
   var starting_at = Map<Node, List<Size>>()
   for number, block in blocks {
     for job in block.jobs { starting_at.get_or_insert(job.start, []).push_unique(number) }
   }
 
-  Backlog { blocks: copy blocks, is_taken: blocks.map(_ => false), starting_at, shift_seconds }
+  Backlog {
+    blocks: copy blocks,
+    is_taken: blocks.map(_ => false),
+    starting_at,
+    shift_seconds,
+    patience,
+  }
 }
 
 pub fn Backlog.has(self, number: Size) -> Bool { not @is_taken[number] }
@@ -68,7 +73,7 @@ fn Backlog.grow(
   var ring = shifts.flat_map(shift => shift.jobs), passed = passed_by(roads, shifts)
   center = ring[0].start
   var count = 1, is_doubling = true, missed = List<Size>()
-  while missed.size < max_misses {
+  while missed.size < @patience {
     offered = @handiest(roads, passed, center, count, (number, block) => {
       not missed.has(number) and block.crew_among(trucks, everyone) is not none
     })
@@ -82,7 +87,7 @@ fn Backlog.grow(
       passed = passed_by(roads, shifts)
       count = if is_doubling { count * 2 } else { count.ceil_div(2) }
     } else {
-      if offered.size == 1 { missed.push(offered[0]) }
+      if offered.size <= 1 + ring.size / (128 * @patience) { missed.push(offered[0]) }
       is_doubling = false
       count = offered.size.ceil_div(2)
     }
@@ -138,7 +143,7 @@ fn Backlog.share(
   ring: [Job],
 ) -> List<Shift>? {
   best = best_start(roads, edit disposal, ring)
-  for turn in 0..ring.size by ring.size.ceil_div(start_count) {
+  for turn in 0..ring.size by ring.size.ceil_div(@patience) {
     start = (best + turn) % ring.size
     tour = ring[start..] + ring[..start]
     if fleet.divide_in_time(roads, edit disposal, trucks, tour, @shift_seconds) is some(shifts) {

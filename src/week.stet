@@ -2,7 +2,7 @@
 import ./blocks { Block, find_blocks }
 import ./calendar { Calendar }
 import ./disposal { Disposal }
-import ./district { Backlog }
+import ./district { Backlog, Patience }
 import ./roads { Roads, entering_depot, leaving_depot }
 import ./shift { Shift, longest_shift }
 import ./tour { Job, order_jobs }
@@ -12,15 +12,19 @@ pub data Outing { day: Positive, truck: Int, shift: Shift }
 
 // One way to plan. The first `crew_size` trucks share a district each day, and any others work
 // alone unless a street needs two.
-data Style { crew_size: Int }
+data Style { crew_size: Int, patience: Patience = 3 }
 
 // Lower is better, and the first field matters most.
 data Score { last_day: Int, routes: Int, late_routes: Int, trucks: Int }
 Score is Ordered
 
 // A town of up to this many jobs is planned in every style. A larger one is planned until it's
-// within a twentieth of its target.
+// within a twelfth of its target.
 const few_jobs = 200
+
+// What may be spent on other styles after the first, in jobs times patience. It's about ten
+// seconds.
+const max_effort = 110_000
 
 // Returns the outings by day, and then by truck. Each job has to fit some truck, and the shift.
 pub fn plan_week(
@@ -38,8 +42,11 @@ pub fn plan_week(
   target = route_target(roads, edit disposal, trucks, week, jobs)
   first = Style { crew_size: trucks_for(target, trucks, week) }
   var best = attempt(roads, edit disposal, trucks, week, blocks, first)
+  var effort_left = max_effort / jobs.size
   for style in other_styles(first, trucks) {
-    if jobs.size > few_jobs and score(best, week).routes <= target + target / 20 { break }
+    if jobs.size > few_jobs and best.size <= target + target / 12 { break }
+    if style.patience > effort_left { continue }
+    effort_left -= style.patience
     other = attempt(roads, edit disposal, trucks, week, blocks, style)
     if score(other, week) < score(best, week) { best = other }
   }
@@ -69,9 +76,12 @@ fn route_target(
   }
 
   tour = order_jobs(roads, jobs)
+
+  // Each stretch could be put in a better order, which is worth about a fiftieth.
+  seconds = week.shift_seconds + week.shift_seconds / 50
   var done = 0, count = 0
   while done < tour.size {
-    done += longest_shift(roads, edit disposal, room, tour[done..], week.shift_seconds).jobs.size
+    done += longest_shift(roads, edit disposal, room, tour[done..], seconds).jobs.size
     count += 1
   }
 
@@ -84,7 +94,7 @@ fn trucks_for(route_count: Int, trucks: [Truck], week: Week) -> Int {
 
 // Larger crews tend to need fewer routes, but more trucks.
 fn other_styles(first: Style, trucks: [Truck]) -> List<Style> {
-  var styles = List<Style>(), crew_size = first.crew_size
+  var styles: List<Style> = [Style { ..first, patience: 12 }], crew_size = first.crew_size
   while crew_size < trucks.size {
     crew_size = min(2 * crew_size, trucks.size)
     styles.push(Style { crew_size })
@@ -120,7 +130,7 @@ fn attempt(
   style: Style,
 ) -> List<Outing> {
   var calendar = Calendar.new(trucks, week.days)
-  var backlog = Backlog.new(blocks, week.shift_seconds), outings = List<Outing>()
+  var backlog = Backlog.new(blocks, week.shift_seconds, style.patience), outings = List<Outing>()
   for number, block in blocks {
     if not backlog.has(number) { continue }
     crew = calendar.with_helpers(calendar.crew_for(block), style.crew_size)

@@ -115,3 +115,8 @@ test "two trucks share a street if that saves a route" {
 
   expect make_plan(ring.build()).routes.map(route => (route.day, route.truck)) == [(1, 0), (1, 1)]
 }
+
+test "more patience finds the street that fits, beyond several that don't" {
+  streets: List<(Int, Str)> = [35, 20, 20, 20, 20, 20, 15].map(seconds => (seconds, "0,0"[..]))
+  expect star_week("100,9", "T,1,1", streets + [(30, "0,0")]) == "1T 2T 3T 4T"
+}
