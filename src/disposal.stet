@@ -76,12 +76,13 @@ pub fn Disposal.steps(self, roads: Roads, from: Node, to: Node, emptying: Emptyi
   var steps = List<Step>(), at = from
   for number in way.bays {
     bay = @bays[number]
-    steps.append(roads.steps_between(at, bay.node))
+    steps.append(roads.steps_toward(at, bay.node, bay.paths_to))
     steps.push(:unload(bay.id))
     at = bay.node
   }
 
-  steps + roads.steps_between(at, to)
+  last = way.bays.last() else return roads.steps_between(from, to)
+  steps + roads.steps_by(@bays[last].paths_from, to)
 }
 
 fn Disposal.cheapest_way(self, roads: Roads, from: Node, to: Node, emptying: Emptying) -> Way? {

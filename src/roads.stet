@@ -103,12 +103,46 @@ fn Roads.path_between(self, from: Node, to: Node) -> graph.ShortestPath {
 pub fn Roads.cost_between(self, from: Node, to: Node) -> Int {
   if from == leaving_depot and @cost_from_depot(to) is some(cost) { return cost }
   if to == entering_depot and @cost_to_depot(from) is some(cost) { return cost }
+  if @is_one_turn(from, to) { return 0 }
   @path_between(from, to).cost
+}
+
+// Most jobs start where the last one ended, and need no search.
+fn Roads.is_one_turn(self, from: Node, to: Node) -> Bool {
+  from != entering_depot and from % 2 == 1 and @forward.successors(from).any(next => next == to)
 }
 
 // The cheapest way to drive between two nodes.
 pub fn Roads.steps_between(self, from: Node, to: Node) -> List<Step> {
-  nodes = @path_between(from, to).nodes
+  if from == leaving_depot { return @steps_by(@from_depot, to) }
+  if to == entering_depot { return @steps_toward(from, to, @to_depot) }
+  if @is_one_turn(from, to) { return [] }
+  @steps_through(@path_between(from, to).nodes)
+}
+
+// The same way, given the paths from its start.
+pub fn Roads.steps_by(self, paths: graph.ShortestPaths, to: Node) -> List<Step> {
+  @steps_through((paths.path(to) else panic("both nodes are on a route from the depot")).nodes)
+}
+
+// The same way, given the paths to its end. Those may settle a tie differently, so they only keep
+// the search from straying.
+pub fn Roads.steps_toward(self, from: Node, to: Node, paths: graph.ShortestPaths) -> List<Step> {
+  total = paths.cost(from)
+  var search = @new_search()
+
+  // allow(slow-guard): the list has one item
+  search.start([graph.Step { to: from, cost: 0 }])
+  while search.next() is some((node, cost)) and node != to {
+    if paths.cost(node) is some(rest) and total == cost + rest {
+      search.relax_out_edges(@forward, @costs, _ => 0)
+    }
+  }
+
+  @steps_by(search.paths, to)
+}
+
+fn Roads.steps_through(self, nodes: [u32]) -> List<Step> {
   var steps = List<Step>()
   for node in nodes[1..] {
     if node == leaving_depot {
