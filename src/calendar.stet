@@ -30,10 +30,17 @@ pub fn Calendar.crew_for(self, block: Block) -> Crew {
   (best else panic("the whole fleet can collect any block")).0
 }
 
-// Adds whichever of the first `count` trucks are free that day.
+// A larger crew would save very little, and its district would be slow to plan.
+pub const max_helpers = 12
+
+// Adds those of the first `count` trucks that are free that day.
 pub fn Calendar.with_helpers(self, crew: Crew, count: Int) -> Crew {
-  trucks = @free[crew.day - 1].filter(number => number < count or crew.trucks.has(number))
-  Crew { ..crew, trucks }
+  var trucks = copy crew.trucks
+  for number in @free[crew.day - 1].first_items(max_helpers) {
+    if number < count { trucks.push_unique(number) }
+  }
+
+  Crew { ..crew, trucks: trucks.sorted() }
 }
 
 pub fn Calendar.book(edit self, day: Positive, truck: Int) {

@@ -79,14 +79,14 @@ fn Backlog.grow(
     })
 
     if offered.is_empty() { return }
-    wider = widen_ring(roads, ring, offered.flat_map(number => @blocks[number].jobs))
-    if @share(roads, edit disposal, trucks, wider) is some(longer) {
+    if @widen(roads, edit disposal, trucks, ring, offered) is some((wider, longer)) {
       for at, shift in longer { shifts[at] = shift }
       for number in offered { @is_taken[number] = true }
       ring = wider
       passed = passed_by(roads, shifts)
       count = if is_doubling { count * 2 } else { count.ceil_div(2) }
     } else {
+      // In a large district, a few blocks more or less aren't worth another search.
       if offered.size <= 1 + ring.size / (128 * @patience) { missed.push(offered[0]) }
       is_doubling = false
       count = offered.size.ceil_div(2)
@@ -132,6 +132,22 @@ fn Backlog.handiest(
 fn Backlog.waiting_at(self, node: Node, is_wanted: fn(Size, Block) -> Bool) -> List<Size> {
   here = @starting_at.get(node) else return []
   here.filter(number => @has(number) and is_wanted(number, @blocks[number]))
+}
+
+// The ring with the blocks added, and its shifts, if it still fits.
+fn Backlog.widen(
+  self,
+  roads: Roads,
+  edit disposal: Disposal,
+  trucks: [Truck],
+  ring: [Job],
+  offered: [Size],
+) -> (List<Job>, List<Shift>)? {
+  added = offered.flat_map(number => @blocks[number].jobs)
+  if (ring + added).sum(job => job.seconds) > trucks.size * @shift_seconds { return none }
+  wider = widen_ring(roads, ring, added)
+  shifts = try @share(roads, edit disposal, trucks, wider)
+  (wider, shifts)
 }
 
 // A shift for each truck, if a way is found for them to do all of the ring in time.

@@ -1,6 +1,6 @@
 // Divides the jobs among days and trucks, so that no route is longer than the shift.
 import ./blocks { Block, find_blocks }
-import ./calendar { Calendar }
+import ./calendar { Calendar, max_helpers }
 import ./disposal { Disposal }
 import ./district { Backlog, Patience }
 import ./roads { Roads, entering_depot, leaving_depot }
@@ -24,7 +24,7 @@ const few_jobs = 200
 
 // What may be spent on other styles after the first, in jobs times patience. It's about ten
 // seconds.
-const max_effort = 110_000
+const max_effort = 80_000
 
 // Returns the outings by day, and then by truck. Each job has to fit some truck, and the shift.
 pub fn plan_week(
@@ -95,7 +95,7 @@ fn trucks_for(route_count: Int, trucks: [Truck], week: Week) -> Int {
 // Larger crews tend to need fewer routes, but more trucks.
 fn other_styles(first: Style, trucks: [Truck]) -> List<Style> {
   var styles: List<Style> = [Style { ..first, patience: 12 }], crew_size = first.crew_size
-  while crew_size < trucks.size {
+  while crew_size < min(trucks.size, max_helpers) {
     crew_size = min(2 * crew_size, trucks.size)
     styles.push(Style { crew_size })
   }

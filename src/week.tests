@@ -120,3 +120,9 @@ test "more patience finds the street that fits, beyond several that don't" {
   streets: List<(Int, Str)> = [35, 20, 20, 20, 20, 20, 15].map(seconds => (seconds, "0,0"[..]))
   expect star_week("100,9", "T,1,1", streets + [(30, "0,0")]) == "1T 2T 3T 4T"
 }
+
+test "a fleet that's larger than a crew still fills each day" {
+  trucks = List.filled_by(20, id => "T{id},1,1").join("; ")
+  routes = star_week("20,2", trucks, List.filled(29, (10, "0,0"[..]))).words().list()
+  expect routes.size == 29 and routes[14] == "1T14" and routes[28] == "2T13"
+}
