@@ -1,11 +1,12 @@
 // What can never happen under a plan that keeps the rules, worded without their own bookkeeping. If
 // a rule were stated wrongly, the checker could agree with it and these would still fail.
-import ./plan { Plan, Reason, Step }
+import ./errands { shows_there_is_time, starts_legally }
+import ./plan { Plan, Reason, Route, Step }
 import ./reach { way_begins, way_goes_on }
 import ./rules {
   aboard, empties, ends, heading, is_legal_route, is_legal_so_far, part_of, picked_up, position,
 }
-import ./town { Leg, Load, Side, Town, Turn, Waste }
+import ./town { Leg, Load, Side, Town, Turn, Waste, Week }
 
 spec fn drives(step: Step, leg: Leg) -> Bool {
   match step {
@@ -129,7 +130,22 @@ pub proof fn never_keeps_waste(town: Town, capacity: Load, route: [Step], at: In
   }
 }
 
-// No side is left out if any truck could collect it, by any legal route at all.
+spec fn time_worked(town: Town, routes: [Route], truck: Int, day: Int) -> Int {
+  routes.sum(route => {
+    if route.truck == truck and route.day == day { rules.time_after(town, route.steps) } else { 0 }
+  })
+}
+
+// No crew works longer than the shift, even with all that it does that day added up.
+pub proof fn never_overworks_a_crew(town: Town, week: Week, plan: Plan, truck: Int, day: Int) {
+  require rules.keeps_every_rule(town, plan), town.week == week
+  claim time_worked(town, plan.routes, truck, day) <= week.shift_seconds
+
+  works_one_route(town, week, plan.routes, truck, day)
+}
+
+// No side is left out if any truck could collect it, by any legal route that fits the shift. How
+// many days that would take plays no part.
 pub proof fn never_leaves_out_a_collectable_side(
   town: Town,
   plan: Plan,
@@ -141,6 +157,7 @@ pub proof fn never_leaves_out_a_collectable_side(
 ) {
   require rules.keeps_every_rule(town, plan)
   require 0 <= truck < town.trucks.size, is_legal_route(town, town.trucks[truck].capacity, route)
+  require rules.fits_shift(town, route)
   require 0 <= at < route.size, route[at] == :collect(leg, side.hand), leg.street == side.street
   claim rules.times_collected_by(plan.routes, side) == 1
   claim every skip in plan.skips { skip.side != side }
@@ -150,10 +167,24 @@ pub proof fn never_leaves_out_a_collectable_side(
   has_way_home(town, capacity, route, at + 1)
   has_site(town, capacity, route, at, :trash)
   has_site(town, capacity, route, at, :recycling)
+  shows_there_is_time(town, side, rules.Errand { steps: route })
 
   // The route is evidence against each reason, so the plan has none to give.
   prove every reason: Reason { not rules.is_true_of(town, side, reason) }
   prove rules.times_skipped(plan.skips, side) == 0
+}
+
+proof fn works_one_route(town: Town, week: Week, routes: [Route], truck: Int, day: Int) {
+  require town.week == week, rules.has_one_route_a_day(town, routes)
+  require every route in routes { rules.fits_shift(town, route.steps) }
+  claim time_worked(town, routes, truck, day) <= week.shift_seconds
+  claim if every route in routes { route.truck != truck or route.day != day } {
+    time_worked(town, routes, truck, day) == 0
+  }
+
+  if routes.size > 0 {
+    works_one_route(town, week, routes[..routes.size - 1], truck, day)
+  }
 }
 
 proof fn has_way_out(town: Town, capacity: Load, steps: [Step]) {
@@ -212,15 +243,6 @@ proof fn has_site(town: Town, capacity: Load, route: [Step], at: Int, waste: Was
       has_way_out(town, capacity, route[..later])
       has_way_home(town, capacity, route, later)
     }
-  }
-}
-
-proof fn starts_legally(town: Town, capacity: Load, steps: [Step], size: Int) {
-  require is_legal_so_far(town, capacity, steps), 0 <= size <= steps.size
-  claim is_legal_so_far(town, capacity, steps[..size])
-
-  if size < steps.size {
-    starts_legally(town, capacity, steps[..steps.size - 1], size)
   }
 }
 

@@ -1,4 +1,5 @@
 // Works out what, if anything, keeps a side from being collected.
+import ./errands { trips_settle_it }
 import ./plan { Reason }
 import ./quickest { Trips }
 import ./reach { legs_with_a_way }
@@ -49,6 +50,7 @@ fn reasons_against(town: Town, access: Access, side: Side, pickup: Pickup) -> Li
   })
 
   if reasons.is_empty() and town.week is some(week) and access.trips is some(trips) {
+    proof trips_settle_it(town, trips, week, side, leg, pickup)
     is_quick =
       trips.seconds_to_fetch(leg, pickup) is some(seconds) and seconds <= week.shift_seconds
     if not is_quick { return [:no_time] }
@@ -71,6 +73,7 @@ spec fn Access.describes(self, town: Town) -> Bool {
     and (every leg: Leg { @home.has(leg) == rules.has_way(town, :home, leg) })
     and @has_trash_site == rules.has_site_for(town, :trash)
     and @has_recycling_site == rules.has_site_for(town, :recycling)
+    and if town.week is not none { @trips is some(trips) and trips.describes(town) }
 }
 
 fn Access.new(town: Town) -> Access {
