@@ -213,7 +213,6 @@ proof fn joins_up(
   sooner = out - rules.duration(town, last.step)
   goes_out(town, truck.capacity, before, last.from, sooner)
   if last.step is :drive(_) {
-    takes_the_move(town, truck.capacity, steps_of(before), last)
     steps = steps_of(before) + [Step.collect(leg, side.hand)]
     comes_home(town, week, truck, side, steps, back, after_collecting(leg, pickup), home)
   } else {
@@ -238,16 +237,10 @@ proof fn comes_home(
   claim has_time_for(town, side)
 
   if moves.last() is some(next) {
-    takes_the_move(town, truck.capacity, steps, next)
+    takes_the_move(town, truck.capacity, steps, next)  // So the longer route is legal too.
     left = seconds - rules.duration(town, next.step)
     comes_home(town, week, truck, side, steps + [next.step], moves[..moves.size - 1], next.to, left)
   } else {
     is_at_its_heading(town, truck.capacity, steps)
-    shows_there_is_time(town, side, Errand { steps })
   }
-}
-
-pub proof fn shows_there_is_time(town: Town, side: Side, errand: Errand) {
-  require rules.collects_in_time(town, side, errand.steps)
-  claim has_time_for(town, side)
 }

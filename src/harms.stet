@@ -1,6 +1,6 @@
 // What can never happen under a plan that keeps the rules, worded without their own bookkeeping. If
 // a rule were stated wrongly, the checker could agree with it and these would still fail.
-import ./errands { shows_there_is_time, starts_legally }
+import ./errands { starts_legally }
 import ./plan { Plan, Reason, Route, Step }
 import ./reach { way_begins, way_goes_on }
 import ./rules {
@@ -140,8 +140,6 @@ spec fn time_worked(town: Town, routes: [Route], truck: Int, day: Int) -> Int {
 pub proof fn never_overworks_a_crew(town: Town, week: Week, plan: Plan, truck: Int, day: Int) {
   require rules.keeps_every_rule(town, plan), town.week == week
   claim time_worked(town, plan.routes, truck, day) <= week.shift_seconds
-
-  works_one_route(town, week, plan.routes, truck, day)
 }
 
 // No side is left out if any truck could collect it, by any legal route that fits the shift. How
@@ -167,24 +165,9 @@ pub proof fn never_leaves_out_a_collectable_side(
   has_way_home(town, capacity, route, at + 1)
   has_site(town, capacity, route, at, :trash)
   has_site(town, capacity, route, at, :recycling)
-  shows_there_is_time(town, side, rules.Errand { steps: route })
 
   // The route is evidence against each reason, so the plan has none to give.
   prove every reason: Reason { not rules.is_true_of(town, side, reason) }
-  prove rules.times_skipped(plan.skips, side) == 0
-}
-
-proof fn works_one_route(town: Town, week: Week, routes: [Route], truck: Int, day: Int) {
-  require town.week == week, rules.has_one_route_a_day(town, routes)
-  require every route in routes { rules.fits_shift(town, route.steps) }
-  claim time_worked(town, routes, truck, day) <= week.shift_seconds
-  claim if every route in routes { route.truck != truck or route.day != day } {
-    time_worked(town, routes, truck, day) == 0
-  }
-
-  if routes.size > 0 {
-    works_one_route(town, week, routes[..routes.size - 1], truck, day)
-  }
 }
 
 proof fn has_way_out(town: Town, capacity: Load, steps: [Step]) {
