@@ -66,3 +66,75 @@ pub fn workable_town(edit rng: random.Rng, trucks: [Load], side_count: Size) -> 
     }
   }
 }
+
+// Whether one truck could collect both sides within the shift, or two could take one each.
+pub fn could_share_a_day(drawn: Model, a: Side, b: Side) -> Bool {
+  if fits_one_route(drawn, [a, b]) { return true }
+  for first, one in drawn.trucks {
+    for second, other in drawn.trucks {
+      is_enough = first != second
+        and fits_one_route(Model { ..drawn, trucks: [one] }, [a])
+        and fits_one_route(Model { ..drawn, trucks: [other] }, [b])
+      if is_enough { return true }
+    }
+  }
+
+  false
+}
+
+pub fn fits_one_route(drawn: Model, sides: [Side]) -> Bool {
+  week = drawn.week else panic("the town has a shift")
+  quickest_route(drawn, sides) is some(seconds) and seconds <= week.shift_seconds
+}
+
+// Each set of sides that may make up a day, with each set of trucks that can collect it.
+fn possible_days(drawn: Model, shift_seconds: Int) -> List<(Int, Int)> {
+  var days = Set.of([(0, 0)])
+  for truck, room in drawn.trucks {
+    before = days.keys()
+    for share, seconds in best_routes(drawn, room, 0) {
+      if share == 0 or seconds > shift_seconds { continue }
+      for (sides, crew) in before {
+        if sides & share == 0 { days.add((sides | share, crew | (1 << truck))) }
+      }
+    }
+  }
+
+  for first, a in drawn.sides {
+    for second, b in drawn.sides[..first] {
+      if a.street == b.street and could_share_a_day(drawn, a, b) {
+        days.retain(((sides, _)) => (sides >> first) & 1 == (sides >> second) & 1)
+      }
+    }
+  }
+
+  days.keys()
+}
+
+// The fewest days past the week, then routes, then trucks. Every side has to fit a route.
+pub fn best_week(drawn: Model) -> (Int, Int, Int) {
+  week = drawn.week else panic("the town has a shift")
+  days = possible_days(drawn, week.shift_seconds)
+  var fewest_routes = Map.of_pairs([((0, 0), 0)]), day = 0  // By the sides done and trucks used.
+  loop {
+    day += 1
+    for entry in fewest_routes.entry_list() {
+      (done, used) = entry.key
+      for (sides, crew) in days {
+        if sides & done != 0 { continue }
+        edit least = fewest_routes.get_or_insert((done | sides, used | crew), Int.max_value())
+        least = min(least, entry.value + bit_count(crew))
+      }
+    }
+
+    finished = fewest_routes.filter_map(((done, used), routes) => {
+      if bit_count(done) == drawn.sides.size { (routes, bit_count(used)) } else { none }
+    })
+
+    if day >= week.days and finished.min() is some((routes, trucks)) {
+      return (day - week.days, routes, trucks)
+    }
+  }
+}
+
+fn bit_count(bits: Int) -> Int { u64(bits).count_ones() }

@@ -55,7 +55,7 @@ fn needs_of(roads: Roads, edit disposal: Disposal, a: Job, b: Job, seconds: Int)
   needs
 }
 
-fn Block.suits(self, truck: Truck) -> Bool { @needs.any(need => need.fits_in(truck.capacity)) }
+pub fn Block.suits(self, truck: Truck) -> Bool { @needs.any(need => need.fits_in(truck.capacity)) }
 
 // The first of the free trucks that can collect the block alone, or else the first two that can
 // take a side each.

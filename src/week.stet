@@ -6,7 +6,7 @@ import ./district { Backlog, Patience }
 import ./roads { Roads, entering_depot, leaving_depot }
 import ./shift { Shift, longest_shift }
 import ./tour { Job, order_jobs }
-import ./town { Load, Positive, Truck, Week }
+import ./town { Load, Positive, Truck, Waste, Week }
 
 pub data Outing { day: Positive, truck: Int, shift: Shift }
 
@@ -120,6 +120,20 @@ fn remoteness(roads: Roads, block: Block) -> Int {
   out + block.jobs.sum(job => job.seconds) + roads.cost_between(first.end, entering_depot)
 }
 
+// The trucks' numbers, starting with those that suit the most blocks, and then with those that
+// would have to unload least often. Equal trucks stay in the order that they're listed.
+fn most_wanted(trucks: [Truck], blocks: [Block]) -> List<Int> {
+  var total = Load {}
+  for job in blocks.flat_map(block => block.jobs) { total = total.plus(job.load) }
+
+  merits = trucks.map(truck => {
+    fillings = Waste.all.map(waste => F64(total.of(waste)) / F64(max(truck.capacity.of(waste), 1)))
+    (-blocks.count(block => block.suits(truck)), max(fillings[0], fillings[1]), fillings.sum())
+  })
+
+  List.filled_by(trucks.size, number => Int(number)).sorted_by(number => merits[number])
+}
+
 // A street is never split here, since a block is only ever given whole to one day's crew.
 fn attempt(
   roads: Roads,
@@ -129,16 +143,18 @@ fn attempt(
   blocks: [Block],
   style: Style,
 ) -> List<Outing> {
-  var calendar = Calendar.new(trucks, week.days)
+  numbers = most_wanted(trucks, blocks)
+  ranked = numbers.map(number => trucks[number])
+  var calendar = Calendar.new(ranked, week.days)
   var backlog = Backlog.new(blocks, week.shift_seconds, style.patience), outings = List<Outing>()
   for number, block in blocks {
     if not backlog.has(number) { continue }
     crew = calendar.with_helpers(calendar.crew_for(block), style.crew_size)
-    members = crew.trucks.map(truck => trucks[truck])
+    members = crew.trucks.map(rank => ranked[rank])
     for at, shift in backlog.take_district(roads, edit disposal, members, number) {
       if shift.jobs.is_empty() { continue }
       calendar.book(crew.day, crew.trucks[at])
-      outings.push(Outing { day: crew.day, truck: crew.trucks[at], shift })
+      outings.push(Outing { day: crew.day, truck: numbers[crew.trucks[at]], shift })
     }
   }
 

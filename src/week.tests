@@ -32,30 +32,17 @@ test "the week uses as few trucks as it can, and runs over only when they're all
   expect star_week("60,5", trucks, five) == "1T 2T"
 }
 
+test "a larger truck goes out before a smaller one that's listed first" {
+  three = List.filled(3, (10, "1,1"))
+  expect star_week("60,5", "Small,0,1; Big,9,9", three) == "1Big"
+  expect star_week("20,5", "Small,1,1; Big,9,9; Twin,9,9", three) == "1Big 2Big 3Big"
+}
+
 test "the largest times and loads" {
   most = "4294967295"
   streets = List.filled(2, (2147483647, "{most},{most}"[..]))
   expect star_week("{most},{most}", "T,{most},{most}", streets) == "1T 2T 3T 4T"
   expect star_week("{most},{most}", "T,{most},{most}; U,{most},{most}", streets) == "1T 1U 2T 2U"
-}
-
-fn could_share_a_day(drawn: Model, a: model.Side, b: model.Side) -> Bool {
-  if fits_one_route(drawn, [a, b]) { return true }
-  for first, one in drawn.trucks {
-    for second, other in drawn.trucks {
-      is_enough = first != second
-        and fits_one_route(Model { ..drawn, trucks: [one] }, [a])
-        and fits_one_route(Model { ..drawn, trucks: [other] }, [b])
-      if is_enough { return true }
-    }
-  }
-
-  false
-}
-
-fn fits_one_route(drawn: Model, sides: [model.Side]) -> Bool {
-  week = drawn.week else panic("the town has a shift")
-  best.quickest_route(drawn, sides) is some(seconds) and seconds <= week.shift_seconds
 }
 
 fn days_on(routes: [Route], street: Int) -> Set<Int> {
@@ -80,7 +67,7 @@ test "a street gets two days only if the fleet couldn't collect it in one" (seed
     routes = make_plan(drawn.build()).routes
     for street, sides in drawn.sides.group_by(side => side.street) {
       if days_on(routes, street).size > 1 {
-        expect not could_share_a_day(drawn, sides[0], sides[1])
+        expect not best.could_share_a_day(drawn, sides[0], sides[1])
       }
     }
   }
@@ -125,4 +112,39 @@ test "a fleet that's larger than a crew still fills each day" {
   trucks = List.filled_by(20, id => "T{id},1,1").join("; ")
   routes = star_week("20,2", trucks, List.filled(29, (10, "0,0"[..]))).words().list()
   expect routes.size == 29 and routes[14] == "1T14" and routes[28] == "2T13"
+}
+
+// A town of six sides that can all be collected, with a shift that's just enough or a bit more.
+fn workable_week(edit rng: random.Rng, trucks: [model.Load]) -> Model {
+  drawn = best.workable_town(edit rng, trucks, 6)
+  longest = drawn.sides.filter_map(side => best.quickest_route(drawn, [side])).max()
+    else panic("there are sides")
+  shift_seconds = max(1, longest + rng.below(longest + 1))
+  Model { ..drawn, week: model.Week { shift_seconds, days: rng.between(1, 3) } }
+}
+
+// The search promises nothing for any one town, so this measures a fixed sample of them.
+test "small towns mostly get the best possible week" {
+  set_time_limit(120s)
+  (is_mixed, most_misses) = each((false, [4, 8, 6]), (true, [2, 36, 5]))
+  var rng = random.new(1), misses = [0, 0, 0]  // In days, else in routes, else in trucks.
+  for _ in 0..200 {
+    trucks = List.filled_by(rng.between(1 + Int(is_mixed), 3), _ => {
+      if not is_mixed { return model.Load { trash: 6, recycling: 5 } }
+      model.Load { trash: rng.below(10), recycling: rng.below(8) }
+    })
+
+    drawn = workable_week(edit rng, trucks)
+    routes = make_plan(drawn.build()).routes
+    days = drawn.week?.days else panic("the town has a shift")
+    over = max(routes[routes.size - 1].day - days, 0)
+    found: (Int, Int, Int) = (over, routes.size, Set.of(routes.map(route => route.truck)).size)
+    least = best.best_week(drawn)
+    expect found >= least
+    if found != least {
+      misses[if found.0 > least.0 { 0 } else if found.1 > least.1 { 1 } else { 2 }] += 1
+    }
+  }
+
+  for aim in 0..3 { expect misses[aim] <= most_misses[aim] }
 }
