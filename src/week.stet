@@ -1,4 +1,5 @@
 // Divides the jobs among days and trucks, so that no route is longer than the shift.
+import random
 import ./blocks { Block, find_blocks }
 import ./calendar { Calendar, max_helpers }
 import ./disposal { Disposal }
@@ -11,8 +12,8 @@ import ./town { Load, Positive, Truck, Waste, Week }
 pub data Outing { day: Positive, truck: Int, shift: Shift }
 
 // One way to plan. The first `crew_size` trucks share a district each day, and any others work
-// alone unless a street needs two.
-data Style { crew_size: Int, patience: Patience = 3 }
+// alone unless a street needs two. With a seed, districts start from blocks in a random order.
+data Style { crew_size: Int, patience: Patience = 3, seed: u64? = none }
 
 // Lower is better, and the first field matters most.
 data Score { last_day: Int, routes: Int, late_routes: Int, trucks: Int }
@@ -92,12 +93,21 @@ fn trucks_for(route_count: Int, trucks: [Truck], week: Week) -> Int {
   min(route_count.ceil_div(week.days), trucks.size)
 }
 
-// Larger crews tend to need fewer routes, but more trucks.
+// The most promising come first. Larger crews tend to need fewer routes, but more trucks.
 fn other_styles(first: Style, trucks: [Truck]) -> List<Style> {
   var styles: List<Style> = [Style { ..first, patience: 12 }], crew_size = first.crew_size
   while crew_size < min(trucks.size, max_helpers) {
     crew_size = min(2 * crew_size, trucks.size)
     styles.push(Style { crew_size })
+  }
+
+  largest = min(trucks.size, max_helpers)
+  for size in 1..=largest {
+    if size != first.crew_size { styles.push_unique(Style { crew_size: size }) }
+  }
+
+  for seed in 1..=12 {
+    styles.push(Style { crew_size: 1 + seed % largest, seed: u64(seed) })
   }
 
   styles
@@ -147,9 +157,11 @@ fn attempt(
   ranked = numbers.map(number => trucks[number])
   var calendar = Calendar.new(ranked, week.days)
   var backlog = Backlog.new(blocks, week.shift_seconds, style.patience), outings = List<Outing>()
-  for number, block in blocks {
+  var order = List.filled_by(blocks.size, number => Size(number))
+  if style.seed is some(seed) { random.new(seed).shuffle(edit order) }
+  for number in order {
     if not backlog.has(number) { continue }
-    crew = calendar.with_helpers(calendar.crew_for(block), style.crew_size)
+    crew = calendar.with_helpers(calendar.crew_for(blocks[number]), style.crew_size)
     members = crew.trucks.map(rank => ranked[rank])
     for at, shift in backlog.take_district(roads, edit disposal, members, number) {
       if shift.jobs.is_empty() { continue }

@@ -126,7 +126,7 @@ fn workable_week(edit rng: random.Rng, trucks: [model.Load]) -> Model {
 // The search promises nothing for any one town, so this measures a fixed sample of them.
 test "small towns mostly get the best possible week" {
   set_time_limit(120s)
-  (is_mixed, most_misses) = each((false, [4, 8, 6]), (true, [2, 36, 5]))
+  (is_mixed, most_misses) = each((false, [1, 1, 4]), (true, [0, 2, 2]))
   var rng = random.new(1), misses = [0, 0, 0]  // In days, else in routes, else in trucks.
   for _ in 0..200 {
     trucks = List.filled_by(rng.between(1 + Int(is_mixed), 3), _ => {
