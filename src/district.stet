@@ -38,16 +38,22 @@ pub fn Backlog.new(blocks: [Block], shift_seconds: Int, patience: Patience) -> B
 pub fn Backlog.has(self, number: Size) -> Bool { not @is_taken[number] }
 
 // Returns a shift for each truck. Between them, they have to be able to collect the first block.
+// With `hardest_first`, blocks that suit more trucks than it does only get the time that's left.
 pub fn Backlog.take_district(
   edit self,
   roads: Roads,
   edit disposal: Disposal,
   trucks: [Truck],
   first: Size,
+  hardest_first: Bool = false,
 ) -> List<Shift> {
   @is_taken[first] = true
   var shifts = @share(roads, edit disposal, trucks, @blocks[first].jobs)
     else panic("the crew was chosen for this block")
+  if hardest_first {
+    @grow(roads, edit disposal, trucks, edit shifts, @blocks[first].chances)
+  }
+
   @grow(roads, edit disposal, trucks, edit shifts)
 
   // The crew has to stop when its busiest truck does, but the others may have time left.
@@ -68,6 +74,7 @@ fn Backlog.grow(
   edit disposal: Disposal,
   trucks: [Truck],
   edit shifts: [Shift],
+  max_chances: Int = Int.max_value(),
 ) {
   everyone = List.filled_by(trucks.size, number => Int(number))
   var ring = shifts.flat_map(shift => shift.jobs), passed = passed_by(roads, shifts)
@@ -75,7 +82,9 @@ fn Backlog.grow(
   var count = 1, is_doubling = true, missed = List<Size>()
   while missed.size < @patience {
     offered = @handiest(roads, passed, center, count, (number, block) => {
-      not missed.has(number) and block.crew_among(trucks, everyone) is not none
+      block.chances <= max_chances
+        and not missed.has(number)
+        and block.crew_among(trucks, everyone) is not none
     })
 
     if offered.is_empty() { return }

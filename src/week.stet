@@ -13,14 +13,15 @@ pub data Outing { day: Positive, truck: Int, shift: Shift }
 
 // One way to plan. The first `crew_size` trucks share a district each day, and any others work
 // alone unless a street needs two. With a seed, districts start from blocks in a random order.
-data Style { crew_size: Int, patience: Patience = 3, seed: u64? = none }
+// A thrifty style saves the trucks that suit many blocks for those that need them.
+data Style { crew_size: Int, patience: Patience = 3, seed: u64? = none, is_thrifty: Bool = false }
 
 // Lower is better, and the first field matters most.
 data Score { last_day: Int, routes: Int, late_routes: Int, trucks: Int }
 Score is Ordered
 
 // A town of up to this many jobs is planned in every style. A larger one is planned until it's
-// within a twelfth of its target.
+// within a twelfth of its target for routes, and needs no more days than that many would.
 const few_jobs = 200
 
 // What may be spent on other styles after the first, in jobs times patience. It's about ten
@@ -44,8 +45,10 @@ pub fn plan_week(
   first = Style { crew_size: trucks_for(target, trucks, week) }
   var best = attempt(roads, edit disposal, trucks, week, blocks, first)
   var effort_left = max_effort / jobs.size
-  for style in other_styles(first, trucks) {
-    if jobs.size > few_jobs and best.size <= target + target / 12 { break }
+  last_day = max(week.days, target.ceil_div(trucks.size))
+  for style in other_styles(first, trucks, blocks) {
+    is_on_target = best.size <= target + target / 12 and score(best, week).last_day <= last_day
+    if jobs.size > few_jobs and is_on_target { break }
     if style.patience > effort_left { continue }
     effort_left -= style.patience
     other = attempt(roads, edit disposal, trucks, week, blocks, style)
@@ -94,8 +97,13 @@ fn trucks_for(route_count: Int, trucks: [Truck], week: Week) -> Int {
 }
 
 // The most promising come first. Larger crews tend to need fewer routes, but more trucks.
-fn other_styles(first: Style, trucks: [Truck]) -> List<Style> {
-  var styles: List<Style> = [Style { ..first, patience: 12 }], crew_size = first.crew_size
+fn other_styles(first: Style, trucks: [Truck], blocks: [Block]) -> List<Style> {
+  var styles = List<Style>(), crew_size = first.crew_size
+  if blocks.any(block => block.chances < trucks.size) {
+    styles.push(Style { crew_size: 1, is_thrifty: true })
+  }
+
+  styles.push(Style { ..first, patience: 12 })
   while crew_size < min(trucks.size, max_helpers) {
     crew_size = min(2 * crew_size, trucks.size)
     styles.push(Style { crew_size })
@@ -130,15 +138,16 @@ fn remoteness(roads: Roads, block: Block) -> Int {
   out + block.jobs.sum(job => job.seconds) + roads.cost_between(first.end, entering_depot)
 }
 
-// The trucks' numbers, starting with those that suit the most blocks, and then with those that
-// would have to unload least often. Equal trucks stay in the order that they're listed.
-fn most_wanted(trucks: [Truck], blocks: [Block]) -> List<Int> {
+// The trucks' numbers, starting with those that suit the most blocks, or the fewest to be thrifty,
+// and then with those that would unload least often. Equal trucks stay in their listed order.
+fn most_wanted(trucks: [Truck], blocks: [Block], is_thrifty: Bool) -> List<Int> {
   var total = Load {}
   for job in blocks.flat_map(block => block.jobs) { total = total.plus(job.load) }
 
   merits = trucks.map(truck => {
     fillings = Waste.all.map(waste => F64(total.of(waste)) / F64(max(truck.capacity.of(waste), 1)))
-    (-blocks.count(block => block.suits(truck)), max(fillings[0], fillings[1]), fillings.sum())
+    suited = blocks.count(block => block.suits(truck))
+    (if is_thrifty { suited } else { -suited }, max(fillings[0], fillings[1]), fillings.sum())
   })
 
   List.filled_by(trucks.size, number => Int(number)).sorted_by(number => merits[number])
@@ -153,7 +162,7 @@ fn attempt(
   blocks: [Block],
   style: Style,
 ) -> List<Outing> {
-  numbers = most_wanted(trucks, blocks)
+  numbers = most_wanted(trucks, blocks, style.is_thrifty)
   ranked = numbers.map(number => trucks[number])
   var calendar = Calendar.new(ranked, week.days)
   var backlog = Backlog.new(blocks, week.shift_seconds, style.patience), outings = List<Outing>()
@@ -163,7 +172,13 @@ fn attempt(
     if not backlog.has(number) { continue }
     crew = calendar.with_helpers(calendar.crew_for(blocks[number]), style.crew_size)
     members = crew.trucks.map(rank => ranked[rank])
-    for at, shift in backlog.take_district(roads, edit disposal, members, number) {
+    for at, shift in backlog.take_district(
+      roads,
+      edit disposal,
+      members,
+      number,
+      style.is_thrifty,
+    ) {
       if shift.jobs.is_empty() { continue }
       calendar.book(crew.day, crew.trucks[at])
       outings.push(Outing { day: crew.day, truck: numbers[crew.trucks[at]], shift })

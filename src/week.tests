@@ -38,6 +38,29 @@ test "a larger truck goes out before a smaller one that's listed first" {
   expect star_week("20,5", "Small,1,1; Big,9,9; Twin,9,9", three) == "1Big 2Big 3Big"
 }
 
+// Each of 24 spurs is a heavy street, and then a light one. A shift is enough for two whole spurs,
+// or for three heavy streets.
+test "the only truck for heavy streets leaves light ones to others, to save days" {
+  streets = List.filled_by(24, n => "h{n},A,J{n},no,10; l{n},J{n},K{n},no,5")
+  sides = List.filled_by(24, n => "h{n},left,9,9; h{n},right,9,9; l{n},left,1,1; l{n},right,1,1")
+  spurs = Sketch {
+    streets: streets.join("; "),
+    sides: sides.join("; "),
+    sites: "dump,A,yes,yes",
+    trucks: "Small,8,8; Twin,8,8; Big,99,99",
+    week: "60,8",
+  }
+
+  routes = make_plan(spurs.build()).routes
+  expect routes.size == 20 and routes[19].day == 8
+}
+
+test "a truck for both wastes helps where it's needed, and not where it isn't" {
+  streets = List.filled_by(36, id => (10, if id % 3 == 0 { "0,1"[..] } else { "1,0" }))
+  routes = star_week("80,3", "Both,9,9; Trash,9,0; Cans,0,9", streets)
+  expect routes == "1Both 1Trash 1Cans 2Both 2Trash 2Cans 3Both 3Trash 3Cans"
+}
+
 test "the largest times and loads" {
   most = "4294967295"
   streets = List.filled(2, (2147483647, "{most},{most}"[..]))
