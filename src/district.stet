@@ -5,22 +5,41 @@ import ./fleet
 import ./roads { Node, Roads, entering_depot, leaving_depot }
 import ./shift { Shift, final_emptying }
 import ./tour { Job, widen_ring }
-import ./town { Truck }
+import ./town { Side, Truck }
 
 // How many of a ring's jobs are tried as its first, and how many blocks may fail to fit before a
 // district is full. A block of two jobs is only sure to fit if each is tried first.
 pub type Patience = Int where it >= 2
 
-// The blocks, and which of them have a day.
+// Which blocks a district takes next. Following the town's tour is quick, and suits long dead ends.
+// In a grid, the tour may pass a street's two sides far apart, and it's better to take the nearest.
+pub type Growth = outward | along_tour(places: Map<Side, Size>)
+
+pub fn Growth.along(tour: [Job]) -> Growth {
+  :along_tour(Map.of_pairs(List.filled_by(tour.size, at => (tour[at].side, Size(at)))))
+}
+
+pub fn place_of(places: Map<Side, Size>, job: Job) -> Size {
+  places.get(job.side) else panic("every job is on the tour")
+}
+
+// The blocks, and which of them have a day. To follow the tour, they have to be in its order.
 pub type Backlog {
   blocks: List<Block>,
   is_taken: List<Bool>,
+  first_waiting: Size = 0,  // Districts start from the blocks in order.
   starting_at: Map<Node, List<Size>>,
   shift_seconds: Int,
   patience: Patience,
+  growth: Growth,
 }
 
-pub fn Backlog.new(blocks: [Block], shift_seconds: Int, patience: Patience) -> Backlog {
+pub fn Backlog.new(
+  blocks: [Block],
+  shift_seconds: Int,
+  patience: Patience,
+  growth: Growth,
+) -> Backlog {
   var starting_at = Map<Node, List<Size>>()
   for number, block in blocks {
     for job in block.jobs { starting_at.get_or_insert(job.start, []).push_unique(number) }
@@ -32,6 +51,7 @@ pub fn Backlog.new(blocks: [Block], shift_seconds: Int, patience: Patience) -> B
     starting_at,
     shift_seconds,
     patience,
+    growth,
   }
 }
 
@@ -48,6 +68,7 @@ pub fn Backlog.take_district(
   hardest_first: Bool = false,
 ) -> List<Shift> {
   @is_taken[first] = true
+  @first_waiting = first + 1
   var shifts = @share(roads, edit disposal, trucks, @blocks[first].jobs)
     else panic("the crew was chosen for this block")
   if hardest_first {
@@ -77,11 +98,10 @@ fn Backlog.grow(
   max_chances: Int = Int.max_value(),
 ) {
   everyone = List.filled_by(trucks.size, number => Int(number))
-  var ring = shifts.flat_map(shift => shift.jobs), passed = passed_by(roads, shifts)
-  center = ring[0].start
+  var ring = shifts.flat_map(shift => shift.jobs), center = ring[0].start
   var count = 1, is_doubling = true, missed = List<Size>()
   while missed.size < @patience {
-    offered = @handiest(roads, passed, center, count, (number, block) => {
+    offered = @handiest(roads, shifts, center, count, (number, block) => {
       block.chances <= max_chances
         and not missed.has(number)
         and block.crew_among(trucks, everyone) is not none
@@ -92,7 +112,6 @@ fn Backlog.grow(
       for at, shift in longer { shifts[at] = shift }
       for number in offered { @is_taken[number] = true }
       ring = wider
-      passed = passed_by(roads, shifts)
       count = if is_doubling { count * 2 } else { count.ceil_div(2) }
     } else {
       // In a large district, a few blocks more or less aren't worth another search.
@@ -116,18 +135,27 @@ fn passed_by(roads: Roads, shifts: [Shift]) -> List<Node> {
   nodes
 }
 
-// Up to `count` blocks: those that are passed anyway, and then those nearest the center. Nearness
-// alone leaves a ragged edge, which one-way streets and bans on U-turns make slow to drive.
+// Up to `count` blocks. Going outward, those that are passed anyway come before those nearest the
+// center, since one-way streets and bans on U-turns make a ragged edge slow to drive.
 fn Backlog.handiest(
   self,
   roads: Roads,
-  passed: [Node],
+  shifts: [Shift],
   center: Node,
   count: Int,
   is_wanted: fn(Size, Block) -> Bool,
 ) -> List<Size> {
   var found = Set<Size>()
-  for node in passed { found.extend(@waiting_at(node, is_wanted)) }
+  if @growth is :along_tour(_) {
+    for number in @first_waiting..@blocks.size {
+      if found.size == count { break }
+      if @has(number) and is_wanted(number, @blocks[number]) { found.add(number) }
+    }
+
+    return found.keys()
+  }
+
+  for node in passed_by(roads, shifts) { found.extend(@waiting_at(node, is_wanted)) }
 
   var search = roads.new_search()
   roads.explore_from(edit search, center, (node, _) => {
@@ -154,7 +182,11 @@ fn Backlog.widen(
 ) -> (List<Job>, List<Shift>)? {
   added = offered.flat_map(number => @blocks[number].jobs)
   if (ring + added).sum(job => job.seconds) > trucks.size * @shift_seconds { return none }
-  wider = widen_ring(roads, ring, added)
+  wider = match @growth {
+    :outward => widen_ring(roads, ring, added)
+    :along_tour(places) => (ring + added).sorted_by(job => place_of(places, job))
+  }
+
   shifts = try @share(roads, edit disposal, trucks, wider)
   (wider, shifts)
 }

@@ -8,7 +8,7 @@ fn district(sketch: Sketch) -> List<Text> {
   var disposal = Disposal.new(built, network)
   seconds = built.week?.shift_seconds else panic("the town has a shift")
   blocks = find_blocks(network, edit disposal, built.trucks, possible_jobs(built, network), seconds)
-  var backlog = Backlog.new(blocks, seconds, 3)
+  var backlog = Backlog.new(blocks, seconds, 3, :outward)
   backlog.take_district(network, edit disposal, built.trucks, 0).map(shift => {
     shift.jobs.map(job => "{built.map.streets[job.side.street].id}").sorted().join(" ")
   })

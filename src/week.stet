@@ -3,51 +3,62 @@ import random
 import ./blocks { Block, find_blocks }
 import ./calendar { Calendar, max_helpers }
 import ./disposal { Disposal }
-import ./district { Backlog, Patience }
+import ./district { Backlog, Growth, Patience, place_of }
 import ./roads { Roads, entering_depot, leaving_depot }
 import ./shift { Shift, longest_shift }
 import ./tour { Job, order_jobs }
-import ./town { Load, Positive, Truck, Waste, Week }
+import ./town { Load, Positive, Town, Truck, Waste, Week }
 
 pub data Outing { day: Positive, truck: Int, shift: Shift }
 
 // One way to plan. The first `crew_size` trucks share a district each day, and any others work
-// alone unless a street needs two. With a seed, districts start from blocks in a random order.
-// A thrifty style saves the trucks that suit many blocks for those that need them.
-data Style { crew_size: Int, patience: Patience = 3, seed: u64? = none, is_thrifty: Bool = false }
+// alone unless a street needs two.
+data Style {
+  crew_size: Int,
+  growth: Growth,
+  patience: Patience = usual_patience,
+  is_thrifty: Bool = false,  // Saves the trucks that suit many blocks for those that need them.
+  seed: u64? = none,         // Starts the districts from blocks in a random order.
+}
+
+const usual_patience = 3
 
 // Lower is better, and the first field matters most.
-data Score { last_day: Int, routes: Int, late_routes: Int, trucks: Int }
+data Score { last_day: Int, routes: Int, late_routes: Int, trucks: Int, days: Int }
 Score is Ordered
 
 // A town of up to this many jobs is planned in every style. A larger one is planned until it's
-// within a twelfth of its target for routes, and needs no more days than that many would.
+// near its target for routes, and needs no more days than that many would.
 const few_jobs = 200
 
-// What may be spent on other styles after the first, in jobs times patience. It's about ten
-// seconds.
-const max_effort = 80_000
+// What may be spent on styles after the first, in jobs times patience. It's about fifteen seconds.
+const max_effort = 100_000
 
 // Returns the outings by day, and then by truck. Each job has to fit some truck, and the shift.
 pub fn plan_week(
   roads: Roads,
   edit disposal: Disposal,
-  trucks: [Truck],
+  town: Town,
   week: Week,
   jobs: [Job],
 ) -> List<Outing> {
   if jobs.is_empty() { return [] }
-
-  // Districts start from the hardest blocks, so that those left for last are easy to fit in.
-  var blocks = find_blocks(roads, edit disposal, trucks, jobs, week.shift_seconds)
-  blocks.sort_by(block => (block.chances, -remoteness(roads, block)))
-  target = route_target(roads, edit disposal, trucks, week, jobs)
-  first = Style { crew_size: trucks_for(target, trucks, week) }
-  var best = attempt(roads, edit disposal, trucks, week, blocks, first)
-  var effort_left = max_effort / jobs.size
+  trucks = town.trucks
+  blocks = find_blocks(roads, edit disposal, trucks, jobs, week.shift_seconds)
+  tour = order_jobs(roads, jobs)
+  target = route_target(roads, edit disposal, trucks, week, tour)
   last_day = max(week.days, target.ceil_div(trucks.size))
-  for style in other_styles(first, trucks, blocks) {
-    is_on_target = best.size <= target + target / 12 and score(best, week).last_day <= last_day
+  quickest = Style { crew_size: 1, growth: Growth.along(tour) }
+  var best = attempt(roads, edit disposal, trucks, week, blocks, quickest)
+
+  // Growing outward is slow, as well as useless, in a large town that has hardly any loops.
+  has_loops = town.map.streets.size * 10 > town.map.junctions.size * 11
+  growth: Growth = if has_loops or jobs.size <= few_jobs { :outward } else { quickest.growth }
+  usual = Style { crew_size: trucks_for(target, trucks, week), growth }
+  var effort_left = max(max_effort / jobs.size, usual_patience)
+  for style in variations(usual, trucks, blocks) {
+    slack = if style == usual { target / 25 } else { target / 12 }
+    is_on_target = best.size <= target + slack and score(best, week).last_day <= last_day
     if jobs.size > few_jobs and is_on_target { break }
     if style.patience > effort_left { continue }
     effort_left -= style.patience
@@ -58,7 +69,7 @@ pub fn plan_week(
   // A crew that proved larger than the week needs has left days unused.
   crew_size = trucks_for(best.size, trucks, week)
   if crew_size < score(best, week).trucks {
-    other = attempt(roads, edit disposal, trucks, week, blocks, Style { crew_size })
+    other = attempt(roads, edit disposal, trucks, week, blocks, Style { crew_size, growth })
     if score(other, week) < score(best, week) { best = other }
   }
 
@@ -71,15 +82,13 @@ fn route_target(
   edit disposal: Disposal,
   trucks: [Truck],
   week: Week,
-  jobs: [Job],
+  tour: [Job],
 ) -> Int {
   var room = Load {}
   for truck in trucks {
     room.trash = max(room.trash, truck.capacity.trash)
     room.recycling = max(room.recycling, truck.capacity.recycling)
   }
-
-  tour = order_jobs(roads, jobs)
 
   // Each stretch could be put in a better order, which is worth about a fiftieth.
   seconds = week.shift_seconds + week.shift_seconds / 50
@@ -97,25 +106,25 @@ fn trucks_for(route_count: Int, trucks: [Truck], week: Week) -> Int {
 }
 
 // The most promising come first. Larger crews tend to need fewer routes, but more trucks.
-fn other_styles(first: Style, trucks: [Truck], blocks: [Block]) -> List<Style> {
-  var styles = List<Style>(), crew_size = first.crew_size
+fn variations(usual: Style, trucks: [Truck], blocks: [Block]) -> List<Style> {
+  var styles: List<Style> = [usual], crew_size = usual.crew_size
   if blocks.any(block => block.chances < trucks.size) {
-    styles.push(Style { crew_size: 1, is_thrifty: true })
+    styles.push(Style { ..usual, crew_size: 1, is_thrifty: true })
   }
 
-  styles.push(Style { ..first, patience: 12 })
-  while crew_size < min(trucks.size, max_helpers) {
-    crew_size = min(2 * crew_size, trucks.size)
-    styles.push(Style { crew_size })
-  }
-
+  styles.push(Style { ..usual, patience: 12 })
   largest = min(trucks.size, max_helpers)
-  for size in 1..=largest {
-    if size != first.crew_size { styles.push_unique(Style { crew_size: size }) }
+  while crew_size < largest {
+    crew_size = min(2 * crew_size, trucks.size)
+    styles.push(Style { ..usual, crew_size })
   }
 
-  for seed in 1..=12 {
-    styles.push(Style { crew_size: 1 + seed % largest, seed: u64(seed) })
+  for size in 1..=largest { styles.push_unique(Style { ..usual, crew_size: size }) }
+
+  if usual.growth is :outward {
+    for seed in 1..=12 {
+      styles.push(Style { ..usual, crew_size: 1 + seed % largest, seed: u64(seed) })
+    }
   }
 
   styles
@@ -128,7 +137,23 @@ fn score(outings: [Outing], week: Week) -> Score {
     routes: outings.size,
     late_routes: late.size,
     trucks: Set.of(outings.map(outing => outing.truck)).size,
+    days: Set.of(outings.map(outing => outing.day)).size,
   }
+}
+
+// Districts that grow outward start from the hardest blocks, so that those left for last are easy
+// to fit in.
+fn in_starting_order(roads: Roads, take blocks: List<Block>, style: Style) -> List<Block> {
+  match style.growth {
+    :outward => blocks.sort_by(block => (block.chances, -remoteness(roads, block)))
+    :along_tour(places) => {
+      blocks.sort_by(block => block.jobs.map(job => place_of(places, job)).sorted())
+      if style.is_thrifty { blocks.sort_by(block => block.chances) }
+    }
+  }
+
+  if style.seed is some(seed) { random.new(seed).shuffle(edit blocks) }
+  blocks
 }
 
 // Roughly how long a route for just this block would take.
@@ -159,18 +184,18 @@ fn attempt(
   edit disposal: Disposal,
   trucks: [Truck],
   week: Week,
-  blocks: [Block],
+  unordered: [Block],
   style: Style,
 ) -> List<Outing> {
+  blocks = in_starting_order(roads, unordered, style)
   numbers = most_wanted(trucks, blocks, style.is_thrifty)
   ranked = numbers.map(number => trucks[number])
   var calendar = Calendar.new(ranked, week.days)
-  var backlog = Backlog.new(blocks, week.shift_seconds, style.patience), outings = List<Outing>()
-  var order = List.filled_by(blocks.size, number => Size(number))
-  if style.seed is some(seed) { random.new(seed).shuffle(edit order) }
-  for number in order {
+  var backlog = Backlog.new(blocks, week.shift_seconds, style.patience, style.growth)
+  var outings = List<Outing>()
+  for number, block in blocks {
     if not backlog.has(number) { continue }
-    crew = calendar.with_helpers(calendar.crew_for(blocks[number]), style.crew_size)
+    crew = calendar.with_helpers(calendar.crew_for(block), style.crew_size)
     members = crew.trucks.map(rank => ranked[rank])
     for at, shift in backlog.take_district(
       roads,

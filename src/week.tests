@@ -40,7 +40,8 @@ test "a larger truck goes out before a smaller one that's listed first" {
 
 // Each of 24 spurs is a heavy street, and then a light one. A shift is enough for two whole spurs,
 // or for three heavy streets.
-test "the only truck for heavy streets leaves light ones to others, to save days" {
+test "the only truck for heavy streets leaves light ones to others, if that saves days" {
+  (days, route_count) = each((12, 12), (8, 20))
   streets = List.filled_by(24, n => "h{n},A,J{n},no,10; l{n},J{n},K{n},no,5")
   sides = List.filled_by(24, n => "h{n},left,9,9; h{n},right,9,9; l{n},left,1,1; l{n},right,1,1")
   spurs = Sketch {
@@ -48,17 +49,33 @@ test "the only truck for heavy streets leaves light ones to others, to save days
     sides: sides.join("; "),
     sites: "dump,A,yes,yes",
     trucks: "Small,8,8; Twin,8,8; Big,99,99",
-    week: "60,8",
+    week: "60,{days}",
   }
 
   routes = make_plan(spurs.build()).routes
-  expect routes.size == 20 and routes[19].day == 8
+  expect routes.size == route_count and routes[route_count - 1].day == days
 }
 
 test "a truck for both wastes helps where it's needed, and not where it isn't" {
   streets = List.filled_by(36, id => (10, if id % 3 == 0 { "0,1"[..] } else { "1,0" }))
   routes = star_week("80,3", "Both,9,9; Trash,9,0; Cans,0,9", streets)
   expect routes == "1Both 1Trash 1Cans 2Both 2Trash 2Cans 3Both 3Trash 3Cans"
+}
+
+// A shift is just enough for one arm, so a route that starts on a second leaves a part behind.
+test "a town of long dead ends is collected an arm at a time" {
+  (arm_count, length) = each((4, 5), (8, 15))
+  ids = List.filled_by(arm_count * length, id => id)
+  streets =
+    ids.map(id => "s{id},{if id % length == 0 { "A"[..] } else { "J{id - 1}" }},J{id},no,10")
+  arms = Sketch {
+    streets: streets.join("; "),
+    sides: ids.map(id => "s{id},left,0,0; s{id},right,0,0").join("; "),
+    sites: "dump,A,yes,yes",
+    week: "{length * 20},9",
+  }
+
+  expect make_plan(arms.build()).routes.size == arm_count
 }
 
 test "the largest times and loads" {
