@@ -14,7 +14,7 @@ import ./week { Outing, plan_week }
 pub fn make_plan(town: Town) -> Plan {
   claim rules.keeps_every_rule(town, result)
 
-  plan = propose(town)
+  plan = with_fewer_routes(town, propose(town))
 
   // The search isn't proved, so its plan passes the same check as one that was edited by hand.
   if not check.find_problems(town, plan).is_empty() { panic("the planner broke a rule") }
@@ -42,6 +42,22 @@ fn propose(town: Town) -> Plan {
   })
 
   Plan { routes, skips }
+}
+
+// Among so few routes, one more than the town needs without its shift is over a tenth more.
+const few_routes = 10
+
+// Tries the plan that fewer trucks would get without a shift. It's all on day 1, so splits nothing.
+fn with_fewer_routes(town: Town, take plan: Plan) -> Plan {
+  week = town.week else return plan
+  if not (2 <= plan.routes.size <= few_routes) { return plan }
+  trucks = copy town.trucks.first_items(plan.routes.size - 1)
+
+  // allow(repeated-copy): it recurses under ten times, and planning costs far more
+  other = propose(Town { ..town, week: none, trucks })
+  fits =
+    other.routes.all(route => route.steps.sum(step => step.seconds(town)) <= week.shift_seconds)
+  if fits and other.skips == plan.skips { with_fewer_routes(town, other) } else { plan }
 }
 
 fn on_one_day(shifts: [Shift]) -> List<Outing> {

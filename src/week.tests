@@ -129,6 +129,19 @@ test "days have no gaps, and of equal trucks the first listed go out" (seed: Int
   }
 }
 
+test "if the fleet's plan without a shift fits the shift, it takes a route each at most" (
+  seed: Int,
+) {
+  var rng = random.new(seed)
+  trucks = List.filled(rng.between(1, 4), model.Load { trash: 6, recycling: 5 })
+  drawn = best.workable_town(edit rng, trucks, 9)
+  built = drawn.build()
+  today = make_plan(built).routes
+  longest = today.map(route => route.steps.sum(step => step.seconds(built))).max() else 0
+  timed = Model { ..drawn, week: model.Week { shift_seconds: max(longest, 1), days: 1 } }
+  expect make_plan(timed.build()).routes.size <= trucks.size
+}
+
 test "two trucks share a street if that saves a route" {
   streets = "a,A,B,yes,1; b,B,C,yes,1; c,C,D,yes,1; d,D,A,yes,1"
   sides = "a,left,2,0; a,right,2,0; b,left,2,0; b,right,2,0; c,left,2,0; c,right,2,0"
