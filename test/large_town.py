@@ -2,7 +2,7 @@
 """Plans a large grid town with the built program, $PROGRAM, and replays the saved plan.
 
 The replay shares no code with the program, so it also tests how the files are read and written.
-An argument sets the grid's width.
+It then does the same for a working week. An argument sets the grid's width.
 """
 import csv
 import os
@@ -69,17 +69,24 @@ def run(*arguments):
     return subprocess.run([os.environ["PROGRAM"], *arguments], check=True, capture_output=True).stdout
 
 
-started = time.monotonic()
-directions = run("plan", "town", "--out", "plan.csv")
-elapsed = time.monotonic() - started
-assert run("show", "town", "plan.csv") == directions
+def plan():
+    """Returns the directions, the saved rows by day and truck, the skipped sides and the time."""
+    started = time.monotonic()
+    directions = run("plan", "town", "--out", "plan.csv")
+    elapsed = time.monotonic() - started
+    assert run("show", "town", "plan.csv") == directions
 
-routes = defaultdict(list)
-with open("plan.csv", newline="") as file:
-    for row in csv.DictReader(file):
-        # A ' keeps a spreadsheet from reading an id such as 3/4 as a date.
-        routes[row["truck"]].append({name: cell.removeprefix("'") for name, cell in row.items()})
-skipped = [(row["street"], row["side"]) for row in routes.pop("", [])]
+    routes = defaultdict(list)
+    with open("plan.csv", newline="") as file:
+        for row in csv.DictReader(file):
+            # A ' keeps a spreadsheet from reading an id such as 3/4 as a date.
+            cells = {name: cell.removeprefix("'") for name, cell in row.items()}
+            routes[int(row.get("day") or 1), row["truck"]].append(cells)
+    skipped = [(row["street"], row["side"]) for row in routes.pop((1, ""), [])]
+    return directions, routes, skipped, elapsed
+
+
+directions, routes, skipped, elapsed = plan()
 
 
 def may_turn(street, at, onto):
@@ -118,7 +125,7 @@ def replay(capacity, rows):
     return collected, seconds, collecting
 
 
-collected, seconds, collecting = zip(*(replay(trucks[truck], routes[truck]) for truck in trucks))
+collected, seconds, collecting = zip(*(replay(trucks[truck], routes[1, truck]) for truck in trucks))
 assert Counter(skipped + [side for route in collected for side in route]) == Counter(list(sides))
 assert f"Collected: {len(sides) - len(skipped):,} of {len(sides):,} sides." in directions.decode()
 
@@ -159,3 +166,32 @@ print(f"the longest route is {imbalance:.3f} times the mean")
 
 # Routes stay reasonably short and even. Larger towns spend longer on trips to the three sites.
 assert imbalance < 1.05 and (WIDTH > 70 or overhead < 1.55)
+
+# A week for fewer trucks, all equal, with a shift that's only just enough for the plan without one.
+LARGE = (8000, 4000)
+write("trucks", "id trash recycling", [(truck, *LARGE) for truck in trucks])
+_, routes, _, _ = plan()
+shift = max(replay(LARGE, rows)[1] for rows in routes.values())
+fleet = list(trucks)[: len(trucks) // 3]
+write("trucks", "id trash recycling", [(truck, *LARGE) for truck in fleet])
+write("town", "depot drives_on u_turns shift_seconds days", [(depot, "right", "dead_ends", shift, 5)])
+directions, week, week_skipped, week_elapsed = plan()
+print(f"the week has {len(week)} routes for those {len(routes)}, planned in {week_elapsed:.1f} s")
+
+listed, days = list(week_skipped), defaultdict(set)
+for (day, truck), rows in week.items():
+    collected, seconds, _ = replay(LARGE, rows)
+    assert seconds <= shift and day <= 5, (day, truck)
+    listed += collected
+    for street, _ in collected:
+        days[street].add(day)
+assert week_skipped == skipped and Counter(listed) == Counter(list(sides))
+assert all(len(some) == 1 for some in days.values())
+assert len(week) * 10 <= len(routes) * 11
+
+needed = -(-len(week) // 5)
+assert {truck for _, truck in week} == set(fleet[:needed])
+assert f"Needed: {needed} of {len(fleet)} trucks." in directions.decode()
+
+# Half a minute, which is about ten times the plan without a shift, if this machine is slow or busy.
+assert week_elapsed < max(30, 10 * elapsed)

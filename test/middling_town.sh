@@ -1,0 +1,3 @@
+#!/bin/sh
+# The same as large_town.py, for a town of a few thousand sides.
+exec python3 "$(dirname "$0")/large_town.py" 32
