@@ -23,6 +23,13 @@ data Style {
 
 const usual_patience = 3
 
+// Roughly the time that it takes for each job. The hardest blocks may be far apart, which makes
+// the searches between them long.
+fn Style.effort(self) -> Int {
+  if @growth is :along_tour(_) { return @patience.ceil_div(2) }
+  if @is_thrifty { 4 * @patience } else { @patience }
+}
+
 // Lower is better, and the first field matters most.
 data Score { last_day: Int, routes: Int, late_routes: Int, trucks: Int, days: Int }
 Score is Ordered
@@ -31,7 +38,7 @@ Score is Ordered
 // near its target for routes, and needs no more days than that many would.
 const few_jobs = 200
 
-// What may be spent on styles after the first, in jobs times patience. It's about fifteen seconds.
+// What may be spent on styles after the first, in jobs times effort. It's about fifteen seconds.
 const max_effort = 100_000
 
 // Returns the outings by day, and then by truck. Each job has to fit some truck, and the shift.
@@ -56,12 +63,12 @@ pub fn plan_week(
   growth: Growth = if has_loops or jobs.size <= few_jobs { :outward } else { quickest.growth }
   usual = Style { crew_size: trucks_for(target, trucks, week), growth }
   var effort_left = max(max_effort / jobs.size, usual_patience)
-  for style in variations(usual, trucks, blocks) {
+  for style in variations(usual, quickest, trucks, blocks) {
     slack = if style == usual { target / 25 } else { target / 12 }
     is_on_target = best.size <= target + slack and score(best, week).last_day <= last_day
     if jobs.size > few_jobs and is_on_target { break }
-    if style.patience > effort_left { continue }
-    effort_left -= style.patience
+    if style.effort() > effort_left { continue }
+    effort_left -= style.effort()
     other = attempt(roads, edit disposal, trucks, week, blocks, style)
     if score(other, week) < score(best, week) { best = other }
   }
@@ -106,10 +113,11 @@ fn trucks_for(route_count: Int, trucks: [Truck], week: Week) -> Int {
 }
 
 // The most promising come first. Larger crews tend to need fewer routes, but more trucks.
-fn variations(usual: Style, trucks: [Truck], blocks: [Block]) -> List<Style> {
+fn variations(usual: Style, quickest: Style, trucks: [Truck], blocks: [Block]) -> List<Style> {
   var styles: List<Style> = [usual], crew_size = usual.crew_size
   if blocks.any(block => block.chances < trucks.size) {
-    styles.push(Style { ..usual, crew_size: 1, is_thrifty: true })
+    styles.push(Style { ..quickest, is_thrifty: true })
+    styles.push_unique(Style { ..usual, crew_size: 1, is_thrifty: true })
   }
 
   styles.push(Style { ..usual, patience: 12 })
