@@ -1,6 +1,11 @@
 # Notes
 
 ## Open questions
+- **May a week go over the ticket's tenth more routes, to keep a street's sides on one day?** Here it
+  may, as that rule has to hold. If one truck has time for three sides a day, it takes only two. The
+  search has also missed the tenth by one route where under ten are needed and the fleet is smaller
+  than that, and by up to a fifth for a single truck among one-way streets that take no time to
+  collect.
 - **Is an overrun measured in days, or in work?** With 7 routes, 5 trucks and a week of one day, the
   work runs to day 2 either way, and 4 trucks would do. Here all 5 go out on day 1, so that as few
   routes as possible fall after the week.
@@ -44,15 +49,19 @@
   routes, then for few trucks. Its days count from 1 without gaps, and on each day the first listed
   of equal trucks go out. It pulls in wherever that's the quickest way round a ban.
 - With a few thousand sides and equal trucks, a week has at most a tenth more routes than the trucks
-  that the same town, planned without a shift, needs to finish within that time.
+  that the same town, planned without a shift, needs to finish within that time. See the first open
+  question for exceptions.
+- Of trucks that differ, those that suit the most streets and unload least often go out first,
+  unless another choice gives a better week. Of weeks that are as good, the shorter is kept.
 - `no_time` is true only if no other reason is, so it's never true in a town without a shift.
 - The check accepts gaps between days, days past the week, and streets that are split over two days.
 - A street can't start and end at the same junction. Split a loop in two.
 - A time, a load or a capacity is from 0 to 4,294,967,295.
 - Ids are compared exactly, apart from plain spaces around them. One that begins or ends with
   another kind, such as a no-break space, is refused.
-- Unknown columns are ignored, and so are a plan's cells that their row's action doesn't need. But
-  a heading is refused if only its case or punctuation keeps it from being a column that's missing.
+- Unknown columns are ignored, and so are a plan's cells that their row's action doesn't need, such
+  as a skip's day. But a heading is refused if only its case or punctuation keeps it from being a
+  column that's missing.
 - A row may run over several lines, inside quotes. It's refused if its cells then hold enough commas
   for another row, since two stray quotes, such as ditto marks, would hide the rows between them.
   The header has to be on one line.

@@ -2,7 +2,8 @@
 
 `router` routes two-compartment garbage trucks along every required street side. It obeys one-way
 streets and turn bans, adds trips to unload before anything overflows, and says why for each side
-that can't be collected. It also checks plans that were edited by hand.
+that can't be collected. Given a shift, it plans a working week. It also checks plans that were
+edited by hand.
 
 Build it with `stet build -o tmp/router`, and try it on the example town:
 
@@ -20,16 +21,30 @@ unit for each waste.
 
 | File | Columns | Each row is |
 |-|-|-|
-| town.csv | depot, drives_on, u_turns | The only row. The depot is a junction. Traffic drives on the `right` or `left`. U-turns are allowed `anywhere`, or only at `dead_ends`, where no other street leads away. |
+| town.csv | depot, drives_on, u_turns, [shift_seconds, days] | The only row. The depot is a junction. Traffic drives on the `right` or `left`. U-turns are allowed `anywhere`, or only at `dead_ends`, where no other street leads away. Give both of the last two, or neither, each from 1 to 4,294,967,295. |
 | streets.csv | id, [name], from, to, one_way, seconds, [seconds_back] | One block between two junctions, which you name as you like. If one_way is `yes`, it runs from `from` to `to`. |
 | banned_turns.csv | from_street, at, onto_street | A turn that's banned at a junction. The same street twice bans a U-turn. |
 | sides.csv | street, side, trash, recycling, [seconds] | A required side, `left` or `right` as seen from the street's `from`. Its seconds are for collecting, on top of the driving. |
 | sites.csv | id, junction, accepts_trash, accepts_recycling, [seconds] | A disposal site, with `yes` or `no` for each waste, and the time to unload. |
 | trucks.csv | id, trash, recycling | A truck, and what each compartment holds. |
 
+## The week
+With `shift_seconds` and `days`, each truck has at most one route a day, no longer than the shift.
+Both sides of a street get the same day, unless the fleet couldn't collect them in one. Work that
+doesn't fit the week goes on into further days. The directions go by day, and end with a summary:
+
+    Day 1: 2 routes and 2 sides in 0:31:00
+    Day 3: 1 route and 1 side in 0:14:00
+    Needed: 2 of 3 trucks.
+    Split: elm, on days 1 and 3.
+    Over: the work runs to day 3, and the week ends on day 2.
+
+Without a shift, each truck has one route, of any length.
+
 ## The plan
-A saved plan has the columns truck, action, street, from, to, side, site and reason. Each truck
-starts at the depot, takes its rows in order, and has to end at the depot, empty.
+A saved plan has the columns truck, action, street, from, to, side, site and reason. With a shift,
+`day` comes first. It's blank for a skip, and a step's blank or missing day means 1. Each day, a
+truck starts at the depot, takes that day's rows in order, and has to end at the depot, empty.
 
 | Action | Needs | Means |
 |-|-|-|
@@ -37,7 +52,7 @@ starts at the depot, takes its rows in order, and has to end at the depot, empty
 | `collect` | truck, street, from, to, side | Drive along it, and collect the side that sides.csv calls by that name. |
 | `unload` | truck, site | Empty every compartment that the site accepts. |
 | `depot` | truck | Pull in at the depot, and set out again by any street. |
-| `skip` | street, side, reason | Report a side. The reason is `no_way_there`, `no_way_back`, `no_truck` (none has room), `no_trash_site` or `no_recycling_site`. |
+| `skip` | street, side, reason | Report a side. The reason is `no_way_there`, `no_way_back`, `no_truck` (none has room), `no_trash_site`, `no_recycling_site` or, if none of those is true, `no_time` (no route for it fits the shift). |
 
 An id that a spreadsheet would change, such as 3/4, is saved with a `'` before it. It's read with
 or without one.
@@ -48,11 +63,18 @@ home early. For each stretch it chooses when to unload, where, and which compart
 short, but not the shortest possible. A town of 16,000 sides takes about 3 seconds, and one of
 85,000 about a minute. Each site adds about 5 MB of memory at the smaller size.
 
+For a week, it gives out whole streets, a district at a time, until no more fit the shift. A
+district follows the tour, or else grows outward from a far street, and several trucks may share
+one. It tries several such ways, and keeps the week that overruns least, then has the fewest routes,
+and then the fewest trucks. A week of 16,000 sides takes 2 to 20 seconds, and up to about 25 with
+hundreds of different trucks.
+
 ## What's proved
 [src/rules.stet](src/rules.stet) states these rules, for the town and the plan as they were read:
 - Every required side is collected once or reported once, and not both.
 - A side is reported only for a reason that's true. So none is left out if any truck could collect
-  it by any legal route.
+  it by any legal route that fits the shift, however many days the work takes.
+- A truck has at most one route a day, and no route is longer than the shift.
 - Every route runs unbroken from depot to depot, and never goes the wrong way or makes a banned
   turn, even across an unload. The one way round a ban is at the depot, where a truck may pull in
   and set out again by any street.
@@ -73,6 +95,8 @@ the program stops if that finds a problem.
 **Only tested,** mostly on random towns, against a [model](src/model.tests) that shares no code with
 the program:
 - That the planner always finds a plan, and gives the first true reason for a side that it reports.
+- That it gives a street two days only if the fleet couldn't collect it in one, leaves no gaps
+  between days, and sends the first listed of equal trucks. The checker doesn't look at these.
 - Reading the files and writing the plan. A separate script also replays a large town's saved plan.
 - The words of the directions. A simulated driver follows them line by line, on either side of the
   road, and has to drive exactly the saved plan. The checker's messages are tested by examples.
@@ -81,3 +105,7 @@ the program:
   about half, and under 10% later on average, but the worst takes twice as long. A pull-in at the
   depot counts as an hour there. On the large town, the longest route is within 5% of the mean.
   Where every side takes the same time to fetch, two kinds of truck share them as evenly as they can.
+- That a week is short. Of 400 towns of 6 sides, at least 390 get the best possible days, routes and
+  trucks. Grid towns of 3,300 and 16,000 sides take at most a tenth more routes than the trucks that
+  they need without a shift. [NOTES.md](NOTES.md) says where that can be missed.
+- The week's summary lines.
