@@ -1,29 +1,24 @@
 # Notes
 
 ## Open questions
-- **May a week go over the ticket's tenth more routes, to keep a street's sides on one day?** Here it
-  may, as that rule has to hold. If one truck has time for three sides a day, it takes only two. The
-  search has also missed the tenth by one route where under ten are needed and the fleet is smaller
-  than that, and by up to a fifth for a single truck among one-way streets that take no time to
-  collect.
-- **Is an overrun measured in days, or in work?** With 7 routes, 5 trucks and a week of one day, the
-  work runs to day 2 either way, and 4 trucks would do. Here all 5 go out on day 1, so that as few
-  routes as possible fall after the week.
+- **Should a street be split, if the two trucks that it needs are never in on the same day of the
+  week?** Here it isn't, as rule 9 has to hold. It waits for a day when both are in, even if that
+  overruns the week.
 
 ## Rules that must always hold
 1. Every required side is collected exactly once over all the days, or reported, and never both.
 2. A side is reported only if no truck can collect it, and the reason that's given is true. Running
-   out of days is never one.
+   out of days is never one, and neither is a day off.
 3. Every route runs unbroken from the depot to the depot. It never goes the wrong way or makes a
    banned turn, even on a trip to unload.
 4. A truck collects one side at a time, moving with that side's traffic.
 5. Neither compartment ever overflows, a site empties only the wastes that it accepts, and every
    truck comes home empty.
-6. A truck has at most one route a day, and no route is longer than the shift.
+6. A truck has at most one route a day, and none on its days off. No route is longer than the shift.
 7. A hand-edited plan passes the check exactly when it keeps rules 1 to 6.
 8. The directions give the plan's own steps, with the right curb, loads and times.
 9. `plan` never gives a street two days if the fleet could collect both its sides in one, with
-   nothing else to do.
+   nothing else to do and no truck off.
 
 ## Other rules
 - Each side of a one-way street takes a pass of its own, in the street's direction.
@@ -45,16 +40,21 @@
   the depot. Between one side and the next, it pulls in at the depot only if there's no other way,
   or that saves an hour, and it shares out the work as if a pull-in took that hour. It may miss a
   way to share the sides that would avoid a pull-in, or put an idle truck to use.
-- With a shift, the planner aims first to overrun the week as little as possible, then for few
-  routes, then for few trucks. Its days count from 1 without gaps, and on each day the first listed
-  of equal trucks go out. It pulls in wherever that's the quickest way round a ban.
-- With a few thousand sides and equal trucks, a week has at most a tenth more routes than the trucks
-  that the same town, planned without a shift, needs to finish within that time. See the first open
-  question for exceptions.
+- With a shift, weeks are compared by the last day of any overrun, then by routes, then by routes
+  after the week's end, and then by trucks. The planner pulls in wherever that's the quickest way
+  round a ban.
+- Days count from 1, and keep their numbers. One before the last has no route only if some truck is
+  off that day. On each day, the first listed of equal trucks that aren't off go out.
+- A spare covers for a truck that's off, unless the week needs fewer trucks if the work waits.
+- With a few thousand sides and equal trucks, a week aims for at most a tenth more routes than the
+  trucks that the same town, planned without a shift, needs to finish within that time. That gives
+  way to any rule that must hold: a truck with time for three sides a day may take only two.
 - Of trucks that differ, those that suit the most streets and unload least often go out first,
-  unless another choice gives a better week. Of weeks that are as good, the shorter is kept.
+  unless another choice gives a better week. Of weeks that are as good, the one that ends sooner is
+  kept.
 - `no_time` is true only if no other reason is, so it's never true in a town without a shift.
 - The check accepts gaps between days, days past the week, and streets that are split over two days.
+- A day off is written in digits alone, and only plain spaces separate it from the next.
 - A street can't start and end at the same junction. Split a loop in two.
 - A time, a load or a capacity is from 0 to 4,294,967,295.
 - Ids are compared exactly, apart from plain spaces around them. One that begins or ends with
