@@ -400,3 +400,28 @@ test "a route that's a second too long is reported at its last line" with scenar
     }
   })
 }
+
+// The same loop, where each truck has a cell for its days off.
+fn booked_town(week: Str, sides: Str, trucks: Str) -> TownFiles {
+  TownFiles {
+    ..loop_town(week, sides),
+    trucks: Sketch { trucks, has_days_off: true }.files().trucks,
+  }
+}
+
+const elm = "elm,right,100,20,240"
+
+test "a day off that isn't a number exits with 2" with scenarios {
+  with_files(booked_town("1200,5", elm, "T1,1000,500,2 Wed"), () => {
+    expect run_command("plan town") == refusal(
+      "trucks.csv, line 2: days_off: must be days from 1 to 4294967295, with spaces between"
+    )
+  })
+}
+
+test "a day off in a town without a shift exits with 2" with scenarios {
+  with_files(booked_town(",", elm, "T1,1000,500,1"), () => {
+    expect run_command("plan town")
+      == refusal("trucks.csv, line 2: days_off: must be blank, since the town has no shift")
+  })
+}

@@ -15,6 +15,7 @@ pub data Sketch {
   sides: Text = "",
   sites: Text = "dump,C,yes,yes",
   trucks: Text = "T,10,10",
+  has_days_off: Bool = false,  // Whether each truck has a fourth cell, for days_off.
 }
 
 fn sheet_of(header: Str, rows: Str) -> Text { "{header}\n{rows.replace("; ", "\n")}" }
@@ -29,7 +30,7 @@ pub fn Sketch.files(self) -> TownFiles {
     banned_turns: sheet_of("from_street,at,onto_street", @banned_turns),
     sides: sheet_of("street,side,trash,recycling", @sides),
     sites: sheet_of("id,junction,accepts_trash,accepts_recycling", @sites),
-    trucks: sheet_of("id,trash,recycling", @trucks),
+    trucks: sheet_of("id,trash,recycling{if @has_days_off { ",days_off" } else { "" }}", @trucks),
   }
 }
 

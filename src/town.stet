@@ -70,7 +70,7 @@ pub fn Site.accepts(self, waste: Waste) -> Bool {
   }
 }
 
-pub data Truck { id: Text, capacity: Load }
+pub data Truck { id: Text, capacity: Load, days_off: Set<Positive> = Set() }
 
 // A day's number, a count of days or a shift's seconds.
 pub type Positive = Int where 1 <= it <= 4_294_967_295

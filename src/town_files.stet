@@ -44,7 +44,7 @@ data SideRow { street: Id, side: Hand, trash: u32, recycling: u32, seconds: u32?
 
 data SiteRow { id: Id, junction: Id, accepts_trash: Bool, accepts_recycling: Bool, seconds: u32? }
 
-data TruckRow { id: Id, trash: u32, recycling: u32 }
+data TruckRow { id: Id, trash: u32, recycling: u32, days_off: Text? }
 
 TownRow is csv.Csv
 StreetRow is csv.Csv
@@ -78,7 +78,7 @@ pub fn read_town(files: TownFiles) -> Town {
     required: read_sides(files.sides, named),
     banned,
     sites: read_sites(files.sites, named),
-    trucks: read_trucks(files.trucks),
+    trucks: read_trucks(files.trucks, settings.week()),
     depot,
     drives_on: settings.drives_on,
     week: settings.week(),
@@ -223,12 +223,34 @@ fn read_sites(text: Str, named: NamedMap) -> List<Site> {
   sites
 }
 
-fn read_trucks(text: Str) -> List<Truck> {
+fn read_trucks(text: Str, week: Week?) -> List<Truck> {
   var trucks = List<Truck>(), ids = Ids<Int>.new("truck")
-  sheet.each_row<TruckRow>("trucks.csv", text, [], (row, _) => {
+  sheet.each_row<TruckRow>("trucks.csv", text, ["days_off"], (row, _) => {
     ids.add(row.id, trucks.size)
-    trucks.push(Truck { id: row.id, capacity: Load { trash: row.trash, recycling: row.recycling } })
+    days_off = read_days_off(row.days_off else "")
+    if week is none and not days_off.is_empty() {
+      fail BadRow { message: "days_off: must be blank, since the town has no shift" }
+    }
+
+    capacity = Load { trash: row.trash, recycling: row.recycling }
+    trucks.push(Truck { id: row.id, capacity, days_off })
   })
 
   trucks
 }
+
+fn read_days_off(cell: Str) -> Set<Positive> {
+  var days = Set<Positive>()
+  for word in cell.split(' ') {
+    if word.is_empty() { continue }
+    day = parse_day(word) else fail BadRow {
+      message: "days_off: must be days from 1 to 4294967295, with spaces between",
+    }
+
+    days.add(day)
+  }
+
+  days
+}
+
+fn parse_day(word: Str) -> Positive? { Positive.of(try word.parse_digits(10)) }

@@ -84,6 +84,57 @@ test "a shift and a number of days are from 1 to 4,294,967,295" {
   expect mistake_in(Sketch { week: "60,{number}" }) == "town.csv, line 2: days: {range}"
 }
 
+fn off_on(cell: Str) -> Sketch {
+  Sketch { week: "60,5", trucks: "T,1,1,{cell}", has_days_off: true }
+}
+
+fn days_off_in(cell: Str) -> List<Int> {
+  off_on(cell).build().trucks[0].days_off.map(day => Int(day)).sorted()
+}
+
+test days_off_in {
+  ""                 => []
+  "  "               => []
+  "3"                => [3]
+  " 4   02 "         => [2, 4]
+  "2 4294967295 1 2" => [1, 2, 4294967295]
+}
+
+test "anything else in days_off is refused" {
+  cell = each(
+    "0",
+    "-1",
+    "+1",
+    "4294967296",
+    "18446744073709551617",
+    "2 Wed",
+    "2.0",
+    "2-4",
+    "2;4",
+    "\"2,4\"",
+    "2\t4",
+    "\"2\n4\"",
+    "2\u{a0}4",
+    "\u{a0}",
+  )
+  expect mistake_in(off_on(cell))
+    == "trucks.csv, line 2: days_off: must be days from 1 to 4294967295, with spaces between"
+}
+
+test "a town without a shift may have the column days_off, but no day in it" {
+  expect Sketch { trucks: "T,10,10, ", has_days_off: true }.build() == Sketch {}.build()
+  expect mistake_in(Sketch { trucks: "T,1,1,; U,1,1,9", has_days_off: true })
+    == "trucks.csv, line 3: days_off: must be blank, since the town has no shift"
+}
+
+test "days under the heading Days off aren't dropped" {
+  trucks = "id,trash,recycling,Days off\nT,1,1,2"
+  expect read_town(TownFiles { ..off_on("").files(), trucks }) fails Mistake {
+    message: "the column Days off has to be named days_off",
+    ..,
+  }
+}
+
 test "a space that's hard to see doesn't make another id" {
   expect mistake_in(Sketch { streets: "ab,A,B,yes,1; bc,B\u{a0},C,no,1; ca,C,A,no,1" })
     == "streets.csv, line 3: from: can't begin or end with a hidden space"
