@@ -10,24 +10,38 @@ pub data Crew { day: Positive, trucks: List<Int> }
 pub type Calendar {
   trucks: List<Truck>,  // The most wanted come first.
   horizon: Int,
-  free: List<List<Int>>,  // For each day, up to the first on which no truck is out.
+  free: List<List<Int>> = [],  // For each day that has been looked at, those neither off nor out.
 }
 
 pub fn Calendar.new(trucks: [Truck], horizon: Int) -> Calendar {
-  everyone = List.filled_by(trucks.size, number => Int(number))
-  Calendar { trucks: copy trucks, horizon, free: [everyone] }
+  Calendar { trucks: copy trucks, horizon }
 }
 
-pub fn Calendar.crew_for(self, block: Block) -> Crew {
-  var best: (Crew, (Int, Int, Int))? = none
-  for at, free in @free {
-    trucks = block.crew_among(@trucks, free) else continue
-    drawbacks: (Int, Int, Int) = (max(at + 1, @horizon), trucks.size, trucks.sum())
-    if best is some((_, least)) and least <= drawbacks { continue }
-    best = (Crew { day: at + 1, trucks: trucks.sorted() }, drawbacks)
+// It never looks past a day on which the whole fleet is free, so that day is never left as a gap.
+// Days off don't recur, so there's always such a day.
+pub fn Calendar.crew_for(edit self, block: Block) -> Crew {
+  var best: (Crew, (Int, Int, Int))? = none, day: Positive = 1
+  loop {
+    if day > @free.size { @free.push(on_duty(@trucks, day)) }
+    free = @free[day - 1]
+    if block.crew_among(@trucks, free) is some(trucks) {
+      drawbacks: (Int, Int, Int) = (max(day, @horizon), trucks.size, trucks.sum())
+      is_best = if best is some((_, least)) { drawbacks < least } else { true }
+      if is_best { best = (Crew { day, trucks: trucks.sorted() }, drawbacks) }
+    }
+
+    if free.size == @trucks.size or (best is not none and day >= @horizon) { break }
+    day += 1
   }
 
   (best else panic("the whole fleet can collect any block")).0
+}
+
+// The numbers of the trucks that aren't off.
+pub fn on_duty(trucks: [Truck], day: Positive) -> List<Int> {
+  List
+    .filled_by(trucks.size, number => Int(number))
+    .filter(number => not trucks[number].is_off(day))
 }
 
 // A larger crew would save very little, and its district would be slow to plan.
@@ -44,6 +58,5 @@ pub fn Calendar.with_helpers(self, crew: Crew, count: Int) -> Crew {
 }
 
 pub fn Calendar.book(edit self, day: Positive, truck: Int) {
-  if day == @free.size { @free.push(copy @free[day - 1]) }
   @free[day - 1].retain(number => number != truck)
 }

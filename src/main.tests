@@ -425,3 +425,100 @@ test "a day off in a town without a shift exits with 2" with scenarios {
       == refusal("trucks.csv, line 2: days_off: must be blank, since the town has no shift")
   })
 }
+
+test "a spare covers for a truck that's off" with scenarios {
+  stdout = """
+    Day 1, truck T2: 2 sides and 1 unload in 0:20:00
+      0:00:00  Leave the depot at Yard.
+      0:00:00  Take elm to Park. COLLECT on your right. Aboard: 100 trash and 20 recycling.
+      0:05:00  Turn onto oak to Dump. COLLECT on your right. Aboard: 250 trash and 50 recycling.
+      0:12:00  UNLOAD 250 trash and 50 recycling at Tip. Aboard: 0 trash and 0 recycling.
+      0:17:00  Turn onto back to Yard.
+      0:20:00  Park at the depot.
+
+    Day 1: 1 route and 2 sides in 0:20:00
+    Needed: 1 of 3 trucks.
+    Collected: 2 of 2 sides.
+
+    """
+  with_files(
+    booked_town("1200,1", elm_and_oak, "T1,1000,500,1; T2,1000,500,2; T3,1000,500,"),
+    () => {
+      expect run_command("plan town -o plan.csv") == CommandResult { stdout }
+      expect run_command("show town plan.csv") == CommandResult { stdout }
+    },
+  )
+}
+
+test "the only truck goes out after its days off" with scenarios {
+  stdout = """
+    Day 3, truck T1: 2 sides and 1 unload in 0:20:00
+      0:00:00  Leave the depot at Yard.
+      0:00:00  Take elm to Park. COLLECT on your right. Aboard: 100 trash and 20 recycling.
+      0:05:00  Turn onto oak to Dump. COLLECT on your right. Aboard: 250 trash and 50 recycling.
+      0:12:00  UNLOAD 250 trash and 50 recycling at Tip. Aboard: 0 trash and 0 recycling.
+      0:17:00  Turn onto back to Yard.
+      0:20:00  Park at the depot.
+
+    Day 3: 1 route and 2 sides in 0:20:00
+    Needed: 1 of 1 truck.
+    Collected: 2 of 2 sides.
+
+    """
+  with_files(booked_town("1200,5", elm_and_oak, "T1,1000,500,2 4294967295 1 2"), () => {
+    expect run_command("plan town -o plan.csv") == CommandResult { stdout }
+    expect run_command("show town plan.csv") == CommandResult { stdout }
+  })
+}
+
+test "a day off past the week counts like any other" with scenarios {
+  stdout = """
+    Day 2, truck T2: 1 side and 1 unload in 0:15:00
+      0:00:00  Leave the depot at Yard.
+      0:00:00  Take elm to Park. COLLECT on your right. Aboard: 100 trash and 20 recycling.
+      0:05:00  Turn onto oak to Dump.
+      0:07:00  UNLOAD 100 trash and 20 recycling at Tip. Aboard: 0 trash and 0 recycling.
+      0:12:00  Turn onto back to Yard.
+      0:15:00  Park at the depot.
+
+    Day 2: 1 route and 1 side in 0:15:00
+    Needed: 1 of 2 trucks.
+    Over: the work runs to day 2, and the week ends on day 1.
+    Collected: 1 of 1 side.
+
+    """
+  with_files(booked_town("1200,1", elm, "T1,1000,500,1 2; T2,1000,500,1"), () => {
+    expect run_command("plan town -o plan.csv") == CommandResult { stdout }
+    expect run_command("show town plan.csv") == CommandResult { stdout }
+  })
+}
+
+test "trucks that differ each get work on the day that they're in" with scenarios {
+  stdout = """
+    Day 1, truck T2: 1 side and 1 unload in 0:15:00
+      0:00:00  Leave the depot at Yard.
+      0:00:00  Take elm to Park. COLLECT on your right. Aboard: 100 trash and 20 recycling.
+      0:05:00  Turn onto oak to Dump.
+      0:07:00  UNLOAD 100 trash and 20 recycling at Tip. Aboard: 0 trash and 0 recycling.
+      0:12:00  Turn onto back to Yard.
+      0:15:00  Park at the depot.
+
+    Day 2, truck T1: 1 side and 1 unload in 0:16:00
+      0:00:00  Leave the depot at Yard.
+      0:00:00  Take elm to Park.
+      0:01:00  Turn onto oak to Dump. COLLECT on your right. Aboard: 150 trash and 30 recycling.
+      0:08:00  UNLOAD 150 trash and 30 recycling at Tip. Aboard: 0 trash and 0 recycling.
+      0:13:00  Turn onto back to Yard.
+      0:16:00  Park at the depot.
+
+    Day 1: 1 route and 1 side in 0:15:00
+    Day 2: 1 route and 1 side in 0:16:00
+    Needed: 2 of 2 trucks.
+    Collected: 2 of 2 sides.
+
+    """
+  with_files(booked_town("960,2", elm_and_oak, "T1,1000,500,1; T2,120,50,2"), () => {
+    expect run_command("plan town -o plan.csv") == CommandResult { stdout }
+    expect run_command("show town plan.csv") == CommandResult { stdout }
+  })
+}

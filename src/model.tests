@@ -22,6 +22,7 @@ pub data Side { street: Int, is_right: Bool, load: Load, seconds: Int? }
 pub data Site { at: Int, accepts_trash: Bool, accepts_recycling: Bool, seconds: Int? }
 
 pub data Week { shift_seconds: Int, days: Int }
+pub data DayOff { truck: Int, day: Int }
 
 pub data Model {
   depot: Int,
@@ -33,7 +34,10 @@ pub data Model {
   sites: List<Site>,
   trucks: List<Load>,
   week: Week? = none,
+  days_off: List<DayOff> = [],
 }
+
+pub fn Model.is_off(self, truck: Int, day: Int) -> Bool { @days_off.has(DayOff { truck, day }) }
 
 pub fn Load.fits_in(self, room: Load) -> Bool {
   @trash <= room.trash and @recycling <= room.recycling
@@ -112,6 +116,21 @@ pub fn random_town_with_week(edit rng: random.Rng) -> Model {
   Model { ..random_town(edit rng), week }
 }
 
+// The town's trucks get few days off or many, in any order, within the week and a little past it.
+pub fn with_days_off(edit rng: random.Rng, drawn: Model) -> Model {
+  week = drawn.week else panic("the town has a shift")
+  rate = rng.float() * 0.7
+  var days_off = List<DayOff>()
+  for truck in 0..drawn.trucks.size {
+    for day in 1..=week.days + 2 {
+      if rng.chance(rate) { days_off.push(DayOff { truck, day }) }
+    }
+  }
+
+  rng.shuffle(edit days_off)
+  Model { ..drawn, days_off }
+}
+
 // Its files
 
 pub fn hand_name(is_right: Bool) -> Str {
@@ -148,8 +167,9 @@ pub fn Model.build(self) -> Town {
     sites: sheet_of("id,junction,accepts_trash,accepts_recycling,seconds", @sites, (id, site) => {
       "d{id},j{site.at},{site.accepts_trash},{site.accepts_recycling},{cell(site.seconds)}"
     }),
-    trucks: sheet_of("id,trash,recycling", @trucks, (id, room) => {
-      "t{id},{room.trash},{room.recycling}"
+    trucks: sheet_of("id,trash,recycling,days_off", @trucks, (id, room) => {
+      days = @days_off.filter(off => off.truck == id).map(off => "{off.day}")
+      "t{id},{room.trash},{room.recycling},{days.join(" ")}"
     }),
   })
 }

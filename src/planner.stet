@@ -1,4 +1,5 @@
 // Makes a plan for a town: finds what can be collected, orders it, and divides it among the trucks.
+import ./calendar { on_duty }
 import ./check
 import ./disposal { Disposal }
 import ./fleet
@@ -8,7 +9,7 @@ import ./roads { Roads }
 import ./rules
 import ./shift { Shift }
 import ./tour { Job, order_jobs }
-import ./town { Town }
+import ./town { Positive, Town, Truck }
 import ./week { Outing, plan_week }
 
 pub fn make_plan(town: Town) -> Plan {
@@ -47,17 +48,37 @@ fn propose(town: Town) -> Plan {
 // Among so few routes, one more than the town needs without its shift is over a tenth more.
 const few_routes = 10
 
-// Tries the plan that fewer trucks would get without a shift. It's all on day 1, so splits nothing.
+// Tries the plan that fewer trucks would get without a shift. It takes one day, so splits nothing.
 fn with_fewer_routes(town: Town, take plan: Plan) -> Plan {
   week = town.week else return plan
   if not (2 <= plan.routes.size <= few_routes) { return plan }
-  trucks = copy town.trucks.first_items(plan.routes.size - 1)
+  last_day = max(week.days, plan.routes[plan.routes.size - 1].day)
+  (day, numbers) = fullest_day(town.trucks, plan.routes.size - 1, last_day)
+  trucks = numbers.map(number => town.trucks[number])
 
   // allow(repeated-copy): it recurses under ten times, and planning costs far more
-  other = propose(Town { ..town, week: none, trucks })
+  var other = propose(Town { ..town, week: none, trucks })
+  for edit route in other.routes {
+    route.day = day
+    route.truck = numbers[route.truck]
+  }
+
   fits =
     other.routes.all(route => route.steps.sum(step => step.seconds(town)) <= week.shift_seconds)
   if fits and other.skips == plan.skips { with_fewer_routes(town, other) } else { plan }
+}
+
+// The earliest day that comes nearest to having `count` trucks on duty, and the first listed of
+// those. Each day before it has fewer, so it may be left as a gap.
+fn fullest_day(trucks: [Truck], count: Size, last_day: Positive) -> (Positive, List<Int>) {
+  var best: (Positive, List<Int>) = (1, [])
+  for day in 1..=last_day {
+    numbers = copy on_duty(trucks, day).first_items(count)
+    if numbers.size > best.1.size { best = (day, numbers) }
+    if best.1.size == min(count, trucks.size) { break }
+  }
+
+  best
 }
 
 fn on_one_day(shifts: [Shift]) -> List<Outing> {

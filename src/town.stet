@@ -72,6 +72,8 @@ pub fn Site.accepts(self, waste: Waste) -> Bool {
 
 pub data Truck { id: Text, capacity: Load, days_off: Set<Positive> = Set() }
 
+pub fn Truck.is_off(self, day: Positive) -> Bool { @days_off.has(day) }
+
 // A day's number, a count of days or a shift's seconds.
 pub type Positive = Int where 1 <= it <= 4_294_967_295
 

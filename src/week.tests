@@ -1,16 +1,17 @@
 import random
 import ./best
-import ./model { Model, random_town_with_week }
+import ./model { Model, random_town_with_week, with_days_off }
 import ./plan { Route }
 import ./planner { make_plan }
 import ./samples { Sketch }
 
 // Each route's day and truck, in a star of dead ends that meet at the depot, where the site is too.
 // A street takes the seconds that are given for it each way, and has the same load on both sides.
-fn star_week(week: Str, trucks: Str, streets: [(Int, Str)]) -> Text {
+fn star_week(week: Str, trucks: Str, streets: [(Int, Str)], has_days_off: Bool = false) -> Text {
   built = Sketch {
     week,
     trucks,
+    has_days_off,
     streets: List.filled_by(streets.size, id => "s{id},A,J{id},no,{streets[id].0}").join("; "),
     sides: List
       .filled_by(streets.size, id => "s{id},left,{streets[id].1}; s{id},right,{streets[id].1}")
@@ -30,6 +31,33 @@ test "the week uses as few trucks as it can, and runs over only when they're all
   expect star_week("20,2", trucks, five) == "1T 1U 1V 2T 2U"
   expect star_week("20,1", trucks, five) == "1T 1U 1V 2T 2U"
   expect star_week("60,5", trucks, five) == "1T 2T"
+}
+
+// The same for trucks with days off, and streets that each take a whole shift.
+fn booked_week(days: Int, trucks: Str, route_count: Size) -> Text {
+  star_week("20,{days}", trucks, List.filled(route_count, (10, "1,1"[..])), has_days_off: true)
+}
+
+test "days keep their numbers, within the week and past it" {
+  expect booked_week(5, "T,9,9,2; U,9,9,2", 3) == "1T 3T 4T"
+  expect booked_week(1, "T,9,9,2 3; U,9,9,2", 4) == "1T 1U 3U 4T"
+  expect booked_week(2, "T,9,9,1", 4) == "2T 3T 4T 5T"
+  expect booked_week(4294967295, "T,9,9,4294967295 2", 2) == "1T 3T"
+}
+
+test "a street waits for the only truck that suits it" {
+  expect booked_week(2, "Small,0,1,; Big,9,9,1 2 3", 1) == "4Big"
+}
+
+test "a street that needs two trucks waits for a day when both are in" {
+  apart = Sketch {
+    sides: "ab,left,1,0; ab,right,0,1",
+    trucks: "Trash,9,0,1 3; Cans,0,9,2",
+    has_days_off: true,
+    week: "99,2",
+  }
+
+  expect make_plan(apart.build()).routes.map(route => (route.day, route.truck)) == [(4, 0), (4, 1)]
 }
 
 test "a larger truck goes out before a smaller one that's listed first" {
@@ -94,16 +122,17 @@ fn days_on(routes: [Route], street: Int) -> Set<Int> {
 }
 
 // Half of the towns have equal trucks, which would otherwise be rare.
-fn draw(edit rng: random.Rng) -> Model {
+fn draw(edit rng: random.Rng, has_days_off: Bool) -> Model {
   var drawn = random_town_with_week(edit rng)
+  if has_days_off { drawn = with_days_off(edit rng, drawn) }
   if rng.chance(0.5) { drawn.trucks = drawn.trucks.map(_ => drawn.trucks[0]) }
   drawn
 }
 
 test "a street gets two days only if the fleet couldn't collect it in one" (seed: Int) {
   var rng = random.new(seed)
-  for _ in 0..20 {
-    drawn = draw(edit rng)
+  for round in 0..40 {
+    drawn = draw(edit rng, round >= 20)
     routes = make_plan(drawn.build()).routes
     for street, sides in drawn.sides.group_by(side => side.street) {
       if days_on(routes, street).size > 1 {
@@ -113,16 +142,23 @@ test "a street gets two days only if the fleet couldn't collect it in one" (seed
   }
 }
 
-test "days have no gaps, and of equal trucks the first listed go out" (seed: Int) {
+test "only a day off leaves a gap, and of equal trucks the first listed that aren't off go out" (
+  seed: Int,
+) {
   var rng = random.new(seed)
-  for _ in 0..20 {
-    drawn = draw(edit rng)
+  for round in 0..40 {
+    drawn = draw(edit rng, round >= 20)
     routes = make_plan(drawn.build()).routes
     for route in routes {
       expect route.steps.any(step => step is :collect(_, _))
-      expect route.day == 1 or routes.any(other => other.day == route.day - 1)
+      expect not drawn.is_off(route.truck, route.day)
+      for day in 1..route.day {
+        expect routes.any(other => other.day == day) or drawn.days_off.any(off => off.day == day)
+      }
+
       for earlier in 0..route.truck {
         if drawn.trucks[earlier] != drawn.trucks[route.truck] { continue }
+        if drawn.is_off(earlier, route.day) { continue }
         expect routes.any(other => other.day == route.day and other.truck == earlier)
       }
     }
@@ -140,6 +176,12 @@ test "if the fleet's plan without a shift fits the shift, it takes a route each 
   longest = today.map(route => route.steps.sum(step => step.seconds(built))).max() else 0
   timed = Model { ..drawn, week: model.Week { shift_seconds: max(longest, 1), days: 1 } }
   expect make_plan(timed.build()).routes.size <= trucks.size
+
+  // The same holds after a holiday, with a spare in place of the first truck.
+  holiday = List.filled_by(trucks.size + 1, truck => model.DayOff { truck, day: 1 })
+  days_off = holiday + [model.DayOff { truck: 0, day: 2 }]
+  routes = make_plan(Model { ..timed, trucks: trucks + [trucks[0]], days_off }.build()).routes
+  expect routes.size <= trucks.size and routes.all(route => route.day == 2 and route.truck > 0)
 }
 
 test "two trucks share a street if that saves a route" {
