@@ -13,6 +13,7 @@ pub type Fault =
   | overflow(Waste, load: Int, capacity: Int)
   | ends_away(JunctionId)
   | ends_loaded(Waste, load: Int)
+  | day_off(day: Int)
   | overlong(day: Int, seconds: Int, shift_seconds: Int)
   | false_reason(Skip, true_reason: Reason?)
   | missed(Side)
@@ -65,7 +66,13 @@ fn route_problems(town: Town, number: Int, route: Route) -> List<Problem> {
   }
 
   last_faults = end_faults(town, progress) + shift_faults(town, route)
-  problems + last_faults.map(fault => Problem { place: :route_end(number), fault })
+  day_faults(town, route).map(fault => Problem { place: :step(number, 0), fault })
+    + problems
+    + last_faults.map(fault => Problem { place: :route_end(number), fault })
+}
+
+fn day_faults(town: Town, route: Route) -> List<Fault> {
+  if town.trucks[route.truck].is_off(route.day) { [:day_off(route.day)] } else { [] }
 }
 
 fn step_faults(town: Town, capacity: Load, before: Progress, step: Step) -> List<Fault> {

@@ -128,3 +128,22 @@ test "a route that breaks other rules is still timed" {
     "line 3: truck T works 0:00:20 on day 1, but the shift is 0:00:19",
   ]
 }
+
+test "a route on a day off is reported once, before its other problems" {
+  booked = Sketch { week: "30,1", trucks: "T,1,1,1; U,1,1,2", has_days_off: true }
+  other = "{ab}; {ba}".replace("T,", "U,")
+  expect problems(booked, other) == []
+  expect problems(booked, "{other}; {ab}; {ba}") == ["line 4: truck T is off on day 1"]
+  expect problems(booked, pull_in) == ["line 2: truck T is off on day 1"]
+  expect problems(booked, "{bc}; {other}; {ca}; {ab}") == [
+    "line 2: truck T is off on day 1",
+    "line 2: truck T is at A, but this step starts at B",
+    "line 6: truck T ends at B, and not at the depot",
+  ]
+}
+
+test "a day off is no reason to skip a side" {
+  away = Sketch { week: "30,1", trucks: "T,1,1,1", has_days_off: true, sides: "ab,right,1,0" }
+  expect problems(away, ",skip,ab,,,right,,{each("no_truck", "no_time")}")
+    == ["line 2: the plan skips the right side of ab, which can be collected"]
+}

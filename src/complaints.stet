@@ -36,6 +36,7 @@ fn describe_fault(town: Town, fault: Fault) -> Text {
       "overfills its {waste.name} compartment: {load}, with room for {capacity}"
     :ends_away(at) => "ends at {town.map.junctions[at]}, and not at the depot"
     :ends_loaded(waste, load) => "ends with {load} of {waste.name} still aboard"
+    :day_off(day) => "is off on day {day}"
     :overlong(day, seconds, shift_seconds) =>
       "works {clock(seconds)} on day {day}, but the shift is {clock(shift_seconds)}"
     :false_reason(skip, none) => "skips {town.name_of(skip.side)}, which can be collected"

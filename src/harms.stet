@@ -6,7 +6,7 @@ import ./reach { way_begins, way_goes_on }
 import ./rules {
   aboard, empties, ends, heading, is_legal_route, is_legal_so_far, part_of, picked_up, position,
 }
-import ./town { Leg, Load, Side, Town, Turn, Waste, Week }
+import ./town { Leg, Load, Positive, Side, Town, Turn, Waste, Week }
 
 spec fn drives(step: Step, leg: Leg) -> Bool {
   match step {
@@ -142,8 +142,16 @@ pub proof fn never_overworks_a_crew(town: Town, week: Week, plan: Plan, truck: I
   claim time_worked(town, plan.routes, truck, day) <= week.shift_seconds
 }
 
+// A truck that's in the shop does no work that day.
+pub proof fn never_works_a_day_off(town: Town, plan: Plan, truck: Int, day: Positive) {
+  require rules.keeps_every_rule(town, plan)
+  require 0 <= truck < town.trucks.size, town.trucks[truck].days_off.has(day)
+  claim not plan.routes.any(route => route.truck == truck and route.day == day)
+  claim time_worked(town, plan.routes, truck, day) == 0
+}
+
 // No side is left out if any truck could collect it, by any legal route that fits the shift. How
-// many days that would take plays no part.
+// many days that would take plays no part, and neither do days off.
 pub proof fn never_leaves_out_a_collectable_side(
   town: Town,
   plan: Plan,

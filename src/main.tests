@@ -522,3 +522,66 @@ test "trucks that differ each get work on the day that they're in" with scenario
     expect run_command("show town plan.csv") == CommandResult { stdout }
   })
 }
+
+test "a route on a day off is reported at its first line" with scenarios {
+  plan = """
+    day,truck,action,street,from,to,side,site,reason
+    1,T1,collect,elm,Yard,Park,right,,
+    1,T1,drive,oak,Park,Dump,,,
+    1,T1,unload,,,,,Tip,
+    1,T1,drive,back,Dump,Yard,,,
+    2,T1,drive,elm,Yard,Park,,,
+    2,T1,collect,oak,Park,Dump,right,,
+    2,T1,unload,,,,,Tip,
+    2,T1,drive,back,Dump,Yard,,,
+    """
+  with_files(booked_town("960,5", elm_and_oak, "T1,1000,500,2 4; T2,1000,500,"), () => {
+    write_file("plan.csv", plan)
+    expect run_command("{each("check", "show")} town plan.csv") == CommandResult {
+      exit_code: 1,
+      stdout: "line 6: truck T1 is off on day 2\n",
+      stderr: "router: the plan has 1 problem\n",
+    }
+  })
+}
+
+test "show accepts a plan that works round the days off" with scenarios {
+  plan = """
+    day,truck,action,street,from,to,side,site,reason
+    3,T1,collect,elm,Yard,Park,right,,
+    3,T1,drive,oak,Park,Dump,,,
+    3,T1,unload,,,,,Tip,
+    3,T1,drive,back,Dump,Yard,,,
+    2,T2,drive,elm,Yard,Park,,,
+    2,T2,collect,oak,Park,Dump,right,,
+    2,T2,unload,,,,,Tip,
+    2,T2,drive,back,Dump,Yard,,,
+    """
+  stdout = """
+    Day 2, truck T2: 1 side and 1 unload in 0:16:00
+      0:00:00  Leave the depot at Yard.
+      0:00:00  Take elm to Park.
+      0:01:00  Turn onto oak to Dump. COLLECT on your right. Aboard: 150 trash and 30 recycling.
+      0:08:00  UNLOAD 150 trash and 30 recycling at Tip. Aboard: 0 trash and 0 recycling.
+      0:13:00  Turn onto back to Yard.
+      0:16:00  Park at the depot.
+
+    Day 3, truck T1: 1 side and 1 unload in 0:15:00
+      0:00:00  Leave the depot at Yard.
+      0:00:00  Take elm to Park. COLLECT on your right. Aboard: 100 trash and 20 recycling.
+      0:05:00  Turn onto oak to Dump.
+      0:07:00  UNLOAD 100 trash and 20 recycling at Tip. Aboard: 0 trash and 0 recycling.
+      0:12:00  Turn onto back to Yard.
+      0:15:00  Park at the depot.
+
+    Day 2: 1 route and 1 side in 0:16:00
+    Day 3: 1 route and 1 side in 0:15:00
+    Needed: 2 of 2 trucks.
+    Collected: 2 of 2 sides.
+
+    """
+  with_files(booked_town("960,5", elm_and_oak, "T1,1000,500,2 4; T2,1000,500,"), () => {
+    write_file("plan.csv", plan)
+    expect run_command("show town plan.csv") == CommandResult { stdout }
+  })
+}

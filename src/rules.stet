@@ -160,7 +160,9 @@ pub spec fn is_legal_route(town: Town, capacity: Load, route: [Step]) -> Bool {
 
 pub spec fn may_run(town: Town, route: Route) -> Bool {
   truck = town.trucks.get(route.truck) else return false
-  is_legal_route(town, truck.capacity, route.steps) and fits_shift(town, route.steps)
+  not truck.days_off.has(route.day)
+    and is_legal_route(town, truck.capacity, route.steps)
+    and fits_shift(town, route.steps)
 }
 
 pub spec fn has_legal_routes(town: Town, plan: Plan) -> Bool {
