@@ -111,30 +111,56 @@ fn possible_days(drawn: Model, shift_seconds: Int) -> List<(Int, Int)> {
   days.keys()
 }
 
-// The fewest days past the week, then routes, then trucks. Every side has to fit a route.
-pub fn best_week(drawn: Model) -> (Int, Int, Int) {
+// No truck of the crew is off, and none goes out ahead of an equal one that's listed first and
+// isn't.
+fn may_go_out(drawn: Model, crew: Int, day: Int) -> Bool {
+  if crew == 0 { return drawn.days_off.any(off => off.day == day) }
+  for truck, room in drawn.trucks {
+    if (crew >> truck) & 1 == 0 { continue }
+    if drawn.is_off(truck, day) { return false }
+    for earlier, other in drawn.trucks[..truck] {
+      if other == room and (crew >> earlier) & 1 == 0 and not drawn.is_off(earlier, day) {
+        return false
+      }
+    }
+  }
+
+  true
+}
+
+// The fewest days past the week, then routes, then routes past the week, then trucks, and last the
+// earliest end. Every side has to fit a route.
+pub fn best_week(drawn: Model) -> List<Int> {
   week = drawn.week else panic("the town has a shift")
   days = possible_days(drawn, week.shift_seconds)
-  var fewest_routes = Map.of_pairs([((0, 0), 0)]), day = 0  // By the sides done and trucks used.
-  loop {
+
+  // Routes and late ones, by sides done and trucks used.
+  var fewest = Map<(Int, Int), (Int, Int)>()
+  fewest[(0, 0)] = (0, 0)
+  var finished = List<List<Int>>(), day = 0
+  while finished.is_empty() or day < week.days {
     day += 1
-    for entry in fewest_routes.entry_list() {
-      (done, used) = entry.key
-      for (sides, crew) in days {
+    allowed = days.filter(((_, crew)) => may_go_out(drawn, crew, day))
+    var next = Map<(Int, Int), (Int, Int)>()
+    for (done, used), (routes, late) in fewest {
+      for (sides, crew) in allowed {
         if sides & done != 0 { continue }
-        edit least = fewest_routes.get_or_insert((done | sides, used | crew), Int.max_value())
-        least = min(least, entry.value + bit_count(crew))
+        counts: (Int, Int) =
+          (routes + bit_count(crew), late + if day > week.days { bit_count(crew) } else { 0 })
+        edit least = next.get_or_insert((done | sides, used | crew), counts)
+        if counts < least { least = counts }
       }
     }
 
-    finished = fewest_routes.filter_map(((done, used), routes) => {
-      if bit_count(done) == drawn.sides.size { (routes, bit_count(used)) } else { none }
-    })
-
-    if day >= week.days and finished.min() is some((routes, trucks)) {
-      return (day - week.days, routes, trucks)
+    for (done, used), (routes, late) in next {
+      if bit_count(done) < drawn.sides.size { continue }
+      finished.push([max(day - week.days, 0), routes, late, bit_count(used), day])
     }
+
+    fewest = next
   }
+
+  finished.min() else panic("the loop ends with a week")
 }
 
 fn bit_count(bits: Int) -> Int { u64(bits).count_ones() }

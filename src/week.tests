@@ -218,28 +218,48 @@ fn workable_week(edit rng: random.Rng, trucks: [model.Load]) -> Model {
   Model { ..drawn, week: model.Week { shift_seconds, days: rng.between(1, 3) } }
 }
 
-// The search promises nothing for any one town, so this measures a fixed sample of them.
-test "small towns mostly get the best possible week" {
-  set_time_limit(120s)
-  (is_mixed, most_misses) = each((false, [1, 1, 4]), (true, [0, 2, 2]))
-  var rng = random.new(1), misses = [0, 0, 0]  // In days, else in routes, else in trucks.
+// Of 200 towns, how many miss the best week in days past it, else in routes, else in routes past
+// it, else in trucks, and else in when it ends.
+fn count_misses(is_mixed: Bool, has_days_off: Bool) -> List<Int> {
+  var rng = random.new(1), misses: List<Int> = [0, 0, 0, 0, 0]
   for _ in 0..200 {
     trucks = List.filled_by(rng.between(1 + Int(is_mixed), 3), _ => {
       if not is_mixed { return model.Load { trash: 6, recycling: 5 } }
       model.Load { trash: rng.below(10), recycling: rng.below(8) }
     })
 
-    drawn = workable_week(edit rng, trucks)
+    var drawn = workable_week(edit rng, trucks)
+    if has_days_off { drawn = with_days_off(edit rng, drawn) }
     routes = make_plan(drawn.build()).routes
     days = drawn.week?.days else panic("the town has a shift")
-    over = max(routes[routes.size - 1].day - days, 0)
-    found: (Int, Int, Int) = (over, routes.size, Set.of(routes.map(route => route.truck)).size)
+    last_day = routes[routes.size - 1].day
+    found: List<Int> = [
+      max(last_day - days, 0),
+      routes.size,
+      routes.count(route => route.day > days),
+      Set.of(routes.map(route => route.truck)).size,
+      last_day,
+    ]
+
     least = best.best_week(drawn)
     expect found >= least
-    if found != least {
-      misses[if found.0 > least.0 { 0 } else if found.1 > least.1 { 1 } else { 2 }] += 1
+    if [0, 1, 2, 3, 4].first_where(aim => found[aim] != least[aim]) is some(aim) {
+      misses[aim] += 1
     }
   }
 
-  for aim in 0..3 { expect misses[aim] <= most_misses[aim] }
+  misses
+}
+
+// The search promises nothing for any one town, so this measures a fixed sample of them.
+test "small towns mostly get the best possible week" {
+  set_time_limit(120s)
+  (is_mixed, has_days_off, most_misses) = each(
+    (false, false, [1, 1, 0, 4, 0]),
+    (true, false, [0, 2, 0, 2, 0]),
+    (false, true, [0, 7, 0, 2, 3]),
+    (true, true, [1, 6, 0, 3, 1]),
+  )
+
+  for aim, misses in count_misses(is_mixed, has_days_off) { expect misses <= most_misses[aim] }
 }
