@@ -1,20 +1,23 @@
 // Keeps track of which trucks are free on which days, and finds the best ones for more work.
 import ./blocks { Block }
-import ./town { Positive, Truck }
+import ./town { Load, Positive, Truck }
 
 // The trucks are given by their numbers, in order.
 pub data Crew { day: Positive, trucks: List<Int> }
 
+pub data Booking { day: Positive, truck: Int }
+
 // Up to the horizon, a truck gets all of its days before the next one gets any. After that, the
-// days fill up one at a time.
+// days fill up one at a time. Any regulars come before the other trucks, and share the first days.
 pub type Calendar {
   trucks: List<Truck>,  // The most wanted come first.
   horizon: Int,
+  regulars: Set<Int>,
   free: List<List<Int>> = [],  // For each day that has been looked at, those neither off nor out.
 }
 
-pub fn Calendar.new(trucks: [Truck], horizon: Int) -> Calendar {
-  Calendar { trucks: copy trucks, horizon }
+pub fn Calendar.new(trucks: [Truck], horizon: Int, regulars: Set<Int>) -> Calendar {
+  Calendar { trucks: copy trucks, horizon, regulars }
 }
 
 // It never looks past a day on which the whole fleet is free, so that day is never left as a gap.
@@ -22,10 +25,15 @@ pub fn Calendar.new(trucks: [Truck], horizon: Int) -> Calendar {
 pub fn Calendar.crew_for(edit self, block: Block) -> Crew {
   var best: (Crew, (Int, Int, Int))? = none, day: Positive = 1
   loop {
-    if day > @free.size { @free.push(on_duty(@trucks, day)) }
+    if day > @free.size {
+      (ready, others) = line_up(@trucks, day, @regulars)
+      @free.push(ready + others)
+    }
+
     free = @free[day - 1]
     if block.crew_among(@trucks, free) is some(trucks) {
-      drawbacks: (Int, Int, Int) = (max(day, @horizon), trucks.size, trucks.sum())
+      reluctance = trucks.sum(number => if @regulars.has(number) { 0 } else { number + 1 })
+      drawbacks: (Int, Int, Int) = (max(day, @horizon), trucks.size, reluctance)
       is_best = if best is some((_, least)) { drawbacks < least } else { true }
       if is_best { best = (Crew { day, trucks: trucks.sorted() }, drawbacks) }
     }
@@ -44,14 +52,34 @@ pub fn on_duty(trucks: [Truck], day: Positive) -> List<Int> {
     .filter(number => not trucks[number].is_off(day))
 }
 
+// The trucks on duty, in two groups. The first are wanted, and can go out without any of the
+// others, as they aren't listed after an equal one.
+pub fn line_up(trucks: [Truck], day: Positive, wanted: Set<Int>) -> (List<Int>, List<Int>) {
+  var ready = List<Int>(), others = List<Int>(), held_back = Set<Load>()
+  for number in on_duty(trucks, day) {
+    capacity = trucks[number].capacity
+    if not wanted.has(number) { held_back.add(capacity) }
+    if held_back.has(capacity) { others.push(number) } else { ready.push(number) }
+  }
+
+  (ready, others)
+}
+
 // A larger crew would save very little, and its district would be slow to plan.
 pub const max_helpers = 12
 
-// Adds those of the first `count` trucks that are free that day.
+// Adds those of the first `count` trucks that are free that day, or else up to `count` regulars.
 pub fn Calendar.with_helpers(self, crew: Crew, count: Int) -> Crew {
   var trucks = copy crew.trucks
-  for number in @free[crew.day - 1].first_items(max_helpers) {
-    if number < count { trucks.push_unique(number) }
+  for at, number in @free[crew.day - 1].first_items(max_helpers) {
+    is_helper = if @regulars.is_empty() {
+      number < count
+    } else {
+      at < count and @regulars.has(number)
+    }
+
+    if not is_helper { break }
+    trucks.push_unique(number)
   }
 
   Crew { ..crew, trucks: trucks.sorted() }

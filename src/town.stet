@@ -74,6 +74,11 @@ pub data Truck { id: Text, capacity: Load, days_off: Set<Positive> = Set() }
 
 pub fn Truck.is_off(self, day: Positive) -> Bool { @days_off.has(day) }
 
+// How many days it isn't off, from day 1 to this one.
+pub fn Truck.days_on(self, last_day: Int) -> Int {
+  last_day - @days_off.count(day => day <= last_day)
+}
+
 // A day's number, a count of days or a shift's seconds.
 pub type Positive = Int where 1 <= it <= 4_294_967_295
 

@@ -1,10 +1,11 @@
 // Divides the jobs among days and trucks, so that no route is longer than the shift.
 import random
 import ./blocks { Block, find_blocks }
-import ./calendar { Calendar, max_helpers }
+import ./calendar { Booking, Calendar, max_helpers }
 import ./disposal { Disposal }
 import ./district { Backlog, Growth, Patience, place_of }
 import ./roads { Roads, entering_depot, leaving_depot }
+import ./roster { rosters }
 import ./shift { Shift, longest_shift }
 import ./tour { Job, order_jobs }
 import ./town { Load, Positive, Town, Truck, Waste, Week }
@@ -17,8 +18,10 @@ data Style {
   crew_size: Int,
   growth: Growth,
   patience: Patience = usual_patience,
-  is_thrifty: Bool = false,  // Saves the trucks that suit many blocks for those that need them.
-  seed: u64? = none,         // Starts the districts from blocks in a random order.
+  is_thrifty: Bool = false,    // Saves the trucks that suit many blocks for those that need them.
+  seed: u64? = none,           // Starts the districts from blocks in a random order.
+  regulars: Set<Int> = Set(),  // The trucks to use before any others, by their ranks.
+  horizon: Int? = none,        // The last day to use as freely as the week's own.
 }
 
 const usual_patience = 3
@@ -31,7 +34,7 @@ fn Style.effort(self) -> Int {
 }
 
 // Lower is better, and the first field matters most.
-data Score { last_day: Int, routes: Int, late_routes: Int, trucks: Int, days: Int }
+data Score { last_day: Int, routes: Int, late_routes: Int, trucks: Int, end: Int }
 Score is Ordered
 
 // A town of up to this many jobs is planned in every style. A larger one is planned until it's
@@ -56,7 +59,7 @@ pub fn plan_week(
   target = route_target(roads, edit disposal, trucks, week, tour)
   last_day = max(week.days, target.ceil_div(trucks.size))
   quickest = Style { crew_size: 1, growth: Growth.along(tour) }
-  var best = attempt(roads, edit disposal, trucks, week, blocks, quickest)
+  var best = attempt(roads, edit disposal, trucks, week, blocks, quickest), best_style = quickest
 
   // Growing outward is slow, as well as useless, in a large town that has hardly any loops.
   has_loops = town.map.streets.size * 10 > town.map.junctions.size * 11
@@ -70,17 +73,45 @@ pub fn plan_week(
     if style.effort() > effort_left { continue }
     effort_left -= style.effort()
     other = attempt(roads, edit disposal, trucks, week, blocks, style)
-    if score(other, week) < score(best, week) { best = other }
+    if score(other, week) < score(best, week) { (best, best_style) = (other, style) }
   }
 
   // A crew that proved larger than the week needs has left days unused.
   crew_size = trucks_for(best.size, trucks, week)
   if crew_size < score(best, week).trucks {
-    other = attempt(roads, edit disposal, trucks, week, blocks, Style { crew_size, growth })
+    style = Style { crew_size, growth }
+    other = attempt(roads, edit disposal, trucks, week, blocks, style)
+    if score(other, week) < score(best, week) { (best, best_style) = (other, style) }
+  }
+
+  best = around_days_off(roads, edit disposal, trucks, week, blocks, best_style, best, effort_left)
+  best.sorted_by(outing => (outing.day, outing.truck))
+}
+
+// Plans in the best week's style again, with each choice of trucks that promises a better one.
+fn around_days_off(
+  roads: Roads,
+  edit disposal: Disposal,
+  trucks: [Truck],
+  week: Week,
+  blocks: [Block],
+  take style: Style,
+  take best: List<Outing>,
+  effort_left: Int,
+) -> List<Outing> {
+  last_day = score(best, week).last_day
+  if trucks.all(truck => truck.days_on(last_day) == last_day) { return best }
+  style.horizon = last_day
+  ranked = most_wanted(trucks, blocks, style.is_thrifty).map(number => trucks[number])
+  promising = rosters(ranked, last_day, best.size).sorted_by(roster => score_of(roster, week))
+  for roster in promising.first_items(max(effort_left / style.effort(), 1)) {
+    if score_of(roster, week) >= score(best, week) { break }
+    style.regulars = Set.of(roster.map(booking => booking.truck))
+    other = attempt(roads, edit disposal, trucks, week, blocks, style)
     if score(other, week) < score(best, week) { best = other }
   }
 
-  best.sorted_by(outing => (outing.day, outing.truck))
+  best
 }
 
 // About how many routes it would take if any truck could take any job, on any day.
@@ -139,13 +170,17 @@ fn variations(usual: Style, quickest: Style, trucks: [Truck], blocks: [Block]) -
 }
 
 fn score(outings: [Outing], week: Week) -> Score {
-  late = outings.filter_map(outing => if outing.day > week.days { outing.day } else { none })
+  score_of(outings.map(outing => Booking { day: outing.day, truck: outing.truck }), week)
+}
+
+fn score_of(bookings: [Booking], week: Week) -> Score {
+  end = bookings.map(booking => booking.day).max() else panic("a week has a route")
   Score {
-    last_day: late.max() else week.days,
-    routes: outings.size,
-    late_routes: late.size,
-    trucks: Set.of(outings.map(outing => outing.truck)).size,
-    days: Set.of(outings.map(outing => outing.day)).size,
+    last_day: max(end, week.days),
+    routes: bookings.size,
+    late_routes: bookings.count(booking => booking.day > week.days),
+    trucks: Set.of(bookings.map(booking => booking.truck)).size,
+    end,
   }
 }
 
@@ -198,7 +233,7 @@ fn attempt(
   blocks = in_starting_order(roads, unordered, style)
   numbers = most_wanted(trucks, blocks, style.is_thrifty)
   ranked = numbers.map(number => trucks[number])
-  var calendar = Calendar.new(ranked, week.days)
+  var calendar = Calendar.new(ranked, style.horizon else week.days, style.regulars)
   var backlog = Backlog.new(blocks, week.shift_seconds, style.patience, style.growth)
   var outings = List<Outing>()
   for number, block in blocks {

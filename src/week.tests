@@ -45,6 +45,55 @@ test "days keep their numbers, within the week and past it" {
   expect booked_week(4294967295, "T,9,9,4294967295 2", 2) == "1T 3T"
 }
 
+test "a spare covers a day off, unless waiting saves a truck" {
+  expect booked_week(5, "T,9,9,1; U,9,9,", 1) == "1U"
+  expect booked_week(5, "T,9,9,1; U,9,9,", 2) == "2T 3T"
+  expect booked_week(3, "T,9,9,1; U,9,9,", 3) == "1U 2T 2U"
+}
+
+test "a truck that's off for most of the week is left out, if the rest can do without it" {
+  expect booked_week(5, "T,9,9,1 2 3 4; U,9,9,", 4) == "1U 2U 3U 4U"
+  expect booked_week(5, "T,9,9,1 2 3 5; U,9,9,1 2 3 4; V,9,9,", 2) == "1V 2V"
+  expect booked_week(3, "Big,9,9,2; Small,8,8,", 3) == "1Small 2Small 3Small"
+
+  // U can't go out ahead of T on day 1, and that day can't be left as a gap.
+  expect booked_week(5, "T,9,9,2 3 4 5; U,9,9,", 3) == "1T 1U 2U"
+}
+
+// Each side takes a whole shift, so only the choice of days and trucks is measured. It's a fixed
+// sample, since that choice is a search too.
+test "equal trucks share whole shifts as well as their days off allow" {
+  var rng = random.new(1)
+  for _ in 0..300 {
+    count = rng.between(1, 6)
+    drawn = with_days_off(edit rng, Model {
+      depot: 0,
+      drives_on_right: true,
+      allows_any_u_turn: true,
+      streets: List.filled_by(count, id => model.Street {
+        name: none,
+        from: 0,
+        to: id + 1,
+        is_one_way: false,
+        seconds: 10,
+        seconds_back: none,
+      }),
+      bans: [],
+      sides: List.filled_by(count, street => model.Side {
+        street,
+        is_right: true,
+        load: model.Load {},
+        seconds: none,
+      }),
+      sites: [],
+      trucks: List.filled(rng.between(2, 4), model.Load {}),
+      week: model.Week { shift_seconds: 20, days: rng.between(1, 5) },
+    })
+
+    expect merits_of(drawn) == best.best_week(drawn)
+  }
+}
+
 test "a street waits for the only truck that suits it" {
   expect booked_week(2, "Small,0,1,; Big,9,9,1 2 3", 1) == "4Big"
 }
@@ -218,6 +267,20 @@ fn workable_week(edit rng: random.Rng, trucks: [model.Load]) -> Model {
   Model { ..drawn, week: model.Week { shift_seconds, days: rng.between(1, 3) } }
 }
 
+// The planned week, in the terms of `best.best_week`.
+fn merits_of(drawn: Model) -> List<Int> {
+  routes = make_plan(drawn.build()).routes
+  days = drawn.week?.days else panic("the town has a shift")
+  last_day = routes[routes.size - 1].day
+  [
+    max(last_day - days, 0),
+    routes.size,
+    routes.count(route => route.day > days),
+    Set.of(routes.map(route => route.truck)).size,
+    last_day,
+  ]
+}
+
 // Of 200 towns, how many miss the best week in days past it, else in routes, else in routes past
 // it, else in trucks, and else in when it ends.
 fn count_misses(is_mixed: Bool, has_days_off: Bool) -> List<Int> {
@@ -230,17 +293,7 @@ fn count_misses(is_mixed: Bool, has_days_off: Bool) -> List<Int> {
 
     var drawn = workable_week(edit rng, trucks)
     if has_days_off { drawn = with_days_off(edit rng, drawn) }
-    routes = make_plan(drawn.build()).routes
-    days = drawn.week?.days else panic("the town has a shift")
-    last_day = routes[routes.size - 1].day
-    found: List<Int> = [
-      max(last_day - days, 0),
-      routes.size,
-      routes.count(route => route.day > days),
-      Set.of(routes.map(route => route.truck)).size,
-      last_day,
-    ]
-
+    found = merits_of(drawn)
     least = best.best_week(drawn)
     expect found >= least
     if [0, 1, 2, 3, 4].first_where(aim => found[aim] != least[aim]) is some(aim) {
@@ -257,8 +310,8 @@ test "small towns mostly get the best possible week" {
   (is_mixed, has_days_off, most_misses) = each(
     (false, false, [1, 1, 0, 4, 0]),
     (true, false, [0, 2, 0, 2, 0]),
-    (false, true, [0, 7, 0, 2, 3]),
-    (true, true, [1, 6, 0, 3, 1]),
+    (false, true, [0, 7, 0, 2, 0]),
+    (true, true, [1, 6, 0, 0, 0]),
   )
 
   for aim, misses in count_misses(is_mixed, has_days_off) { expect misses <= most_misses[aim] }

@@ -1,0 +1,53 @@
+// Chooses the trucks for a week in which some have days off. A truck that's in for only part of the
+// week may be better left out of it, so that a spare does all of its work.
+import ./calendar { Booking, line_up }
+import ./town { Positive, Truck }
+
+// Leaving out more would seldom help, and a large fleet would be slow to plan.
+const max_left_out = 12
+
+// Ways to book this many routes by the last day, as if any truck could take any of them. The most
+// wanted trucks come first in `trucks`.
+pub fn rosters(trucks: [Truck], last_day: Positive, route_count: Size) -> List<List<Booking>> {
+  // By then, any one truck could have done it all.
+  days = min(last_day, route_count + trucks.sum(truck => truck.days_off.size))
+  everyone = List.filled_by(trucks.size, number => Int(number))
+  absent = everyone.filter(number => trucks[number].days_on(last_day) < last_day)
+
+  // Leave out none, or any one, or the first few, or the few that are off the most.
+  var left_out: List<List<Int>> = [[]]
+  for order in [absent, absent.sorted_by(number => trucks[number].days_on(last_day))] {
+    for at, number in order.first_items(max_left_out) {
+      left_out.push_unique([number])
+      left_out.push_unique(order[..=at].sorted())
+    }
+  }
+
+  var found = List<List<Booking>>()
+  for numbers in left_out {
+    wanted = Set.of(everyone.filter(number => not numbers.has(number)))
+    if fewest_trucks(openings(trucks, days, wanted), route_count) is some(roster) {
+      found.push_unique(roster)
+    }
+  }
+
+  found
+}
+
+// Every route that the wanted trucks could have, by day, up to a day that can't be left as a gap.
+fn openings(trucks: [Truck], days: Int, wanted: Set<Int>) -> List<Booking> {
+  var found = List<Booking>()
+  for day in 1..=days {
+    (ready, others) = line_up(trucks, day, wanted)
+    if ready.is_empty() and others.size == trucks.size { break }
+    found.append(ready.map(truck => Booking { day, truck }))
+  }
+
+  found
+}
+
+// The earliest openings of the first trucks that have enough between them.
+fn fewest_trucks(openings: [Booking], route_count: Size) -> List<Booking>? {
+  last = try openings.map(opening => opening.truck).sorted().get(route_count - 1)
+  copy openings.filter(opening => opening.truck <= last)[..route_count]
+}
