@@ -1,7 +1,7 @@
 // Divides the jobs among days and trucks, so that no route is longer than the shift.
 import random
 import ./blocks { Block, find_blocks }
-import ./calendar { Booking, Calendar, max_helpers }
+import ./calendar { Booking, Calendar, max_helpers, on_duty }
 import ./disposal { Disposal }
 import ./district { Backlog, Growth, Patience, place_of }
 import ./roads { Roads, entering_depot, leaving_depot }
@@ -57,14 +57,15 @@ pub fn plan_week(
   blocks = find_blocks(roads, edit disposal, trucks, jobs, week.shift_seconds)
   tour = order_jobs(roads, jobs)
   target = route_target(roads, edit disposal, trucks, week, tour)
-  last_day = max(week.days, target.ceil_div(trucks.size))
+  last_day = last_day_for(target, trucks, week)
+  ranked = most_wanted(trucks, blocks, false).map(number => trucks[number])
   quickest = Style { crew_size: 1, growth: Growth.along(tour) }
   var best = attempt(roads, edit disposal, trucks, week, blocks, quickest), best_style = quickest
 
   // Growing outward is slow, as well as useless, in a large town that has hardly any loops.
   has_loops = town.map.streets.size * 10 > town.map.junctions.size * 11
   growth: Growth = if has_loops or jobs.size <= few_jobs { :outward } else { quickest.growth }
-  usual = Style { crew_size: trucks_for(target, trucks, week), growth }
+  usual = Style { crew_size: trucks_for(target, ranked, week), growth }
   var effort_left = max(max_effort / jobs.size, usual_patience)
   for style in variations(usual, quickest, trucks, blocks) {
     slack = if style == usual { target / 25 } else { target / 12 }
@@ -77,7 +78,7 @@ pub fn plan_week(
   }
 
   // A crew that proved larger than the week needs has left days unused.
-  crew_size = trucks_for(best.size, trucks, week)
+  crew_size = trucks_for(best.size, ranked, week)
   if crew_size < score(best, week).trucks {
     style = Style { crew_size, growth }
     other = attempt(roads, edit disposal, trucks, week, blocks, style)
@@ -139,8 +140,26 @@ fn route_target(
   count
 }
 
-fn trucks_for(route_count: Int, trucks: [Truck], week: Week) -> Int {
-  min(route_count.ceil_div(week.days), trucks.size)
+// How many of the first trucks have enough days in the week between them, or else all.
+fn trucks_for(route_count: Int, ranked: [Truck], week: Week) -> Int {
+  var room = 0
+  for rank, truck in ranked {
+    room += truck.days_on(week.days)
+    if room >= route_count { return rank + 1 }
+  }
+
+  ranked.size
+}
+
+// The week's last day, or a later one if the whole fleet needs that long.
+fn last_day_for(route_count: Int, trucks: [Truck], week: Week) -> Int {
+  var room = 0, day = 0
+  while room < route_count {
+    day += 1
+    room += on_duty(trucks, day).size
+  }
+
+  max(day, week.days)
 }
 
 // The most promising come first. Larger crews tend to need fewer routes, but more trucks.

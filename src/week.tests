@@ -98,6 +98,28 @@ test "a street waits for the only truck that suits it" {
   expect booked_week(2, "Small,0,1,; Big,9,9,1 2 3", 1) == "4Big"
 }
 
+// Only Big suits the far street. Medium has time for three light ones, and Small for just one.
+test "if the week overruns anyway, fewer routes come before fewer late ones" {
+  late = Sketch {
+    streets: "tip,A,T,no,10; far,A,F,no,15; b,A,B,no,5; c,A,C,no,5; d,A,D,no,5; e,A,E,no,5",
+    sides: "far,right,9,0; b,right,1,0; c,right,1,0; d,right,1,0; e,right,1,0",
+    sites: "dump,T,yes,yes",
+    trucks: "Small,1,0,; Medium,8,0,1 2 3 4; Big,9,0,1 2 3 4 5",
+    has_days_off: true,
+    week: "50,4",
+  }
+
+  expect make_plan(late.build()).routes.size == 3
+}
+
+test "the crew and the last day allow for days off" {
+  booked = Sketch { week: "9,3", trucks: "T,1,1,1 2 3 4; U,1,1,2; V,1,1,", has_days_off: true }
+  trucks = booked.build().trucks
+  three_days = Week { shift_seconds: 9, days: 3 }
+  expect [2, 3, 9].map(count => trucks_for(count, trucks, three_days)) == [2, 3, 3]
+  expect [1, 5, 6, 7, 8].map(count => last_day_for(count, trucks, three_days)) == [3, 3, 4, 4, 5]
+}
+
 test "a street that needs two trucks waits for a day when both are in" {
   apart = Sketch {
     sides: "ab,left,1,0; ab,right,0,1",
@@ -231,6 +253,15 @@ test "if the fleet's plan without a shift fits the shift, it takes a route each 
   days_off = holiday + [model.DayOff { truck: 0, day: 2 }]
   routes = make_plan(Model { ..timed, trucks: trucks + [trucks[0]], days_off }.build()).routes
   expect routes.size <= trucks.size and routes.all(route => route.day == 2 and route.truck > 0)
+}
+
+test "a day off that's after the week and after the work changes nothing" (seed: Int) {
+  var rng = random.new(seed)
+  for _ in 0..10 {
+    drawn = draw(edit rng, false)
+    days_off = List.filled_by(drawn.trucks.size, truck => model.DayOff { truck, day: 99 + truck })
+    expect make_plan(Model { ..drawn, days_off }.build()) == make_plan(drawn.build())
+  }
 }
 
 test "two trucks share a street if that saves a route" {
