@@ -14,8 +14,8 @@ pub fn rosters(trucks: [Truck], last_day: Positive, route_count: Size) -> List<L
   everyone = List.filled_by(trucks.size, number => Int(number))
   absent = everyone.filter(number => trucks[number].days_on(last_day) < last_day)
 
-  // Leave out none, or any one, or the first few, or the few that are off the most.
-  var left_out: List<List<Int>> = [[]]
+  // Of those, leave out none, all, any one, the first few, or the few that are off the most.
+  var left_out: List<List<Int>> = [[], absent]
   for order in [absent, absent.sorted_by(number => trucks[number].days_on(last_day))] {
     for at, number in order.first_items(max_left_out) {
       left_out.push_unique([number])

@@ -60,6 +60,11 @@ test "a truck that's off for most of the week is left out, if the rest can do wi
   expect booked_week(5, "T,9,9,2 3 4 5; U,9,9,", 3) == "1T 1U 2U"
 }
 
+test "a large fleet that differs sends the truck that's never off" {
+  booked = List.filled_by(30, id => "T{id},{40 - id},9,{1 + id % 3}").join("; ")
+  expect booked_week(3, "{booked}; Last,2,2,", 3) == "1Last 2Last 3Last"
+}
+
 // Each side takes a whole shift, so only the choice of days and trucks is measured. It's a fixed
 // sample, since that choice is a search too.
 test "equal trucks share whole shifts as well as their days off allow" {
