@@ -2,7 +2,8 @@
 """Plans a large grid town with the built program, $PROGRAM, and replays the saved plan.
 
 The replay shares no code with the program, so it also tests how the files are read and written.
-It then does the same for a working week. An argument sets the grid's width.
+It then does the same for a working week. An argument sets the grid's width, and a second one,
+days-off, adds a week in which trucks have days off.
 """
 import csv
 import os
@@ -175,23 +176,45 @@ shift = max(replay(LARGE, rows)[1] for rows in routes.values())
 fleet = list(trucks)[: len(trucks) // 3]
 write("trucks", "id trash recycling", [(truck, *LARGE) for truck in fleet])
 write("town", "depot drives_on u_turns shift_seconds days", [(depot, "right", "dead_ends", shift, 5)])
-directions, week, week_skipped, week_elapsed = plan()
-print(f"the week has {len(week)} routes for those {len(routes)}, planned in {week_elapsed:.1f} s")
 
-listed, days = list(week_skipped), defaultdict(set)
-for (day, truck), rows in week.items():
-    collected, seconds, _ = replay(LARGE, rows)
-    assert seconds <= shift and day <= 5, (day, truck)
-    listed += collected
-    for street, _ in collected:
-        days[street].add(day)
-assert week_skipped == skipped and Counter(listed) == Counter(list(sides))
-assert all(len(some) == 1 for some in days.values())
-assert len(week) * 10 <= len(routes) * 11
 
+def plan_week(days_off):
+    """Plans and replays the week, and returns its directions and its routes by day and truck."""
+    directions, week, week_skipped, week_elapsed = plan()
+    print(f"the week has {len(week)} routes for those {len(routes)}, planned in {week_elapsed:.1f} s")
+
+    listed, days = list(week_skipped), defaultdict(set)
+    for (day, truck), rows in week.items():
+        collected, seconds, _ = replay(LARGE, rows)
+        assert seconds <= shift and day <= 5 and day not in days_off[truck], (day, truck)
+        listed += collected
+        for street, _ in collected:
+            days[street].add(day)
+    assert week_skipped == skipped and Counter(listed) == Counter(list(sides))
+    assert all(len(some) == 1 for some in days.values())
+    assert len(week) * 10 <= len(routes) * 11
+
+    # Half a minute, which is about ten times the plan without a shift, if this machine is slow or busy.
+    assert week_elapsed < max(30, 10 * elapsed)
+    return directions, week
+
+
+directions, week = plan_week(defaultdict(set))
 needed = -(-len(week) // 5)
 assert {truck for _, truck in week} == set(fleet[:needed])
 assert f"Needed: {needed} of {len(fleet)} trucks." in directions.decode()
 
-# Half a minute, which is about ten times the plan without a shift, if this machine is slow or busy.
-assert week_elapsed < max(30, 10 * elapsed)
+if "days-off" not in sys.argv:
+    sys.exit()
+
+# The same with a holiday on day 3, and the first two trucks in the shop on other days too.
+days_off = {truck: {3} for truck in fleet} | {fleet[0]: {1, 3}, fleet[1]: {3, 4, 6}}
+cells = {truck: " ".join(map(str, days)) for truck, days in days_off.items()}
+write("trucks", "id trash recycling days_off", [(truck, *LARGE, cells[truck]) for truck in fleet])
+_, week = plan_week(days_off)
+for day in range(1, 6):
+    out = [truck for truck in fleet if (day, truck) in week]
+    assert out == [truck for truck in fleet if day not in days_off[truck]][: len(out)], day
+
+# Each truck has four days, apart from the two that the first trucks lose.
+assert {truck for _, truck in week} == set(fleet[: -(-(len(week) + 2) // 4)])
