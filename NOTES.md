@@ -45,7 +45,7 @@
   round a ban.
 - Days count from 1, and keep their numbers. One before the last has no route only if some truck is
   off that day. On each day, the first listed of equal trucks that aren't off go out.
-- A spare covers for a truck that's off, unless the week needs fewer trucks if the work waits.
+- If a week needs fewer trucks when work waits for one that's off, it waits, and the spare stays in.
 - With a few thousand sides and equal trucks, a week aims for at most a tenth more routes than the
   trucks that the same town, planned without a shift, needs to finish within that time. That gives
   way to any rule that must hold: a truck with time for three sides a day may take only two.

@@ -26,7 +26,7 @@ unit for each waste.
 | banned_turns.csv | from_street, at, onto_street | A turn that's banned at a junction. The same street twice bans a U-turn. |
 | sides.csv | street, side, trash, recycling, [seconds] | A required side, `left` or `right` as seen from the street's `from`. Its seconds are for collecting, on top of the driving. |
 | sites.csv | id, junction, accepts_trash, accepts_recycling, [seconds] | A disposal site, with `yes` or `no` for each waste, and the time to unload. |
-| trucks.csv | id, trash, recycling | A truck, and what each compartment holds. |
+| trucks.csv | id, trash, recycling, [days_off] | A truck, and what each compartment holds. Its days off are day numbers from 1 to 4,294,967,295, with spaces between, such as `2 4`. Only a town with a shift may have any. |
 
 ## The week
 With `shift_seconds` and `days`, each truck has at most one route a day, no longer than the shift.
@@ -38,6 +38,11 @@ doesn't fit the week goes on into further days. The directions go by day, and en
     Needed: 2 of 3 trucks.
     Split: elm, on days 1 and 3.
     Over: the work runs to day 3, and the week ends on day 2.
+
+A truck has no route on its days off, even those past the week. Of equal trucks, the first listed
+that aren't off go out. Days keep their numbers, so a day on which some truck is off may have no
+route. A street that needs a certain truck, or two on one day, waits until they're in. `check` and
+`show` report a route on a day off at its first line, as in `line 6: truck T1 is off on day 2`.
 
 Without a shift, each truck has one route, of any length.
 
@@ -66,15 +71,16 @@ short, but not the shortest possible. A town of 16,000 sides takes about 3 secon
 For a week, it gives out whole streets, a district at a time, until no more fit the shift. A
 district follows the tour, or else grows outward from a far street, and several trucks may share
 one. It tries several such ways, and keeps the week that overruns least, then has the fewest routes,
-and then the fewest trucks. A week of 16,000 sides takes 2 to 20 seconds, and up to about 25 with
-hundreds of different trucks.
+then the fewest after the week's end, and then the fewest trucks. If trucks have days off, it also
+tries leaving some of those out. A week of 16,000 sides takes 2 to 20 seconds, and up to about 30
+with hundreds of different trucks or many days off.
 
 ## What's proved
 [src/rules.stet](src/rules.stet) states these rules, for the town and the plan as they were read:
 - Every required side is collected once or reported once, and not both.
 - A side is reported only for a reason that's true. So none is left out if any truck could collect
   it by any legal route that fits the shift, however many days the work takes.
-- A truck has at most one route a day, and no route is longer than the shift.
+- A truck has at most one route a day, and none on its days off. No route is longer than the shift.
 - Every route runs unbroken from depot to depot, and never goes the wrong way or makes a banned
   turn, even across an unload. The one way round a ban is at the depot, where a truck may pull in
   and set out again by any street.
@@ -95,8 +101,10 @@ the program stops if that finds a problem.
 **Only tested,** mostly on random towns, against a [model](src/model.tests) that shares no code with
 the program:
 - That the planner always finds a plan, and gives the first true reason for a side that it reports.
-- That it gives a street two days only if the fleet couldn't collect it in one, leaves no gaps
-  between days, and sends the first listed of equal trucks. The checker doesn't look at these.
+- That it gives a street two days only if the fleet couldn't collect it in one, leaves a day
+  empty only if some truck is off, and sends the first listed of equal trucks that aren't off. The
+  checker doesn't look at these.
+- That days off which fall after both the week and the work change nothing.
 - Reading the files and writing the plan. A separate script also replays a large town's saved plan.
 - The words of the directions. A simulated driver follows them line by line, on either side of the
   road, and has to drive exactly the saved plan. The checker's messages are tested by examples.
@@ -106,6 +114,9 @@ the program:
   depot counts as an hour there. On the large town, the longest route is within 5% of the mean.
   Where every side takes the same time to fetch, two kinds of truck share them as evenly as they can.
 - That a week is short. Of 400 towns of 6 sides, at least 390 get the best possible days, routes and
-  trucks. Grid towns of 3,300 and 16,000 sides take at most a tenth more routes than the trucks that
-  they need without a shift. [NOTES.md](NOTES.md) says where that can be missed.
+  trucks, and at least 384 of 400 with days off. Grid towns of 3,300 and 16,000 sides take at most a
+  tenth more routes than the trucks that they need without a shift. That's only an aim: it has been
+  missed by one route where under ten are needed and the fleet is smaller than that, and by up to a
+  fifth for a single truck among one-way streets that take no time to collect. The larger town's
+  week with days off is in [slow/](slow), and is run by hand.
 - The week's summary lines.
