@@ -76,7 +76,9 @@ tries leaving some of those out. A week of 16,000 sides takes 2 to 20 seconds, a
 with hundreds of different trucks or many days off.
 
 ## What's proved
-[src/rules.stet](src/rules.stet) states these rules, for the town and the plan as they were read:
+The checker is proved to pass a plan exactly when it keeps these rules, which
+[src/rules.stet](src/rules.stet) states. The proofs start from the town and the plan as they were
+read, so a column that's ignored for a misspelt heading, such as `day_off`, plays no part.
 - Every required side is collected once or reported once, and not both.
 - A side is reported only for a reason that's true. So none is left out if any truck could collect
   it by any legal route that fits the shift, however many days the work takes.
@@ -87,8 +89,8 @@ with hundreds of different trucks or many days off.
 - A side is collected only if it's required, and only while moving with its traffic.
 - No compartment overflows, and all that's picked up reaches a site that accepts it.
 
-The checker is proved to pass a plan exactly when it keeps those rules. It's also proved that:
-- A plan is only saved or turned into directions if it keeps them.
+It's also proved that:
+- A plan is only saved or turned into directions if it keeps those rules.
 - The banned turns are exactly those that were read from banned_turns.csv and those that
   `dead_ends` stands for. With `dead_ends`, a truck makes no U-turn where another street leads away,
   unless it pulls in at the depot.
@@ -96,7 +98,8 @@ The checker is proved to pass a plan exactly when it keeps those rules. It's als
   into words is only tested.
 
 **Checked on every run:** the planner's search isn't proved. Its plan goes through the checker, and
-the program stops if that finds a problem.
+the program stops if that finds a problem. The checker doesn't ask whether a better plan exists, so
+`Needed` and `Over` describe only the plan at hand. Fewer trucks or days may be enough.
 
 **Only tested,** mostly on random towns, against a [model](src/model.tests) that shares no code with
 the program:
