@@ -85,3 +85,98 @@ truck. Without a shift, the 200 take 3.5 s. On a map of 8,950 streets, 200 sides
 - Odd `days_off` cells, repeated headings, and about 800 ids made of quotes, signs and slashes,
   saved and read back. Plans that were cut short, doubled, interleaved or put on a day off. `--out`
   aimed at the town's files, directly and through links, and at places that can't be written.
+
+## 2027-01-06, at 343ec5a
+The code is as the review above found it, so its two bugs stand, and this one looked elsewhere. Two
+more were found. No plan broke a rule that must hold.
+
+### Bug 3: one more side makes a week run three days over, while 49 trucks stay in
+**Input.** A city with one big truck and sixty small ones. One side in 200 has a load that only the
+big truck holds. This script writes it, given the number of sides:
+
+```python
+import os, sys
+W, N = 72, int(sys.argv[1])
+os.makedirs("town", exist_ok=True)
+def save(name, *rows): open(f"town/{name}.csv", "w").write("\n".join(rows) + "\n")
+streets = [(f"j{x}_{y}", f"j{x+a}_{y+b}") for x in range(W) for y in range(W)
+           for a, b in [(1, 0), (0, 1)] if x + a < W and y + b < W]
+sides = [f"s{i},{hand},{3000 if i % 100 == 0 and hand == 'right' else 50},20,60"
+         for i in range(len(streets)) for hand in ["left", "right"]]
+save("town", "depot,drives_on,u_turns,shift_seconds,days", "j36_36,right,dead_ends,28800,5")
+save("streets", "id,from,to,one_way,seconds",
+     *(f"s{i},{a},{b},no,{15 + i * 7 % 31}" for i, (a, b) in enumerate(streets)))
+save("banned_turns", "from_street,at,onto_street")
+save("sides", "street,side,trash,recycling,seconds", *sides[:N])
+save("sites", "id,junction,accepts_trash,accepts_recycling", "dump,j36_36,yes,yes")
+save("trucks", "id,trash,recycling", "Big,12000,4000", *(f"T{i},2900,2000" for i in range(60)))
+```
+
+**Right answer.** For 20,001 sides, a week with no `Over` line. By README.md and NOTES.md, overrun
+matters more than anything else in a week. To get one, plan the 100 streets that have a heavy side
+with only Big, and the other streets with only the small trucks, and join the two saved plans.
+`show` passes that plan for the whole town. It ends on day 5, with 18 trucks and no split street.
+
+**What it did.** 20,000 sides fit the week, with 22 trucks. With one more ordinary side, it prints:
+
+    Needed: 12 of 61 trucks.
+    Over: the work runs to day 8, and the week ends on day 5.
+
+So 6,664 sides, a third of the city, are collected late, while 49 trucks never leave the depot. Only
+100 sides need Big. README.md allows that a better week may exist, but this is no near miss. Every such
+town of over 20,000 sides that was tried overran. One of 39,600 sides ran to day 16 with 12 of its
+121 trucks, where joined plans end on day 7.
+
+### Bug 4: a week asks for 12 trucks out of 30, and for 4 out of 5
+This has bug 1's harm, but it's a larger week, and moving its routes to other days would split
+streets. So try a fix for bug 1 on this too.
+
+**Input.** Ten villages, of 3,600 sides in all, and thirty equal trucks with no days off:
+
+```python
+import os
+os.makedirs("town", exist_ok=True)
+def save(name, *rows): open(f"town/{name}.csv", "w").write("\n".join(rows) + "\n")
+grid = [(f"j{x}_{y}", f"j{x+a}_{y+b}") for x in range(10) for y in range(10)
+        for a, b in [(1, 0), (0, 1)] if x + a < 10 and y + b < 10]
+local = [(f"v{v}s{i}", f"v{v}{a},v{v}{b},no,{15 + i * 7 % 31}")
+         for v in range(10) for i, (a, b) in enumerate(grid)]
+save("town", "depot,drives_on,u_turns,shift_seconds,days", "v0j0_0,right,dead_ends,28800,5")
+save("streets", "id,from,to,one_way,seconds", *(f"{id},{rest}" for id, rest in local),
+     *(f"r{v},v0j0_0,v{v}j9_9,no,1800" for v in range(1, 10)))
+save("banned_turns", "from_street,at,onto_street")
+save("sides", "street,side,trash,recycling,seconds",
+     *(f"{id},{hand},50,20,60" for id, _ in local for hand in ["left", "right"]))
+save("sites", "id,junction,accepts_trash,accepts_recycling,seconds", "dump,v0j1_1,yes,yes,600")
+save("trucks", "id,trash,recycling", *(f"T{i},8000,4000" for i in range(30)))
+```
+
+**Right answer.** `Needed: 4 of 30 trucks.` With only its first five trucks listed, the same town
+gets 18 routes on 4 trucks, with no overrun and no split street. `show` passes that plan for the
+fleet of thirty. Of weeks with the same overrun and routes, the one with fewer trucks is better.
+
+**What it did.** It also takes 18 routes, but leaves days 3 to 5 empty, and asks for three times the
+trucks. A planner who lists plenty of trucks, to learn how many are needed, is misled.
+
+    Day 1: 12 routes and 2,544 sides in 94:38:35
+    Day 2: 6 routes and 1,056 sides in 44:34:56
+    Needed: 12 of 30 trucks.
+
+### For the owner to decide
+The questions above are still open, and there's one more.
+- **Should a name be refused for a right-to-left mark?** A Hebrew street name that ends in U+200F,
+  which can't be seen, stops the run with `name: can't hold a control character`.
+
+### What else was tried, with nothing found
+- The ticket's rule 2. On 4,000 random towns with no days off, with and without a shift, the
+  directions and saved plans match those of a build from before the ticket, byte for byte.
+- Taking trucks away, in about 2,500 random towns with mixed fleets. No week overran less for it.
+  Without a shift, one town finished sooner, by 5%.
+- Eight towns of 2 to 150 villages, joined by long roads. All met the aim of a tenth.
+- Size, with four running at once: 16,000 sides with 200 sites took up to 57 s, and with 1,000 trucks
+  up to 19 s. A week of 85,000 sides took 111 s. Memory is about 6 MB a site.
+- Files with CR line ends, semicolons, UTF-16, Latin-1, inch marks, ditto marks, and numbers such as
+  `1,500` or `1:30`. Each was refused, and none was misread.
+- A plan with a BOM, CRLF, reordered columns and a note of two lines, whose problems got the right
+  line numbers. A plan read from a pipe, and a town reached through a link. `--out` kept a link and
+  a file's permissions, and left the old file whole when the run was interrupted.
