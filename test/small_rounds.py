@@ -23,3 +23,9 @@ for count, routes in [(30, 2), (100, 3), (200, 5)]:
     week = plan_round(160, count, EQUAL)
     assert week.seconds <= 2 * larger.seconds
     assert week.days_over == 0 and week.routes <= routes and week.trucks == 1
+
+# These trucks fill up too soon for any week to meet its target, so every style is tried. That's
+# some twenty weeks, which mustn't each pay for searching the map.
+AWKWARD = [("Trash", 8000, 40), ("Cans", 100, 4000), ("Small", 100, 40), ("Twin", 100, 40)]
+for width, count in [(50, 60), (60, 150), (70, 300)]:
+    assert plan_round(width, count, AWKWARD).seconds <= 15 * plan_round(width, 400, EQUAL).seconds
