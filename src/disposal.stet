@@ -1,5 +1,6 @@
 // The cheapest ways from one node to another, either straight there or by way of disposal sites.
 import graph
+import ./atlas { Atlas }
 import ./plan { Step }
 import ./roads { Node, Roads }
 import ./town { Site, SiteId, Town }
@@ -38,6 +39,7 @@ fn Bay.can_empty(self, emptying: Emptying) -> Bool {
 data Way { cost: Int, bays: List<Size> }
 
 pub type Disposal {
+  pub atlas: Atlas,  // For the ways that go straight there.
   bays: List<Bay>,
   trash_only: List<Size>,  // The numbers of the bays that accept just one waste.
   recycling_only: List<Size>,
@@ -60,13 +62,18 @@ pub fn Disposal.new(town: Town, roads: Roads) -> Disposal {
     }
   }
 
-  Disposal { bays, trash_only, recycling_only }
+  Disposal { atlas: Atlas.new(town, roads), bays, trash_only, recycling_only }
 }
 
 // Returns none if no site will take what has to be emptied.
 pub fn Disposal.cost(edit self, roads: Roads, from: Node, to: Node, emptying: Emptying) -> Int? {
   if @known_ways.get((from, to, emptying)) is some(known) { return known?.cost }
-  way = @cheapest_way(roads, from, to, emptying)
+  way = if emptying == :nothing {
+    Way { cost: @atlas.cost_between(roads, from, to), bays: [] }
+  } else {
+    @cheapest_way(roads, from, to, emptying)
+  }
+
   @known_ways[(from, to, emptying)] = way
   way?.cost
 }

@@ -1,4 +1,5 @@
 // Gives a crew of trucks a day's work: one block, and as many of those around it as fit the shift.
+import ./atlas { Atlas }
 import ./blocks { Block }
 import ./disposal { Disposal }
 import ./fleet
@@ -101,7 +102,7 @@ fn Backlog.grow(
   var ring = shifts.flat_map(shift => shift.jobs), center = ring[0].start
   var count = 1, is_doubling = true, missed = List<Size>()
   while missed.size < @patience {
-    offered = @handiest(roads, shifts, center, count, (number, block) => {
+    offered = @handiest(roads, edit disposal.atlas, shifts, center, count, (number, block) => {
       block.chances <= max_chances
         and not missed.has(number)
         and block.crew_among(trucks, everyone) is not none
@@ -123,12 +124,11 @@ fn Backlog.grow(
 }
 
 // The start of each leg that's driven just to get from one job to the next.
-fn passed_by(roads: Roads, shifts: [Shift]) -> List<Node> {
+fn passed_by(roads: Roads, edit atlas: Atlas, shifts: [Shift]) -> List<Node> {
   var nodes = List<Node>()
   for shift in shifts {
     for at in 1..shift.jobs.size {
-      between = roads.steps_between(shift.jobs[at - 1].end, shift.jobs[at].start)
-      nodes.append(between.filter_map(step => step.leg()).map(leg => roads.start_of(leg)))
+      nodes.append(atlas.passed_between(roads, shift.jobs[at - 1].end, shift.jobs[at].start))
     }
   }
 
@@ -140,6 +140,7 @@ fn passed_by(roads: Roads, shifts: [Shift]) -> List<Node> {
 fn Backlog.handiest(
   self,
   roads: Roads,
+  edit atlas: Atlas,
   shifts: [Shift],
   center: Node,
   count: Int,
@@ -155,10 +156,9 @@ fn Backlog.handiest(
     return found.keys()
   }
 
-  for node in passed_by(roads, shifts) { found.extend(@waiting_at(node, is_wanted)) }
+  for node in passed_by(roads, edit atlas, shifts) { found.extend(@waiting_at(node, is_wanted)) }
 
-  var search = roads.new_search()
-  roads.explore_from(edit search, center, (node, _) => {
+  atlas.explore_from(roads, center, (node, _) => {
     found.extend(@waiting_at(node, is_wanted))
     found.size < count
   })
@@ -183,7 +183,7 @@ fn Backlog.widen(
   added = offered.flat_map(number => @blocks[number].jobs)
   if (ring + added).sum(job => job.seconds) > trucks.size * @shift_seconds { return none }
   wider = match @growth {
-    :outward => widen_ring(roads, ring, added)
+    :outward => widen_ring(roads, edit disposal.atlas, ring, added)
     :along_tour(places) => (ring + added).sorted_by(job => place_of(places, job))
   }
 

@@ -77,7 +77,7 @@ fn divide_by(
 // A stretch of the town's tour may start and end far from the depot, or have gaps where this truck
 // left jobs to others. A tour of just its own jobs is then often shorter.
 fn reorder(roads: Roads, edit disposal: Disposal, truck: Truck, edit shift: Shift) {
-  jobs = order_jobs(roads, shift.jobs)
+  jobs = order_jobs(roads, edit disposal.atlas, shift.jobs)
   other = longest_shift(roads, edit disposal, truck.capacity, jobs, Int.max_value())
   if other.cost < shift.cost { shift = other }
 }

@@ -53,7 +53,7 @@ test "equal trucks finish within a fifth of a percent of the best cut of the tou
   built = drawn.build()
   network = Roads.new(built)
   var disposal = Disposal.new(built, network)
-  tour = order_jobs(network, possible_jobs(built, network))
+  tour = order_jobs(network, edit disposal.atlas, possible_jobs(built, network))
   finish = longest_cost(divide(network, edit disposal, built.trucks, tour))
   expect finish - finish / 500 <= best_cut(network, edit disposal, built.trucks, tour)
 }

@@ -35,7 +35,10 @@ fn propose(town: Town) -> Plan {
   var disposal = Disposal.new(town, roads)
   outings = match town.week {
     some(week) => plan_week(roads, edit disposal, town, week, jobs)
-    none => on_one_day(fleet.divide(roads, edit disposal, town.trucks, order_jobs(roads, jobs)))
+    none => {
+      tour = order_jobs(roads, edit disposal.atlas, jobs)
+      on_one_day(fleet.divide(roads, edit disposal, town.trucks, tour))
+    }
   }
 
   routes = outings.map(outing => {

@@ -101,10 +101,14 @@ fn Roads.path_between(self, from: Node, to: Node) -> graph.ShortestPath {
 }
 
 pub fn Roads.cost_between(self, from: Node, to: Node) -> Int {
-  if from == leaving_depot and @cost_from_depot(to) is some(cost) { return cost }
-  if to == entering_depot and @cost_to_depot(from) is some(cost) { return cost }
-  if @is_one_turn(from, to) { return 0 }
-  @path_between(from, to).cost
+  @obvious_cost(from, to) else @path_between(from, to).cost
+}
+
+// Returns none if it would take a search.
+pub fn Roads.obvious_cost(self, from: Node, to: Node) -> Int? {
+  if from == leaving_depot { return @cost_from_depot(to) }
+  if to == entering_depot { return @cost_to_depot(from) }
+  if @is_one_turn(from, to) { 0 } else { none }
 }
 
 // Most jobs start where the last one ended, and need no search.
@@ -156,19 +160,27 @@ fn Roads.steps_through(self, nodes: [u32]) -> List<Step> {
 }
 
 // Scratch space, so that each of many short searches costs only as much as it visits.
-pub fn Roads.new_search(self) -> graph.Search { graph.Search.new(@forward.graph.node_count) }
+pub fn Roads.new_search(self) -> graph.Search { graph.Search.new(@node_count()) }
 
-// Visits nodes by their cost from `from`, cheapest first, while `should_go_on` returns true.
-pub fn Roads.explore_from(
+pub fn Roads.node_count(self) -> Size { @forward.graph.node_count }
+
+// A search finds the costs from its origin, or if it goes backward, to its origin.
+pub type Direction = forward | backward
+
+// Visits nodes by their cost, cheapest first, while `should_go_on` returns true.
+pub fn Roads.explore(
   self,
   edit search: graph.Search,
-  from: Node,
+  direction: Direction,
+  origin: Node,
   should_go_on: fn(Node, Int) -> Bool,
 ) {
+  network = if direction == :forward { @forward } else { @backward }
+
   // allow(slow-guard): the list has one item
-  search.start([graph.Step { to: from, cost: 0 }])
+  search.start([graph.Step { to: origin, cost: 0 }])
   while search.next() is some((node, cost)) and should_go_on(node, cost) {
-    search.relax_out_edges(@forward, @costs, _ => 0)
+    search.relax_out_edges(network, @costs, _ => 0)
   }
 }
 
@@ -180,13 +192,4 @@ pub fn Roads.paths_from(self, node: Node) -> graph.ShortestPaths {
 pub fn Roads.paths_to(self, node: Node) -> graph.ShortestPaths {
   // allow(slow-guard): the list has one item
   @backward.shortest_paths([node], @costs)
-}
-
-// Finds the cost to `to` from every node that's less than `radius` away, in `search.paths`.
-pub fn Roads.explore_to(self, edit search: graph.Search, to: Node, radius: Int) {
-  // allow(slow-guard): the list has one item
-  search.start([graph.Step { to, cost: 0 }])
-  while search.next() is some((_, cost)) and cost < radius {
-    search.relax_out_edges(@backward, @costs, _ => 0)
-  }
 }

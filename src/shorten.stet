@@ -1,6 +1,6 @@
 // Shortens a tour by swapping neighboring stretches of it, until no such swap helps. The usual
 // move, which reverses a stretch, is no use here, since a side is collected in only one direction.
-import graph
+import ./atlas { Atlas }
 import ./roads { Node, Roads, entering_depot, leaving_depot }
 import ./tour { Job }
 
@@ -27,48 +27,42 @@ type Ring {
 // changes places with the one that ends at c. `slack` is the saving, if c's new hop were free.
 data Swap { a: Size, b: Size, c: Size, from_a: Hop, from_b: Hop, slack: Int }
 
-pub fn shorten(roads: Roads, jobs: [Job], base: Stop = depot) -> List<Job> {
+pub fn shorten(roads: Roads, edit atlas: Atlas, jobs: [Job], base: Stop = depot) -> List<Job> {
   if jobs.size < 2 { return copy jobs }
-  var search = roads.new_search(), ring = Ring.new(roads, edit search, base, jobs)
+  var ring = Ring.new(roads, edit atlas, base, jobs)
 
   // Each swap saves at least a second, so this ends.
   var has_improved = true
   while has_improved {
     has_improved = false
     for stop in 0..ring.stops.size {
-      if ring.improve_after(roads, edit search, stop) { has_improved = true }
+      if ring.improve_after(roads, edit atlas, stop) { has_improved = true }
     }
   }
 
   ring.order[1..].map(stop => jobs[stop - 1])
 }
 
-fn Ring.new(roads: Roads, edit search: graph.Search, base: Stop, jobs: [Job]) -> Ring {
+fn Ring.new(roads: Roads, edit atlas: Atlas, base: Stop, jobs: [Job]) -> Ring {
   var stops: List<Stop> = [base]
   for job in jobs { stops.push(Stop { start: job.start, end: job.end }) }
 
   hops = List.filled_by(stops.size, from => {
     to = (from + 1) % stops.size
-    Hop { to, cost: roads.cost_between(stops[from].end, stops[to].start) }
+    Hop { to, cost: atlas.cost_between(roads, stops[from].end, stops[to].start) }
   })
 
   order = List.filled_by(stops.size, stop => Size(stop))
-  Ring {
-    neighbors: find_neighbors(roads, edit search, stops),
-    stops,
-    hops,
-    order,
-    positions: order,
-  }
+  Ring { neighbors: find_neighbors(roads, edit atlas, stops), stops, hops, order, positions: order }
 }
 
-fn find_neighbors(roads: Roads, edit search: graph.Search, stops: [Stop]) -> List<List<Hop>> {
+fn find_neighbors(roads: Roads, edit atlas: Atlas, stops: [Stop]) -> List<List<Hop>> {
   var starting_at = Map<Node, List<Size>>()
   for number, stop in stops { starting_at.get_or_insert(stop.start, []).push(number) }
 
   stops.map(stop => {
     var nearest = List<Hop>()
-    roads.explore_from(edit search, stop.end, (node, cost) => {
+    atlas.explore_from(roads, stop.end, (node, cost) => {
       if starting_at.get(node) is some(here) { nearest.append(here.map(to => Hop { to, cost })) }
       nearest.size < min(neighbor_count, stops.size)
     })
@@ -78,15 +72,16 @@ fn find_neighbors(roads: Roads, edit search: graph.Search, stops: [Stop]) -> Lis
 }
 
 // Makes the best swap that shortens the hop after `a`. Returns false if none saves anything.
-fn Ring.improve_after(edit self, roads: Roads, edit search: graph.Search, a: Size) -> Bool {
+fn Ring.improve_after(edit self, roads: Roads, edit atlas: Atlas, a: Size) -> Bool {
   swaps = @promising_swaps(a)
   radius = swaps.map(swap => swap.slack).max() else return false
   after_a = @hops[a].to
-  roads.explore_to(edit search, @stops[after_a].start, radius)
+  ends = swaps.map(swap => @stops[swap.c].end)
+  costs = atlas.costs_to(roads, ends, @stops[after_a].start, radius)
 
   var best: (Swap, Hop)? = none, best_saving = 0
-  for swap in swaps {
-    cost = search.paths.cost(@stops[swap.c].end) else continue
+  for at, swap in swaps {
+    cost = costs[at] else continue
     if swap.slack - cost > best_saving {
       best = (swap, Hop { to: after_a, cost })
       best_saving = swap.slack - cost

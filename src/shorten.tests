@@ -19,9 +19,10 @@ test "a loop that was left for last is taken on the way" {
   }.build()
 
   network = Roads.new(built)
+  var atlas = Atlas.new(built, network)
   jobs = possible_jobs(built, network)
   expect travel(network, jobs) == 20
-  expect travel(network, shorten(network, jobs)) == 0
+  expect travel(network, shorten(network, edit atlas, jobs)) == 0
 }
 
 test "a shortened tour has the same jobs, and is no longer" (seed: Int) {
@@ -29,10 +30,11 @@ test "a shortened tour has the same jobs, and is no longer" (seed: Int) {
   for _ in 0..5 {
     built = random_town(edit rng).build()
     network = Roads.new(built)
+    var atlas = Atlas.new(built, network)
     var jobs = possible_jobs(built, network)
     if jobs.is_empty() { continue }
     rng.shuffle(edit jobs)
-    shortened = shorten(network, jobs)
+    shortened = shorten(network, edit atlas, jobs)
     expect shortened.size == jobs.size and jobs.all(job => shortened.has(job))
     expect travel(network, shortened) <= travel(network, jobs)
   }
@@ -44,7 +46,8 @@ test "no swap of two neighboring stretches shortens a small tour any further" (s
   for _ in 0..5 {
     built = random_town(edit rng).build()
     network = Roads.new(built)
-    jobs = shorten(network, rng.sample(possible_jobs(built, network), 8))
+    var atlas = Atlas.new(built, network)
+    jobs = shorten(network, edit atlas, rng.sample(possible_jobs(built, network), 8))
     for a in 0..jobs.size {
       for b in a + 1..jobs.size {
         for c in b + 1..=jobs.size {

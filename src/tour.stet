@@ -1,4 +1,5 @@
 // Puts sides in an order that needs little driving between them. Loads play no part here.
+import ./atlas { Atlas }
 import ./roads { Node, Roads }
 import ./shorten { Stop, depot, shorten }
 import ./town { Load, Side, Town }
@@ -14,27 +15,32 @@ pub fn Job.new(town: Town, roads: Roads, side: Side) -> Job {
 }
 
 // Each job has to be on some route from the depot and back.
-pub fn order_jobs(roads: Roads, jobs: [Job]) -> List<Job> {
-  shorten(roads, nearest_first(roads, depot, jobs))
+pub fn order_jobs(roads: Roads, edit atlas: Atlas, jobs: [Job]) -> List<Job> {
+  shorten(roads, edit atlas, nearest_first(roads, edit atlas, depot, jobs))
 }
 
 // Works more jobs into a ring, whose last job leads back to its first. The depot is no part of it,
 // so for jobs that are close together, no search has to cross the town.
-pub fn widen_ring(roads: Roads, ring: [Job], added: [Job]) -> List<Job> {
+pub fn widen_ring(roads: Roads, edit atlas: Atlas, ring: [Job], added: [Job]) -> List<Job> {
   last = ring.last() else panic("a ring has a job")
   base = Stop { start: last.start, end: last.end }
-  shorten(roads, nearest_first(roads, base, added) + ring[..ring.size - 1], base) + [last]
+  shorten(
+    roads,
+    edit atlas,
+    nearest_first(roads, edit atlas, base, added) + ring[..ring.size - 1],
+    base,
+  ) + [last]
 }
 
 // From the base, always goes on to the nearest job that's left.
-fn nearest_first(roads: Roads, base: Stop, jobs: [Job]) -> List<Job> {
+fn nearest_first(roads: Roads, edit atlas: Atlas, base: Stop, jobs: [Job]) -> List<Job> {
   var waiting = Map<Node, List<Job>>()
   for job in jobs { waiting.get_or_insert(job.start, []).push(job) }
 
-  var ordered = List<Job>(), search = roads.new_search(), at = base.end
+  var ordered = List<Job>(), at = base.end
   while ordered.size < jobs.size {
     var nearest: Job? = none
-    roads.explore_from(edit search, at, (node, _) => {
+    atlas.explore_from(roads, at, (node, _) => {
       if edit waiting.get(node) is some(here) { nearest = here.pop() }
       nearest is none
     })

@@ -5,7 +5,8 @@ import ./samples { Sketch, possible_jobs }
 fn order_of(sketch: Sketch) -> List<Text> {
   built = sketch.build()
   network = Roads.new(built)
-  order_jobs(network, possible_jobs(built, network))
+  var atlas = Atlas.new(built, network)
+  order_jobs(network, edit atlas, possible_jobs(built, network))
     .map(job => built.map.streets[job.side.street].id)
 }
 
@@ -20,8 +21,9 @@ test "an order has every job once" (seed: Int) {
   var rng = random.new(seed)
   built = random_town(edit rng).build()
   network = Roads.new(built)
+  var atlas = Atlas.new(built, network)
   jobs = possible_jobs(built, network)
-  ordered = order_jobs(network, jobs)
+  ordered = order_jobs(network, edit atlas, jobs)
   expect ordered.size == jobs.size and jobs.all(job => ordered.has(job))
 }
 
@@ -30,8 +32,10 @@ test "jobs that are added to a ring go where traffic passes them, far from the d
   sides = "ce,right,0,0; ab,right,0,0; ea,right,0,0; bc,right,0,0"
   built = Sketch { town: "D,right,anywhere", streets, sides }.build()
   network = Roads.new(built)
+  var atlas = Atlas.new(built, network)
   jobs = possible_jobs(built, network)
-  expect widen_ring(network, jobs[..2], jobs[2..]).map(job => built.map.streets[job.side.street].id)
+  expect widen_ring(network, edit atlas, jobs[..2], jobs[2..])
+      .map(job => built.map.streets[job.side.street].id)
     == ["bc", "ce", "ea", "ab"]
 }
 
@@ -39,9 +43,10 @@ test "a wider ring has every job once" (seed: Int) {
   var rng = random.new(seed)
   built = random_town(edit rng).build()
   network = Roads.new(built)
+  var atlas = Atlas.new(built, network)
   jobs = possible_jobs(built, network)
   for size in 1..=jobs.size {
-    ring = widen_ring(network, jobs[..size], jobs[size..])
+    ring = widen_ring(network, edit atlas, jobs[..size], jobs[size..])
     expect ring.size == jobs.size and jobs.all(job => ring.has(job))
   }
 }

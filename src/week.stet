@@ -41,6 +41,10 @@ Score is Ordered
 // near its target for routes, and needs no more days than that many would.
 const few_jobs = 200
 
+// But few jobs are far apart if their searches cover this many nodes. Every style would then take
+// seconds, so a week that's on target is only bettered if it has a truck or a route to spare.
+const wide_coverage = 1_000_000
+
 // What may be spent on styles after the first, in jobs times effort. It's about fifteen seconds.
 const max_effort = 100_000
 
@@ -55,7 +59,7 @@ pub fn plan_week(
   if jobs.is_empty() { return [] }
   trucks = town.trucks
   blocks = find_blocks(roads, edit disposal, trucks, jobs, week.shift_seconds)
-  tour = order_jobs(roads, jobs)
+  tour = order_jobs(roads, edit disposal.atlas, jobs)
   target = route_target(roads, edit disposal, trucks, week, tour)
   last_day = last_day_for(target, trucks, week)
   ranked = most_wanted(trucks, blocks, false).map(number => trucks[number])
@@ -66,11 +70,13 @@ pub fn plan_week(
   has_loops = town.map.streets.size * 10 > town.map.junctions.size * 11
   growth: Growth = if has_loops or jobs.size <= few_jobs { :outward } else { quickest.growth }
   usual = Style { crew_size: trucks_for(target, ranked, week), growth }
+  are_far_apart = disposal.atlas.coverage() > wide_coverage
   var effort_left = max(max_effort / jobs.size, usual_patience)
   for style in variations(usual, quickest, trucks, blocks) {
     slack = if style == usual { target / 25 } else { target / 12 }
     is_on_target = best.size <= target + slack and score(best, week).last_day <= last_day
     if jobs.size > few_jobs and is_on_target { break }
+    if are_far_apart and is_on_target and is_tight(best, ranked, week) { break }
     if style.effort() > effort_left { continue }
     effort_left -= style.effort()
     other = attempt(roads, edit disposal, trucks, week, blocks, style)
@@ -87,6 +93,13 @@ pub fn plan_week(
 
   best = around_days_off(roads, edit disposal, trucks, week, blocks, best_style, best, effort_left)
   best.sorted_by(outing => (outing.day, outing.truck))
+}
+
+// Whether it needs all of its trucks, and would need all of its routes with a tenth more time each.
+fn is_tight(outings: [Outing], ranked: [Truck], week: Week) -> Bool {
+  seconds = outings.sum(outing => outing.shift.cost)
+  score(outings, week).trucks <= trucks_for(outings.size, ranked, week)
+    and seconds > (outings.size - 1) * (week.shift_seconds + week.shift_seconds / 10)
 }
 
 // Plans in the best week's style again, with each choice of trucks that promises a better one.
