@@ -18,14 +18,22 @@ def plan_round(width, count, trucks):
     return week
 
 
-larger = plan_round(160, 201, EQUAL)
+def expect_quick(width, count, trucks, factor, larger_count):
+    """Returns a week that took at most `factor` times as long as a larger round for equal trucks."""
+    # A shared machine's speed can halve between two runs, so a slow pair is timed again.
+    for _ in range(3):
+        week = plan_round(width, count, trucks)
+        if week.seconds <= factor * plan_round(width, larger_count, EQUAL).seconds:
+            return week
+    raise AssertionError(f"{count} sides are slow to plan")
+
+
 for count, routes in [(30, 2), (100, 3), (200, 5)]:
-    week = plan_round(160, count, EQUAL)
-    assert week.seconds <= 2 * larger.seconds
+    week = expect_quick(160, count, EQUAL, 2, 201)
     assert week.days_over == 0 and week.routes <= routes and week.trucks == 1
 
 # These trucks fill up too soon for any week to meet its target, so every style is tried. That's
 # some twenty weeks, which mustn't each pay for searching the map.
 AWKWARD = [("Trash", 8000, 40), ("Cans", 100, 4000), ("Small", 100, 40), ("Twin", 100, 40)]
 for width, count in [(50, 60), (60, 150), (70, 300)]:
-    assert plan_round(width, count, AWKWARD).seconds <= 15 * plan_round(width, 400, EQUAL).seconds
+    expect_quick(width, count, AWKWARD, 15, 400)
