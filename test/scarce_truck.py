@@ -1,0 +1,29 @@
+#!/usr/bin/env python3
+"""Checks that a city doesn't overrun because its one big truck does work that others could."""
+from towns import grid, plan_week
+
+BIG = [("Big", 12000, 4000)]
+
+
+def small_trucks(count):
+    return [(f"T{n}", 2900, 2000) for n in range(count)]
+
+
+def city_sides(width, spacing):
+    """Only the big truck has room for one street in every `spacing`."""
+    return [
+        (street, hand, 3000 if n % spacing == 0 and hand == "right" else 50, 20, 60)
+        for n, (street, *_) in enumerate(grid(width))
+        for hand in ["left", "right"]
+    ]
+
+
+def plan_city(width, sides, trucks):
+    center = f"j{width // 2}_{width // 2}"
+    sites = [("dump", center, "yes", "yes", 0)]
+    week = plan_week(center, streets=grid(width), sides=sides, sites=sites, trucks=trucks)
+    print(f"{len(sides)} sides and {len(trucks)} trucks: {week}", flush=True)
+    return week
+
+
+assert plan_city(72, city_sides(72, 100)[:20001], BIG + small_trucks(60)).days_over == 0
