@@ -1,5 +1,10 @@
 #!/usr/bin/env python3
-"""Checks that a city doesn't overrun because its one big truck does work that others could."""
+"""Checks that a city doesn't overrun because its one big truck does work that others could.
+
+An argument, all-sizes, adds other cities.
+"""
+import sys
+
 from towns import grid, plan_week
 
 BIG = [("Big", 12000, 4000)]
@@ -27,3 +32,13 @@ def plan_city(width, sides, trucks):
 
 
 assert plan_city(72, city_sides(72, 100)[:20001], BIG + small_trucks(60)).days_over == 0
+
+if "all-sizes" not in sys.argv:
+    sys.exit()
+
+# At any size, with small trucks to spare, a city needs no more days than its heavy streets do.
+for width, spacing in [(30, 6), (45, 20), (76, 110), (72, 60), (100, 100)]:
+    sides = city_sides(width, spacing)
+    heavy = {street for street, _, trash, _, _ in sides if trash == 3000}
+    alone = plan_city(width, [side for side in sides if side[0] in heavy], BIG)
+    assert plan_city(width, sides, BIG + small_trucks(width)).days_over <= alone.days_over
