@@ -74,10 +74,14 @@ pub fn plan_week(
   var effort_left = max(max_effort / jobs.size, usual_patience)
   for style in variations(usual, quickest, trucks, blocks) {
     slack = if style == usual { target / 25 } else { target / 12 }
-    is_on_target = best.size <= target + slack and score(best, week).last_day <= last_day
+    runs_over = score(best, week).last_day > last_day
+    is_on_target = best.size <= target + slack and not runs_over
     if jobs.size > few_jobs and is_on_target { break }
     if are_far_apart and is_on_target and is_tight(best, ranked, week) { break }
-    if style.effort() > effort_left { continue }
+
+    // However large the town, it mustn't run over because a scarce truck does others' work.
+    is_vital = runs_over and style.is_thrifty and style.growth is :along_tour(_)
+    if style.effort() > effort_left and not is_vital { continue }
     effort_left -= style.effort()
     other = attempt(roads, edit disposal, trucks, week, blocks, style)
     if score(other, week) < score(best, week) { (best, best_style) = (other, style) }
