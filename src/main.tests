@@ -585,3 +585,167 @@ test "show accepts a plan that works round the days off" with scenarios {
     expect run_command("show town plan.csv") == CommandResult { stdout }
   })
 }
+
+// Only Big has room for the side of oak.
+fn big_and_small(
+  week: Str,
+  big_days_off: Size,
+  small_days_off: Str,
+  sides: Str = elm_and_oak,
+) -> TownFiles {
+  days = List.filled_by(big_days_off, at => "{at + 1}").join(" ")
+  booked_town(week, sides, "Big,1000,500,{days}; Small,120,50,{small_days_off}")
+}
+
+fn expect_plan(files: TownFiles, stdout: Str) {
+  with_files(files, () => { expect run_command("plan town") == CommandResult { stdout } })
+}
+
+test "only the street that needs a truck waits past the week for it" with scenarios {
+  (days, small_days_off, small, big) = each((1, "", 1, 31), (5, "1 2 4 5", 3, 6), (1, "1", 2, 4))
+  stdout = """
+    Day {small}, truck Small: 1 side and 1 unload in 0:15:00
+      0:00:00  Leave the depot at Yard.
+      0:00:00  Take elm to Park. COLLECT on your right. Aboard: 100 trash and 20 recycling.
+      0:05:00  Turn onto oak to Dump.
+      0:07:00  UNLOAD 100 trash and 20 recycling at Tip. Aboard: 0 trash and 0 recycling.
+      0:12:00  Turn onto back to Yard.
+      0:15:00  Park at the depot.
+
+    Day {big}, truck Big: 1 side and 1 unload in 0:16:00
+      0:00:00  Leave the depot at Yard.
+      0:00:00  Take elm to Park.
+      0:01:00  Turn onto oak to Dump. COLLECT on your right. Aboard: 150 trash and 30 recycling.
+      0:08:00  UNLOAD 150 trash and 30 recycling at Tip. Aboard: 0 trash and 0 recycling.
+      0:13:00  Turn onto back to Yard.
+      0:16:00  Park at the depot.
+
+    Day {small}: 1 route and 1 side in 0:15:00
+    Day {big}: 1 route and 1 side in 0:16:00
+    Needed: 2 of 2 trucks.
+    Over: the work runs to day {big}, and the week ends on day {days}.
+    Collected: 2 of 2 sides.
+
+    """
+  expect_plan(big_and_small("1200,{days}", big - 1, small_days_off), stdout)
+}
+
+test "inside the week, work waits to save a route" with scenarios {
+  stdout = """
+    Day 5, truck Big: 2 sides and 1 unload in 0:20:00
+      0:00:00  Leave the depot at Yard.
+      0:00:00  Take elm to Park. COLLECT on your right. Aboard: 100 trash and 20 recycling.
+      0:05:00  Turn onto oak to Dump. COLLECT on your right. Aboard: 250 trash and 50 recycling.
+      0:12:00  UNLOAD 250 trash and 50 recycling at Tip. Aboard: 0 trash and 0 recycling.
+      0:17:00  Turn onto back to Yard.
+      0:20:00  Park at the depot.
+
+    Day 5: 1 route and 2 sides in 0:20:00
+    Needed: 1 of 2 trucks.
+    Collected: 2 of 2 sides.
+
+    """
+  expect_plan(big_and_small("1200,5", 4, ""), stdout)
+}
+
+test "work waits past the week if every truck is off" with scenarios {
+  stdout = """
+    Day 3, truck Big: 2 sides and 1 unload in 0:20:00
+      0:00:00  Leave the depot at Yard.
+      0:00:00  Take elm to Park. COLLECT on your right. Aboard: 100 trash and 20 recycling.
+      0:05:00  Turn onto oak to Dump. COLLECT on your right. Aboard: 250 trash and 50 recycling.
+      0:12:00  UNLOAD 250 trash and 50 recycling at Tip. Aboard: 0 trash and 0 recycling.
+      0:17:00  Turn onto back to Yard.
+      0:20:00  Park at the depot.
+
+    Day 3: 1 route and 2 sides in 0:20:00
+    Needed: 1 of 2 trucks.
+    Over: the work runs to day 3, and the week ends on day 1.
+    Collected: 2 of 2 sides.
+
+    """
+  expect_plan(big_and_small("1200,1", 2, "1 2"), stdout)
+}
+
+fn on_elm_alone(take files: TownFiles) -> TownFiles {
+  TownFiles {
+    ..files,
+    streets: "id,from,to,one_way,seconds\nelm,Yard,Park,no,60",
+    sites: "id,junction,accepts_trash,accepts_recycling,seconds\nTip,Yard,yes,yes,300",
+  }
+}
+
+test "a street waits whole for the truck that one side needs" with scenarios {
+  stdout = """
+    Day 6, truck Big: 2 sides and 1 unload in 0:16:00
+      0:00:00  Leave the depot at Yard.
+      0:00:00  Take elm to Park. COLLECT on your right. Aboard: 150 trash and 30 recycling.
+      0:06:00  Make a U-turn on elm to Yard. COLLECT on your right. Aboard: 250 trash and 50 recycling.
+      0:11:00  UNLOAD 250 trash and 50 recycling at Tip. Aboard: 0 trash and 0 recycling.
+      0:16:00  Park at the depot.
+
+    Day 6: 1 route and 2 sides in 0:16:00
+    Needed: 1 of 2 trucks.
+    Over: the work runs to day 6, and the week ends on day 5.
+    Collected: 2 of 2 sides.
+
+    """
+  files = big_and_small("1200,5", 5, "", "elm,right,150,30,300; elm,left,100,20,240")
+  expect_plan(on_elm_alone(files), stdout)
+}
+
+test "a street that needs two trucks waits past the week for both" with scenarios {
+  stdout = """
+    Day 6, truck T1: 1 side and 1 unload in 0:11:00
+      0:00:00  Leave the depot at Yard.
+      0:00:00  Take elm to Park. COLLECT on your right. Aboard: 100 trash and 0 recycling.
+      0:05:00  Make a U-turn on elm to Yard.
+      0:06:00  UNLOAD 100 trash and 0 recycling at Tip. Aboard: 0 trash and 0 recycling.
+      0:11:00  Park at the depot.
+
+    Day 6, truck T2: 1 side and 1 unload in 0:10:00
+      0:00:00  Leave the depot at Yard.
+      0:00:00  Take elm to Park.
+      0:01:00  Make a U-turn on elm to Yard. COLLECT on your right. Aboard: 0 trash and 20 recycling.
+      0:05:00  UNLOAD 0 trash and 20 recycling at Tip. Aboard: 0 trash and 0 recycling.
+      0:10:00  Park at the depot.
+
+    Day 6: 2 routes and 2 sides in 0:21:00
+    Needed: 2 of 2 trucks.
+    Over: the work runs to day 6, and the week ends on day 5.
+    Collected: 2 of 2 sides.
+
+    """
+  files =
+    booked_town("1200,5", "elm,right,100,0,240; elm,left,0,20,180", "T1,500,0,1 3 5; T2,0,500,2 4")
+  expect_plan(on_elm_alone(files), stdout)
+}
+
+test "show accepts a plan that's late while a truck stays in" with scenarios {
+  plan = """
+    day,truck,action,street,from,to,side,site,reason
+    31,Big,collect,elm,Yard,Park,right,,
+    31,Big,collect,oak,Park,Dump,right,,
+    31,Big,unload,,,,,Tip,
+    31,Big,drive,back,Dump,Yard,,,
+    """
+  stdout = """
+    Day 31, truck Big: 2 sides and 1 unload in 0:20:00
+      0:00:00  Leave the depot at Yard.
+      0:00:00  Take elm to Park. COLLECT on your right. Aboard: 100 trash and 20 recycling.
+      0:05:00  Turn onto oak to Dump. COLLECT on your right. Aboard: 250 trash and 50 recycling.
+      0:12:00  UNLOAD 250 trash and 50 recycling at Tip. Aboard: 0 trash and 0 recycling.
+      0:17:00  Turn onto back to Yard.
+      0:20:00  Park at the depot.
+
+    Day 31: 1 route and 2 sides in 0:20:00
+    Needed: 1 of 2 trucks.
+    Over: the work runs to day 31, and the week ends on day 1.
+    Collected: 2 of 2 sides.
+
+    """
+  with_files(big_and_small("1200,1", 30, ""), () => {
+    write_file("plan.csv", plan)
+    expect run_command("show town plan.csv") == CommandResult { stdout }
+  })
+}

@@ -103,6 +103,23 @@ test "a street waits for the only truck that suits it" {
   expect booked_week(2, "Small,0,1,; Big,9,9,1 2 3", 1) == "4Big"
 }
 
+test "a town doesn't wait a month for the truck that one street needs" {
+  month = List.filled_by(30, at => "{at + 1}").join(" ")
+  sides = List.filled_by(55, id => "s{id},left,1,1; s{id},right,{if id == 7 { 50 } else { 1 }},1")
+  built = Sketch {
+    streets: List.filled_by(55, id => "s{id},A,J{id},no,10").join("; "),
+    sides: sides.join("; "),
+    sites: "dump,A,yes,yes",
+    trucks: "Big,99,99,{month}; T,9,9,; U,9,9,",
+    has_days_off: true,
+    week: "1100,5",
+  }.build()
+
+  routes = make_plan(built).routes
+  expect routes.map(route => (route.day, route.steps.count(step => step is :collect(_, _))))
+    == [(1, 108), (31, 2)]
+}
+
 // Only Big suits the far street. Medium has time for three light ones, and Small for just one.
 test "if the week overruns anyway, fewer routes come before fewer late ones" {
   late = Sketch {
