@@ -19,6 +19,9 @@
 8. The directions give the plan's own steps, with the right curb, loads and times.
 9. `plan` never gives a street two days if the fleet could collect both its sides in one, with
    nothing else to do and no truck off.
+10. `plan` never collects a street after the week's end if a truck that could take it alone stays in
+    on an earlier day, even one past the week. To take it alone is to collect all its unreported
+    sides on one route, with nothing else to do. To stay in is to have no route and not be off.
 
 ## Other rules
 - Each side of a one-way street takes a pass of its own, in the street's direction.
@@ -40,12 +43,13 @@
   the depot. Between one side and the next, it pulls in at the depot only if there's no other way,
   or that saves an hour, and it shares out the work as if a pull-in took that hour. It may miss a
   way to share the sides that would avoid a pull-in, or put an idle truck to use.
-- With a shift, weeks are compared by the last day of any overrun, then by routes, then by routes
-  after the week's end, and then by trucks. The planner pulls in wherever that's the quickest way
-  round a ban.
+- With a shift, weeks that keep rule 10 are compared by the last day of any overrun, then by routes,
+  then by routes after the week's end, and then by trucks. The planner pulls in wherever that's the
+  quickest way round a ban.
 - Days count from 1, and keep their numbers. One before the last has no route only if some truck is
   off that day. On each day, the first listed of equal trucks that aren't off go out.
 - If a week needs fewer trucks when work waits for one that's off, it waits, and the spare stays in.
+  Work may wait to save a route, too. Past the week's end, both give way to rule 10.
 - With a few thousand sides and equal trucks, a week aims for at most a tenth more routes than the
   trucks that the same town, planned without a shift, needs to finish within that time. That gives
   way to any rule that must hold: a truck with time for three sides a day may take only two.

@@ -87,6 +87,22 @@ pub fn fits_one_route(drawn: Model, sides: [Side]) -> Bool {
   quickest_route(drawn, sides) is some(seconds) and seconds <= week.shift_seconds
 }
 
+// Whether the truck could collect, on one route, all of the street's sides that any truck could.
+pub fn could_take_alone(drawn: Model, truck: Int, street: Int) -> Bool {
+  sides = drawn.sides.filter(side => side.street == street and fits_one_route(drawn, [side]))
+  fits_one_route(Model { ..drawn, trucks: [drawn.trucks[truck]] }, sides)
+}
+
+// The set of sides whose streets the truck could take alone.
+fn sides_alone(drawn: Model, truck: Int) -> Int {
+  var sides = 0
+  for number, side in drawn.sides {
+    if could_take_alone(drawn, truck, side.street) { sides |= 1 << number }
+  }
+
+  sides
+}
+
 // Each set of sides that may make up a day, with each set of trucks that can collect it.
 fn possible_days(drawn: Model, shift_seconds: Int) -> List<(Int, Int)> {
   var days = Set.of([(0, 0)])
@@ -133,26 +149,33 @@ fn may_go_out(drawn: Model, crew: Int, day: Int) -> Bool {
 pub fn best_week(drawn: Model) -> List<Int> {
   week = drawn.week else panic("the town has a shift")
   days = possible_days(drawn, week.shift_seconds)
+  alone = List.filled_by(drawn.trucks.size, truck => sides_alone(drawn, truck))
 
-  // Routes and late ones, by sides done and trucks used.
-  var fewest = Map<(Int, Int), (Int, Int)>()
-  fewest[(0, 0)] = (0, 0)
+  // Routes and late ones, by sides done, trucks used, and sides that mustn't be late, since a truck
+  // that could take their street alone has stayed in.
+  var fewest = Map<(Int, Int, Int), (Int, Int)>()
+  fewest[(0, 0, 0)] = (0, 0)
   var finished = List<List<Int>>(), day = 0
   while finished.is_empty() or day < week.days {
     day += 1
     allowed = days.filter(((_, crew)) => may_go_out(drawn, crew, day))
-    var next = Map<(Int, Int), (Int, Int)>()
-    for (done, used), (routes, late) in fewest {
+    var next = Map<(Int, Int, Int), (Int, Int)>()
+    for (done, used, due), (routes, late) in fewest {
       for (sides, crew) in allowed {
-        if sides & done != 0 { continue }
+        if sides & done != 0 or (day > week.days and sides & due != 0) { continue }
+        var now_due = due
+        for truck, own in alone {
+          if (crew >> truck) & 1 == 0 and not drawn.is_off(truck, day) { now_due |= own }
+        }
+
         counts: (Int, Int) =
           (routes + bit_count(crew), late + if day > week.days { bit_count(crew) } else { 0 })
-        edit least = next.get_or_insert((done | sides, used | crew), counts)
+        edit least = next.get_or_insert((done | sides, used | crew, now_due), counts)
         if counts < least { least = counts }
       }
     }
 
-    for (done, used), (routes, late) in next {
+    for (done, used, _), (routes, late) in next {
       if bit_count(done) < drawn.sides.size { continue }
       finished.push([max(day - week.days, 0), routes, late, bit_count(used), day])
     }

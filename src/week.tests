@@ -235,6 +235,28 @@ test "a street gets two days only if the fleet couldn't collect it in one" (seed
   }
 }
 
+test "no street is late if a truck that could take it alone stays in on an earlier day" (
+  seed: Int,
+) {
+  var rng = random.new(seed)
+  for round in 0..40 {
+    drawn = draw(edit rng, round >= 10)
+    routes = make_plan(drawn.build()).routes
+    days = drawn.week?.days else panic("the town has a shift")
+    for street in 0..drawn.streets.size {
+      last_day = days_on(routes, street).keys().max() else continue
+      if last_day <= days { continue }
+      for truck in 0..drawn.trucks.size {
+        if not best.could_take_alone(drawn, truck, street) { continue }
+        for day in 1..last_day {
+          is_out = routes.any(route => route.day == day and route.truck == truck)
+          expect is_out or drawn.is_off(truck, day)
+        }
+      }
+    }
+  }
+}
+
 test "only a day off leaves a gap, and of equal trucks the first listed that aren't off go out" (
   seed: Int,
 ) {
