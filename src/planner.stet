@@ -1,4 +1,5 @@
 // Makes a plan for a town: finds what can be collected, orders it, and divides it among the trucks.
+import ./blocks { find_blocks }
 import ./calendar { on_duty }
 import ./check
 import ./disposal { Disposal }
@@ -34,7 +35,10 @@ fn propose(town: Town) -> Plan {
 
   var disposal = Disposal.new(town, roads)
   outings = match town.week {
-    some(week) => plan_week(roads, edit disposal, town, week, jobs)
+    some(week) => {
+      blocks = find_blocks(roads, edit disposal, town.trucks, jobs, week.shift_seconds)
+      plan_week(roads, edit disposal, town, week, jobs, blocks)
+    }
     none => {
       tour = order_jobs(roads, edit disposal.atlas, jobs)
       on_one_day(fleet.divide(roads, edit disposal, town.trucks, tour))

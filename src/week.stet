@@ -48,55 +48,99 @@ const wide_coverage = 1_000_000
 // What may be spent on styles after the first, in jobs times effort. It's about fifteen seconds.
 const max_effort = 100_000
 
-// Returns the outings by day, and then by truck. Each job has to fit some truck, and the shift.
+data Attempt { style: Style, outings: List<Outing>, score: Score }
+
+// A search for a good week, with all that it has tried.
+type Search {
+  trucks: [Truck],
+  ranked: List<Truck>,  // The same, with the most wanted first.
+  week: Week,
+  blocks: [Block],
+  job_count: Int,
+  are_far_apart: Bool,
+  target: Int,  // The number of routes to aim for.
+  quickest: Style,
+  growth: Growth,
+  attempts: List<Attempt> = [],
+}
+
+// Returns the outings by day, and then by truck.
 pub fn plan_week(
   roads: Roads,
   edit disposal: Disposal,
   town: Town,
   week: Week,
   jobs: [Job],
+  blocks: [Block],
 ) -> List<Outing> {
   if jobs.is_empty() { return [] }
   trucks = town.trucks
-  blocks = find_blocks(roads, edit disposal, trucks, jobs, week.shift_seconds)
   tour = order_jobs(roads, edit disposal.atlas, jobs)
   target = route_target(roads, edit disposal, trucks, week, tour)
-  last_day = last_day_for(target, trucks, week)
-  ranked = most_wanted(trucks, blocks, false).map(number => trucks[number])
-  quickest = Style { crew_size: 1, growth: Growth.along(tour) }
-  var best = attempt(roads, edit disposal, trucks, week, blocks, quickest), best_style = quickest
 
   // Growing outward is slow, as well as useless, in a large town that has hardly any loops.
   has_loops = town.map.streets.size * 10 > town.map.junctions.size * 11
-  growth: Growth = if has_loops or jobs.size <= few_jobs { :outward } else { quickest.growth }
-  usual = Style { crew_size: trucks_for(target, ranked, week), growth }
-  are_far_apart = disposal.atlas.coverage() > wide_coverage
-  var effort_left = max(max_effort / jobs.size, usual_patience)
-  for style in variations(usual, quickest, trucks, blocks) {
-    slack = if style == usual { target / 25 } else { target / 12 }
-    runs_over = score(best, week).last_day > last_day
-    is_on_target = best.size <= target + slack and not runs_over
-    if jobs.size > few_jobs and is_on_target { break }
-    if are_far_apart and is_on_target and is_tight(best, ranked, week) { break }
+  var search = Search {
+    trucks,
+    ranked: most_wanted(trucks, blocks, false).map(number => trucks[number]),
+    week,
+    blocks,
+    job_count: jobs.size,
+    are_far_apart: disposal.atlas.coverage() > wide_coverage,
+    target,
+    quickest: Style { crew_size: 1, growth: Growth.along(tour) },
+    growth: if has_loops or jobs.size <= few_jobs { :outward } else { Growth.along(tour) },
+  }
+
+  search.try_styles(roads, edit disposal)
+  search.best().sorted_by(outing => (outing.day, outing.truck))
+}
+
+// Of weeks that are as good, the first that was tried.
+fn Search.best(self) -> List<Outing> {
+  (@attempts.min_by(tried => tried.score) else panic("a week has been tried")).outings
+}
+
+fn Search.budget(self) -> Int { max(max_effort / @job_count, usual_patience) }
+
+// No style is planned twice.
+fn Search.try_style(edit self, roads: Roads, edit disposal: Disposal, style: Style) -> Attempt {
+  if @attempts.first_where(tried => tried.style == style) is some(tried) { return tried }
+  outings = attempt(roads, edit disposal, @trucks, @week, @blocks, style)
+  fresh = Attempt { style, score: score(outings, @week), outings }
+  @attempts.push(fresh)
+  fresh
+}
+
+fn Attempt.keep_better(edit self, take other: Attempt) {
+  if other.score < @score { self = other }
+}
+
+fn Search.try_styles(edit self, roads: Roads, edit disposal: Disposal) {
+  last_day = last_day_for(@target, @trucks, @week)
+  usual = Style { crew_size: trucks_for(@target, @ranked, @week), growth: @growth }
+  var best = @try_style(roads, edit disposal, @quickest), effort_left = @budget()
+  for style in variations(usual, @quickest, @trucks, @blocks) {
+    slack = if style == usual { @target / 25 } else { @target / 12 }
+    runs_over = best.score.last_day > last_day
+    is_on_target = best.score.routes <= @target + slack and not runs_over
+    if @job_count > few_jobs and is_on_target { break }
+    if @are_far_apart and is_on_target and is_tight(best.outings, @ranked, @week) { break }
 
     // However large the town, it mustn't run over because a scarce truck does others' work.
     is_vital = runs_over and style.is_thrifty and style.growth is :along_tour(_)
     if style.effort() > effort_left and not is_vital { continue }
     effort_left -= style.effort()
-    other = attempt(roads, edit disposal, trucks, week, blocks, style)
-    if score(other, week) < score(best, week) { (best, best_style) = (other, style) }
+    best.keep_better(@try_style(roads, edit disposal, style))
   }
 
   // A crew that proved larger than the week needs has left days unused.
-  crew_size = trucks_for(best.size, ranked, week)
-  if crew_size < score(best, week).trucks {
-    style = Style { crew_size, growth }
-    other = attempt(roads, edit disposal, trucks, week, blocks, style)
-    if score(other, week) < score(best, week) { (best, best_style) = (other, style) }
+  crew_size = trucks_for(best.score.routes, @ranked, @week)
+  if crew_size < best.score.trucks {
+    best.keep_better(@try_style(roads, edit disposal, Style { crew_size, growth: @growth }))
   }
 
-  best = around_days_off(roads, edit disposal, trucks, week, blocks, best_style, best, effort_left)
-  best.sorted_by(outing => (outing.day, outing.truck))
+  @try_rosters(roads, edit disposal, best, effort_left)
 }
 
 // Whether it needs all of its trucks, and would need all of its routes with a tenth more time each.
@@ -107,29 +151,24 @@ fn is_tight(outings: [Outing], ranked: [Truck], week: Week) -> Bool {
 }
 
 // Plans in the best week's style again, with each choice of trucks that promises a better one.
-fn around_days_off(
+fn Search.try_rosters(
+  edit self,
   roads: Roads,
   edit disposal: Disposal,
-  trucks: [Truck],
-  week: Week,
-  blocks: [Block],
-  take style: Style,
-  take best: List<Outing>,
+  take best: Attempt,
   effort_left: Int,
-) -> List<Outing> {
-  last_day = score(best, week).last_day
-  if trucks.all(truck => truck.days_on(last_day) == last_day) { return best }
-  style.horizon = last_day
-  ranked = most_wanted(trucks, blocks, style.is_thrifty).map(number => trucks[number])
-  promising = rosters(ranked, last_day, best.size).sorted_by(roster => score_of(roster, week))
+) {
+  last_day = best.score.last_day
+  if @trucks.all(truck => truck.days_on(last_day) == last_day) { return }
+  var style = Style { ..best.style, horizon: last_day }
+  ranked = most_wanted(@trucks, @blocks, style.is_thrifty).map(number => @trucks[number])
+  promising =
+    rosters(ranked, last_day, best.score.routes).sorted_by(roster => score_of(roster, @week))
   for roster in promising.first_items(max(effort_left / style.effort(), 1)) {
-    if score_of(roster, week) >= score(best, week) { break }
+    if score_of(roster, @week) >= best.score { break }
     style.regulars = Set.of(roster.map(booking => booking.truck))
-    other = attempt(roads, edit disposal, trucks, week, blocks, style)
-    if score(other, week) < score(best, week) { best = other }
+    best.keep_better(@try_style(roads, edit disposal, style))
   }
-
-  best
 }
 
 // About how many routes it would take if any truck could take any job, on any day.
