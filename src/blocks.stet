@@ -8,7 +8,12 @@ import ./town { Load, Truck }
 // Both sides of a street, or else one side that may have any day. A truck can collect it all in one
 // shift exactly when it has room for one of the loads in `needs`. `chances` is how many
 // of the town's trucks can.
-pub data Block { jobs: List<Job>, needs: List<Load>, chances: Int = 0 }
+pub data Block {
+  jobs: List<Job>,
+  needs: List<Load>,
+  is_whole_street: Bool = true,
+  chances: Int = 0,
+}
 
 // Each job has to fit some truck, and a shift, by itself.
 pub fn find_blocks(
@@ -29,7 +34,9 @@ pub fn find_blocks(
       }
     }
 
-    for job in sides { blocks.push(Block { jobs: [job], needs: [job.load] }) }
+    for job in sides {
+      blocks.push(Block { jobs: [job], needs: [job.load], is_whole_street: sides.size == 1 })
+    }
   }
 
   blocks.map(block => Block { ..block, chances: trucks.count(truck => block.suits(truck)) })

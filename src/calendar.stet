@@ -25,11 +25,7 @@ pub fn Calendar.new(trucks: [Truck], horizon: Int, regulars: Set<Int>) -> Calend
 pub fn Calendar.crew_for(edit self, block: Block) -> Crew {
   var best: (Crew, (Int, Int, Int))? = none, day: Positive = 1
   loop {
-    if day > @free.size {
-      (ready, others) = line_up(@trucks, day, @regulars)
-      @free.push(ready + others)
-    }
-
+    @look_ahead_to(day)
     free = @free[day - 1]
     if block.crew_among(@trucks, free) is some(trucks) {
       reluctance = trucks.sum(number => if @regulars.has(number) { 0 } else { number + 1 })
@@ -43,6 +39,19 @@ pub fn Calendar.crew_for(edit self, block: Block) -> Crew {
   }
 
   (best else panic("the whole fleet can collect any block")).0
+}
+
+// Returns none if the trucks that are free that day can't collect the block.
+pub fn Calendar.crew_on(edit self, day: Positive, block: Block) -> Crew? {
+  @look_ahead_to(day)
+  Crew { day, trucks: (try block.crew_among(@trucks, @free[day - 1])).sorted() }
+}
+
+fn Calendar.look_ahead_to(edit self, day: Positive) {
+  while @free.size < day {
+    (ready, others) = line_up(@trucks, @free.size + 1, @regulars)
+    @free.push(ready + others)
+  }
 }
 
 // The numbers of the trucks that aren't off.

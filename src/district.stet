@@ -28,7 +28,7 @@ pub fn place_of(places: Map<Side, Size>, job: Job) -> Size {
 pub type Backlog {
   blocks: List<Block>,
   is_taken: List<Bool>,
-  first_waiting: Size = 0,  // Districts start from the blocks in order.
+  first_waiting: Size = 0,  // Each block before it is taken, or is beyond the trucks at hand.
   starting_at: Map<Node, List<Size>>,
   shift_seconds: Int,
   patience: Patience,

@@ -1,11 +1,12 @@
 // Makes a plan for a town: finds what can be collected, orders it, and divides it among the trucks.
-import ./blocks { find_blocks }
+import ./blocks { Block, find_blocks }
 import ./calendar { on_duty }
 import ./check
 import ./disposal { Disposal }
 import ./fleet
+import ./lateness { is_prompt }
 import ./obstacles { find_obstacles }
-import ./plan { Plan, Route, Skip }
+import ./plan { Plan, Route, Skip, Step }
 import ./roads { Roads }
 import ./rules
 import ./shift { Shift }
@@ -16,14 +17,31 @@ import ./week { Outing, plan_week }
 pub fn make_plan(town: Town) -> Plan {
   claim rules.keeps_every_rule(town, result)
 
-  plan = with_fewer_routes(town, propose(town))
+  draft = propose(town)
+  plan = with_fewer_routes(town, draft.blocks, draft.plan()) else draft.plan()
 
   // The search isn't proved, so its plan passes the same check as one that was edited by hand.
   if not check.find_problems(town, plan).is_empty() { panic("the planner broke a rule") }
   plan
 }
 
-fn propose(town: Town) -> Plan {
+// A plan whose routes can still be given other days and trucks.
+data Draft {
+  outings: List<Outing>,
+  steps: List<List<Step>>,  // For each outing.
+  skips: List<Skip>,
+  blocks: List<Block>,  // Only a town with a shift has any.
+}
+
+fn Draft.plan(self) -> Plan {
+  routes = List.filled_by(@outings.size, at => {
+    Route { day: @outings[at].day, truck: @outings[at].truck, steps: @steps[at] }
+  })
+
+  Plan { routes: routes.sorted_by(route => (route.day, route.truck)), skips: @skips }
+}
+
+fn propose(town: Town) -> Draft {
   roads = Roads.new(town)
   var jobs = List<Job>(), skips = List<Skip>()
   for side, reasons in find_obstacles(town) {
@@ -33,7 +51,7 @@ fn propose(town: Town) -> Plan {
     }
   }
 
-  var disposal = Disposal.new(town, roads)
+  var disposal = Disposal.new(town, roads), blocks = List<Block>()
   outings = match town.week {
     some(week) => {
       blocks = find_blocks(roads, edit disposal, town.trucks, jobs, week.shift_seconds)
@@ -45,34 +63,32 @@ fn propose(town: Town) -> Plan {
     }
   }
 
-  routes = outings.map(outing => {
-    Route { day: outing.day, truck: outing.truck, steps: outing.shift.steps(town, roads, disposal) }
-  })
-
-  Plan { routes, skips }
+  steps = outings.map(outing => outing.shift.steps(town, roads, disposal))
+  Draft { outings, steps, skips, blocks }
 }
 
 // Among so few routes, one more than the town needs without its shift is over a tenth more.
 const few_routes = 10
 
 // Tries the plan that fewer trucks would get without a shift. It takes one day, so splits nothing.
-fn with_fewer_routes(town: Town, take plan: Plan) -> Plan {
-  week = town.week else return plan
-  if not (2 <= plan.routes.size <= few_routes) { return plan }
+fn with_fewer_routes(town: Town, blocks: [Block], plan: Plan) -> Plan? {
+  week = try town.week
+  if not (2 <= plan.routes.size <= few_routes) { return none }
   last_day = max(week.days, plan.routes[plan.routes.size - 1].day)
   (day, numbers) = fullest_day(town.trucks, plan.routes.size - 1, last_day)
   trucks = numbers.map(number => town.trucks[number])
 
   // allow(repeated-copy): it recurses under ten times, and planning costs far more
   var other = propose(Town { ..town, week: none, trucks })
-  for edit route in other.routes {
-    route.day = day
-    route.truck = numbers[route.truck]
+  for edit outing in other.outings {
+    outing.day = day
+    outing.truck = numbers[outing.truck]
   }
 
-  fits =
-    other.routes.all(route => route.steps.sum(step => step.seconds(town)) <= week.shift_seconds)
-  if fits and other.skips == plan.skips { with_fewer_routes(town, other) } else { plan }
+  fits = other.steps.all(steps => steps.sum(step => step.seconds(town)) <= week.shift_seconds)
+  if not fits or other.skips != plan.skips { return none }
+  if with_fewer_routes(town, blocks, other.plan()) is some(fewer) { return fewer }
+  if is_prompt(town.trucks, week, blocks, other.outings) { other.plan() } else { none }
 }
 
 // The earliest day that comes nearest to having `count` trucks on duty, and the first listed of

@@ -4,6 +4,7 @@ import ./blocks { Block, find_blocks }
 import ./calendar { Booking, Calendar, max_helpers, on_duty }
 import ./disposal { Disposal }
 import ./district { Backlog, Growth, Patience, place_of }
+import ./lateness { is_prompt }
 import ./roads { Roads, entering_depot, leaving_depot }
 import ./roster { rosters }
 import ./shift { Shift, longest_shift }
@@ -22,6 +23,7 @@ data Style {
   seed: u64? = none,           // Starts the districts from blocks in a random order.
   regulars: Set<Int> = Set(),  // The trucks to use before any others, by their ranks.
   horizon: Int? = none,        // The last day to use as freely as the week's own.
+  fills_days: Bool = false,    // Uses no day past the week while an earlier one can take any block.
 }
 
 const usual_patience = 3
@@ -64,7 +66,7 @@ type Search {
   attempts: List<Attempt> = [],
 }
 
-// Returns the outings by day, and then by truck.
+// The blocks are those of the jobs. The outings come in no particular order.
 pub fn plan_week(
   roads: Roads,
   edit disposal: Disposal,
@@ -93,12 +95,14 @@ pub fn plan_week(
   }
 
   search.try_styles(roads, edit disposal)
-  search.best().sorted_by(outing => (outing.day, outing.truck))
+  search.retry_late_weeks(roads, edit disposal)
+  search.best().outings
 }
 
-// Of weeks that are as good, the first that was tried.
-fn Search.best(self) -> List<Outing> {
-  (@attempts.min_by(tried => tried.score) else panic("a week has been tried")).outings
+// The best week that's prompt. Of those that are as good, it's the first that was tried.
+fn Search.best(self) -> Attempt {
+  prompt = @attempts.filter(tried => is_prompt(@trucks, @week, @blocks, tried.outings))
+  prompt.min_by(tried => tried.score) else panic("a week that fills its days is prompt")
 }
 
 fn Search.budget(self) -> Int { max(max_effort / @job_count, usual_patience) }
@@ -141,6 +145,32 @@ fn Search.try_styles(edit self, roads: Roads, edit disposal: Disposal) {
   }
 
   @try_rosters(roads, edit disposal, best, effort_left)
+}
+
+// A district past the week takes whatever is near, which saves routes, but may leave an earlier
+// truck with nothing to do. If the best week did that, its style and others like it are planned
+// again, a day at a time. That always gives a prompt week.
+fn Search.retry_late_weeks(edit self, roads: Roads, edit disposal: Disposal) {
+  var effort_left = @budget()
+  for place, tried in @attempts.sorted_by(tried => tried.score) {
+    if is_prompt(@trucks, @week, @blocks, tried.outings) {
+      if place == 0 { return }
+    } else if place == 0 or tried.style.effort() <= effort_left {
+      effort_left -= tried.style.effort()
+      _ = @try_style(roads, edit disposal, Style { ..tried.style, horizon: none, fills_days: true })
+    }
+  }
+
+  // The trucks that have to go out early may be enough for the last day too.
+  for tried in @attempts.filter(tried => tried.style.fills_days) {
+    numbers = most_wanted(@trucks, @blocks, tried.style.is_thrifty)
+    early = tried.outings.filter(outing => outing.day < tried.score.end)
+    regulars = Set.of(early.filter_map(outing => numbers.find(outing.truck)).map(rank => Int(rank)))
+    if regulars.is_empty() or tried.style.effort() > effort_left { continue }
+    if (Score { ..tried.score, trucks: regulars.size }) >= @best().score { continue }
+    effort_left -= tried.style.effort()
+    _ = @try_style(roads, edit disposal, Style { ..tried.style, regulars })
+  }
 }
 
 // Whether it needs all of its trucks, and would need all of its routes with a tenth more time each.
@@ -310,23 +340,32 @@ fn attempt(
   ranked = numbers.map(number => trucks[number])
   var calendar = Calendar.new(ranked, style.horizon else week.days, style.regulars)
   var backlog = Backlog.new(blocks, week.shift_seconds, style.patience, style.growth)
-  var outings = List<Outing>()
-  for number, block in blocks {
-    if not backlog.has(number) { continue }
-    crew = calendar.with_helpers(calendar.crew_for(block), style.crew_size)
-    members = crew.trucks.map(rank => ranked[rank])
-    for at, shift in backlog.take_district(
-      roads,
-      edit disposal,
-      members,
-      number,
-      style.is_thrifty,
-    ) {
-      if shift.jobs.is_empty() { continue }
-      calendar.book(crew.day, crew.trucks[at])
-      outings.push(Outing { day: crew.day, truck: numbers[crew.trucks[at]], shift })
-    }
-  }
+  var outings = List<Outing>(), waiting = List.filled_by(blocks.size, number => Size(number))
 
-  outings
+  // If the style fills days, the first pass has the whole week, and each of the others one day.
+  var last_day = week.days
+  loop {
+    for number in waiting {
+      if not backlog.has(number) { continue }
+      needed = if last_day == week.days {
+        calendar.crew_for(blocks[number])
+      } else {
+        calendar.crew_on(last_day, blocks[number]) else continue
+      }
+
+      if style.fills_days and needed.day > last_day { continue }
+      crew = calendar.with_helpers(needed, style.crew_size)
+      members = crew.trucks.map(rank => ranked[rank])
+      shifts = backlog.take_district(roads, edit disposal, members, number, style.is_thrifty)
+      for at, shift in shifts {
+        if shift.jobs.is_empty() { continue }
+        calendar.book(crew.day, crew.trucks[at])
+        outings.push(Outing { day: crew.day, truck: numbers[crew.trucks[at]], shift })
+      }
+    }
+
+    waiting.retain(number => backlog.has(number))
+    if waiting.is_empty() { return outings }
+    last_day += 1
+  }
 }

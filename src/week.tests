@@ -121,7 +121,7 @@ test "a town doesn't wait a month for the truck that one street needs" {
 }
 
 // Only Big suits the far street. Medium has time for three light ones, and Small for just one.
-test "if the week overruns anyway, fewer routes come before fewer late ones" {
+test "a truck that's in takes what it can, though waiting past the week would save routes" {
   late = Sketch {
     streets: "tip,A,T,no,10; far,A,F,no,15; b,A,B,no,5; c,A,C,no,5; d,A,D,no,5; e,A,E,no,5",
     sides: "far,right,9,0; b,right,1,0; c,right,1,0; d,right,1,0; e,right,1,0",
@@ -131,7 +131,22 @@ test "if the week overruns anyway, fewer routes come before fewer late ones" {
     week: "50,4",
   }
 
-  expect make_plan(late.build()).routes.size == 3
+  expect make_plan(late.build()).routes.map(route => route.day) == [1, 2, 3, 4, 6]
+}
+
+// Medium has time for both light streets, or for mid. The small trucks could take a light one each,
+// and then only far would be late.
+test "if the week overruns anyway, fewer routes come before fewer late ones" {
+  late = Sketch {
+    streets: "tip,A,T,no,10; far,A,F,no,15; mid,A,M,no,15; b,A,B,no,5; c,A,C,no,5",
+    sides: "far,right,9,0; mid,right,8,0; b,right,1,0; c,right,1,0",
+    sites: "dump,T,yes,yes",
+    trucks: "Small,1,0,; Twin,1,0,; Medium,8,0,; Big,9,0,1",
+    has_days_off: true,
+    week: "50,1",
+  }
+
+  expect make_plan(late.build()).routes.map(route => route.day) == [1, 2, 2]
 }
 
 test "the crew and the last day allow for days off" {
