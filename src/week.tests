@@ -33,7 +33,41 @@ test "the week uses as few trucks as it can, and runs over only when they're all
   expect star_week("60,5", trucks, five) == "1T 2T"
 }
 
-// The same for trucks with days off, and streets that each take a whole shift.
+// Dead ends off the depot, each with one side that takes these seconds, and ten equal trucks.
+fn dead_ends(seconds: [Int], days: Int = 5) -> Model {
+  Model {
+    depot: 0,
+    drives_on_right: true,
+    allows_any_u_turn: true,
+    streets: List.filled_by(seconds.size, id => model.Street {
+      name: none,
+      from: 0,
+      to: id + 1,
+      is_one_way: false,
+      seconds: 600,
+      seconds_back: none,
+    }),
+    bans: [],
+    sides: List.filled_by(seconds.size, street => model.Side {
+      street,
+      is_right: true,
+      load: model.Load { trash: 1 },
+      seconds: seconds[street],
+    }),
+    sites: [model.Site { at: 0, accepts_trash: true, accepts_recycling: true, seconds: none }],
+    trucks: List.filled(10, model.Load { trash: 100, recycling: 100 }),
+    week: model.Week { shift_seconds: 28800, days },
+  }
+}
+
+test "routes that only just fit their shifts are still spread over the week" {
+  first: List<Int> = [6000, 24000, 13200, 13200, 2400, 20400, 9600, 16800]
+  sixteen = first + [13200, 9600, 16800, 20400, 16800, 13200, 2400, 6000]
+  expect merits_of(dead_ends(sixteen)) is [0, 8, 0, 2, _]
+  expect merits_of(dead_ends([13200, 9600, 13200, 7800, 7800])) == [0, 2, 0, 1, 2]
+}
+
+// A star's week for trucks with days off, and streets that each take a whole shift.
 fn booked_week(days: Int, trucks: Str, route_count: Size) -> Text {
   star_week("20,{days}", trucks, List.filled(route_count, (10, "1,1"[..])), has_days_off: true)
 }
