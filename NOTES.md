@@ -22,6 +22,8 @@
 10. `plan` never collects a street after the week's end if a truck that could take it alone stays in
     on an earlier day, even one past the week. To take it alone is to collect all its unreported
     sides on one route, with nothing else to do. To stay in is to have no route and not be off.
+11. With equal trucks, no days off, and no street shared between routes, `plan` needs no more trucks
+    than its routes divided by the week's days, rounded up.
 
 ## Other rules
 - Each side of a one-way street takes a pass of its own, in the street's direction.

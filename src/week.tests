@@ -67,6 +67,47 @@ test "routes that only just fit their shifts are still spread over the week" {
   expect merits_of(dead_ends([13200, 9600, 13200, 7800, 7800])) == [0, 2, 0, 1, 2]
 }
 
+// Sides that fill whole shifts in threes, which the search by districts often misses.
+fn snug_town(edit rng: random.Rng) -> Model {
+  var seconds = List<Int>()
+  for _ in 0..rng.between(2, 4) {
+    cuts = List.filled_by(2, _ => 600 * rng.between(0, 42)).sorted()
+    seconds.extend([cuts[0], cuts[1] - cuts[0], 25200 - cuts[1]])
+  }
+
+  rng.shuffle(edit seconds)
+  dead_ends(seconds, rng.between(1, 6))
+}
+
+test "if no street is shared, equal trucks need one for each week's worth of routes" (seed: Int) {
+  var rng = random.new(seed)
+  for round in 0..12 {
+    var drawn = if round < 6 { snug_town(edit rng) } else { random_town_with_week(edit rng) }
+    drawn.trucks = drawn.trucks.map(_ => drawn.trucks[0])
+    routes = make_plan(drawn.build()).routes
+    streets = routes.flat_map(route => {
+      Set.of(route.steps.filter_map(step => step.side()?.street)).keys()
+    })
+
+    if Set.of(streets).size < streets.size { continue }
+    days = drawn.week?.days else panic("the town has a shift")
+    expect Set.of(routes.map(route => route.truck)).size <= routes.size.ceil_div(days)
+  }
+}
+
+test "trucks that differ, or share a holiday, are spread over the week too" (seed: Int) {
+  var rng = random.new(seed)
+  for _ in 0..6 {
+    var drawn = Model { ..snug_town(edit rng), week: model.Week { shift_seconds: 28800, days: 5 } }
+    for edit room in drawn.trucks { room.trash += rng.below(3) }
+
+    day = rng.between(1, 9)
+    drawn.days_off = List.filled_by(drawn.trucks.size, truck => model.DayOff { truck, day })
+    [_, routes, _, trucks, _] = merits_of(drawn) else panic("there are five merits")
+    expect trucks == routes.ceil_div(if day <= 5 { 4 } else { 5 })
+  }
+}
+
 // A star's week for trucks with days off, and streets that each take a whole shift.
 fn booked_week(days: Int, trucks: Str, route_count: Size) -> Text {
   star_week("20,{days}", trucks, List.filled(route_count, (10, "1,1"[..])), has_days_off: true)
