@@ -20,25 +20,35 @@ pub fn Calendar.new(trucks: [Truck], horizon: Int, regulars: Set<Int>) -> Calend
   Calendar { trucks: copy trucks, horizon, regulars }
 }
 
+pub fn Calendar.crew_for(edit self, block: Block) -> Crew {
+  (day, trucks) = @best_day((trucks, free) => block.crew_among(trucks, free))
+    else panic("the whole fleet can collect any block")
+  Crew { day, trucks: trucks.sorted() }
+}
+
+// The best day for some work, and the trucks that `choose` picks for it from those that are free.
 // It never looks past a day on which the whole fleet is free, so that day is never left as a gap.
 // Days off don't recur, so there's always such a day.
-pub fn Calendar.crew_for(edit self, block: Block) -> Crew {
-  var best: (Crew, (Int, Int, Int))? = none, day: Positive = 1
+pub fn Calendar.best_day(
+  edit self,
+  choose: fn([Truck], [Int]) -> List<Int>?,
+) -> (Positive, List<Int>)? {
+  var best: ((Positive, List<Int>), (Int, Int, Int))? = none, day: Positive = 1
   loop {
     @look_ahead_to(day)
     free = @free[day - 1]
-    if block.crew_among(@trucks, free) is some(trucks) {
+    if choose(@trucks, free) is some(trucks) {
       reluctance = trucks.sum(number => if @regulars.has(number) { 0 } else { number + 1 })
       drawbacks: (Int, Int, Int) = (max(day, @horizon), trucks.size, reluctance)
       is_best = if best is some((_, least)) { drawbacks < least } else { true }
-      if is_best { best = (Crew { day, trucks: trucks.sorted() }, drawbacks) }
+      if is_best { best = ((day, trucks), drawbacks) }
     }
 
     if free.size == @trucks.size or (best is not none and day >= @horizon) { break }
     day += 1
   }
 
-  (best else panic("the whole fleet can collect any block")).0
+  (try best).0
 }
 
 // Returns none if the trucks that are free that day can't collect the block.

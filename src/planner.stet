@@ -7,6 +7,7 @@ import ./fleet
 import ./lateness { is_prompt }
 import ./obstacles { find_obstacles }
 import ./plan { Plan, Route, Skip, Step }
+import ./rebook { with_fewer_trucks }
 import ./roads { Roads }
 import ./rules
 import ./shift { Shift }
@@ -70,7 +71,8 @@ fn propose(town: Town) -> Draft {
 // Among so few routes, one more than the town needs without its shift is over a tenth more.
 const few_routes = 10
 
-// Tries the plan that fewer trucks would get without a shift. It takes one day, so splits nothing.
+// Tries the plan that fewer trucks would get without a shift. It takes one day, so splits nothing,
+// and its routes are then spread over the week.
 fn with_fewer_routes(town: Town, blocks: [Block], plan: Plan) -> Plan? {
   week = try town.week
   if not (2 <= plan.routes.size <= few_routes) { return none }
@@ -88,6 +90,7 @@ fn with_fewer_routes(town: Town, blocks: [Block], plan: Plan) -> Plan? {
   fits = other.steps.all(steps => steps.sum(step => step.seconds(town)) <= week.shift_seconds)
   if not fits or other.skips != plan.skips { return none }
   if with_fewer_routes(town, blocks, other.plan()) is some(fewer) { return fewer }
+  other.outings = with_fewer_trucks(town.trucks, week, blocks, other.outings)
   if is_prompt(town.trucks, week, blocks, other.outings) { other.plan() } else { none }
 }
 

@@ -161,6 +161,18 @@ fn emptyings_of(candidate: Candidate, trips: [Trip], job_count: Size) -> List<Em
   emptyings
 }
 
+// The most of each waste that's ever aboard. Any truck that holds this could drive the shift.
+pub fn Shift.peak_load(self) -> Load {
+  var aboard = Load {}, peak = Load {}
+  for position, job in @jobs {
+    aboard = left_after(@emptyings[position], aboard).plus(job.load)
+    peak.trash = max(peak.trash, aboard.trash)
+    peak.recycling = max(peak.recycling, aboard.recycling)
+  }
+
+  peak
+}
+
 // The shift, street by street.
 pub fn Shift.steps(self, town: Town, roads: Roads, disposal: Disposal) -> List<Step> {
   if @jobs.is_empty() { return [] }

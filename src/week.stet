@@ -5,6 +5,7 @@ import ./calendar { Booking, Calendar, max_helpers, on_duty }
 import ./disposal { Disposal }
 import ./district { Backlog, Growth, Patience, place_of }
 import ./lateness { is_prompt }
+import ./rebook { with_fewer_trucks }
 import ./roads { Roads, entering_depot, leaving_depot }
 import ./roster { rosters }
 import ./shift { Shift, longest_shift }
@@ -36,8 +37,8 @@ fn Style.effort(self) -> Int {
 }
 
 // Lower is better, and the first field matters most.
-data Score { last_day: Int, routes: Int, late_routes: Int, trucks: Int, end: Int }
-Score is Ordered
+pub data Score { last_day: Int, routes: Int, late_routes: Int, trucks: Int, end: Int }
+pub Score is Ordered
 
 // A town of up to this many jobs is planned in every style. A larger one is planned until it's
 // near its target for routes, and needs no more days than that many would.
@@ -96,7 +97,7 @@ pub fn plan_week(
 
   search.try_styles(roads, edit disposal)
   search.retry_late_weeks(roads, edit disposal)
-  search.best().outings
+  search.save_trucks().outings
 }
 
 // The best week that's prompt. Of those that are as good, it's the first that was tried.
@@ -170,6 +171,22 @@ fn Search.retry_late_weeks(edit self, roads: Roads, edit disposal: Disposal) {
     if (Score { ..tried.score, trucks: regulars.size }) >= @best().score { continue }
     effort_left -= tried.style.effort()
     _ = @try_style(roads, edit disposal, Style { ..tried.style, regulars })
+  }
+}
+
+// The best week, once those with no more routes than it are spread over the days.
+fn Search.save_trucks(self) -> Attempt {
+  var best = @best()
+  for tried in @attempts { @try_rebooking(tried, edit best) }
+
+  best
+}
+
+fn Search.try_rebooking(self, tried: Attempt, edit best: Attempt) {
+  if tried.score.routes > best.score.routes { return }
+  outings = with_fewer_trucks(@trucks, @week, @blocks, tried.outings)
+  if is_prompt(@trucks, @week, @blocks, outings) {
+    best.keep_better(Attempt { style: tried.style, score: score(outings, @week), outings })
   }
 }
 
@@ -274,7 +291,7 @@ fn variations(usual: Style, quickest: Style, trucks: [Truck], blocks: [Block]) -
   styles
 }
 
-fn score(outings: [Outing], week: Week) -> Score {
+pub fn score(outings: [Outing], week: Week) -> Score {
   score_of(outings.map(outing => Booking { day: outing.day, truck: outing.truck }), week)
 }
 
@@ -313,7 +330,7 @@ fn remoteness(roads: Roads, block: Block) -> Int {
 
 // The trucks' numbers, starting with those that suit the most blocks, or the fewest to be thrifty,
 // and then with those that would unload least often. Equal trucks stay in their listed order.
-fn most_wanted(trucks: [Truck], blocks: [Block], is_thrifty: Bool) -> List<Int> {
+pub fn most_wanted(trucks: [Truck], blocks: [Block], is_thrifty: Bool) -> List<Int> {
   var total = Load {}
   for job in blocks.flat_map(block => block.jobs) { total = total.plus(job.load) }
 

@@ -1,0 +1,88 @@
+// Moves finished routes to other days and trucks, so that a week needs fewer trucks.
+import ./blocks { Block }
+import ./calendar { Booking, Calendar }
+import ./lateness { is_prompt }
+import ./roster { rosters }
+import ./town { Load, Truck, Week }
+import ./week { Outing, most_wanted, score }
+
+// The same routes in the same order. They only move if that gives a better week that's prompt.
+pub fn with_fewer_trucks(
+  trucks: [Truck],
+  week: Week,
+  blocks: [Block],
+  take outings: List<Outing>,
+) -> List<Outing> {
+  truck_count = Set.of(outings.map(outing => outing.truck)).size
+  if truck_count <= 1 { return outings }
+  numbers = most_wanted(trucks, blocks, false)
+  ranked = numbers.map(number => trucks[number])
+  teams = teams_of(outings)
+  loads = outings.map(outing => outing.shift.peak_load())
+
+  // Without regulars, each team goes on the day that has the most room.
+  choices = rosters(ranked, week.days, outings.count(outing => outing.day <= week.days))
+    .map(roster => Set.of(roster.map(booking => booking.truck)))
+    .filter(regulars => regulars.size < truck_count)
+  for regulars in choices + [Set()] {
+    bookings = book_teams(Calendar.new(ranked, week.days, regulars), teams, loads) else continue
+    moved = List.filled_by(outings.size, at => {
+      Outing { ..outings[at], day: bookings[at].day, truck: numbers[bookings[at].truck] }
+    })
+
+    merits = score(moved, week)
+    is_better = merits.trucks < truck_count and merits < score(outings, week)
+    if is_better and is_prompt(trucks, week, blocks, moved) { outings = moved }
+  }
+
+  outings
+}
+
+// The outings' positions, in teams that share streets and so have to keep to one day. The largest
+// come first, as they're the hardest to fit in.
+fn teams_of(outings: [Outing]) -> List<List<Size>> {
+  var teams = List<List<Size>>()
+  positions = List.filled_by(outings.size, at => Size(at))
+  streets = outings.map(outing => Set.of(outing.shift.jobs.map(job => job.side.street)))
+  for _, today in positions.group_by(at => outings[at].day) {
+    var waiting = copy today
+    while not waiting.is_empty() {
+      var team: List<Size> = [waiting.remove(0)]
+      while waiting.find_where(at => team.any(member => streets[member].has_any(streets[at])))
+          is some(place) {
+        team.push(waiting.remove(place))
+      }
+
+      teams.push(team)
+    }
+  }
+
+  teams.sorted_by(team => -team.size)
+}
+
+// A day and a truck for each route, given its load.
+fn book_teams(take calendar: Calendar, teams: [List<Size>], loads: [Load]) -> List<Booking>? {
+  var booked = List<(Size, Booking)>()
+  for team in teams {
+    needs = team.map(at => loads[at])
+    (day, chosen) = try calendar.best_day((trucks, free) => trucks_with_room(trucks, free, needs))
+    for member, truck in chosen {
+      calendar.book(day, truck)
+      booked.push((team[member], Booking { day, truck }))
+    }
+  }
+
+  booked.sorted_by(pair => pair.0).map(pair => pair.1)
+}
+
+// For each load in turn, the first of the free trucks that's left and holds it.
+fn trucks_with_room(trucks: [Truck], free: [Int], loads: [Load]) -> List<Int>? {
+  var chosen = List<Int>()
+  for load in loads {
+    chosen.push(
+      try free.first_where(rank => load.fits_in(trucks[rank].capacity) and not chosen.has(rank))
+    )
+  }
+
+  chosen
+}
