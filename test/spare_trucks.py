@@ -1,6 +1,12 @@
 #!/usr/bin/env python3
 """Checks that listing more trucks doesn't raise the number that a week needs."""
+import random
+
 from towns import grid, plan_week
+
+
+def equal_trucks(count):
+    return [(f"T{n}", 8000, 4000) for n in range(count)]
 
 
 def plan_villages(count, width, truck_count):
@@ -13,7 +19,7 @@ def plan_villages(count, width, truck_count):
         streets=local + roads,
         sides=[(street, hand, 50, 20, 60) for street, *_ in local for hand in ["left", "right"]],
         sites=[("dump", "v0j1_1", "yes", "yes", 600)],
-        trucks=[(f"T{n}", 8000, 4000) for n in range(truck_count)],
+        trucks=equal_trucks(truck_count),
     )
     print(f"{count} villages and {truck_count} trucks: {week}", flush=True)
     return week
@@ -22,3 +28,23 @@ def plan_villages(count, width, truck_count):
 for truck_count in [12, 30]:
     week = plan_villages(10, 10, truck_count)
     assert (week.days_over, week.trucks, week.splits) == (0, 4, 0) and week.routes <= 18
+
+
+def expect_no_spare(seed):
+    """If fewer trucks than a long list is said to need do as well, then it was too many."""
+    rng = random.Random(seed)
+    streets = grid(rng.randint(3, 4))
+    sides = [
+        (street, hand, rng.randint(0, 3000), 20, rng.randint(0, 12000))
+        for street, *_ in streets
+        for hand in ["left", "right"]
+    ]
+    town = {"streets": streets, "sides": sides, "sites": [("dump", "j1_1", "yes", "yes", 600)]}
+    plenty = plan_week("j0_0", trucks=equal_trucks(30), **town)
+    for count in range(-(-plenty.routes // 5), plenty.trucks):
+        fewer = plan_week("j0_0", trucks=equal_trucks(count), **town)
+        assert fewer.days_over > 0 or fewer.routes > plenty.routes, (seed, plenty, fewer)
+
+
+for seed in range(200):
+    expect_no_spare(seed)
