@@ -97,7 +97,7 @@ pub fn plan_week(
 
   search.try_styles(roads, edit disposal)
   search.retry_late_weeks(roads, edit disposal)
-  search.save_trucks().outings
+  search.save_trucks(roads, edit disposal).outings
 }
 
 // The best week that's prompt. Of those that are as good, it's the first that was tried.
@@ -123,10 +123,10 @@ fn Attempt.keep_better(edit self, take other: Attempt) {
 
 fn Search.try_styles(edit self, roads: Roads, edit disposal: Disposal) {
   last_day = last_day_for(@target, @trucks, @week)
-  usual = Style { crew_size: trucks_for(@target, @ranked, @week), growth: @growth }
+  styles = @variations(@trucks.size)
   var best = @try_style(roads, edit disposal, @quickest), effort_left = @budget()
-  for style in variations(usual, @quickest, @trucks, @blocks) {
-    slack = if style == usual { @target / 25 } else { @target / 12 }
+  for style in styles {
+    slack = if style == styles[0] { @target / 25 } else { @target / 12 }
     runs_over = best.score.last_day > last_day
     is_on_target = best.score.routes <= @target + slack and not runs_over
     if @job_count > few_jobs and is_on_target { break }
@@ -174,10 +174,22 @@ fn Search.retry_late_weeks(edit self, roads: Roads, edit disposal: Disposal) {
   }
 }
 
-// The best week, once those with no more routes than it are spread over the days.
-fn Search.save_trucks(self) -> Attempt {
-  var best = @best()
+// The best week, once those with no more routes than it are spread over the days. If its crew still
+// leaves days unused, the styles that a smaller fleet would have had are tried too.
+fn Search.save_trucks(edit self, roads: Roads, edit disposal: Disposal) -> Attempt {
+  var best = @best(), effort_left = @budget()
   for tried in @attempts { @try_rebooking(tried, edit best) }
+
+  for size in trucks_for(best.score.routes, @ranked, @week)..best.style.crew_size {
+    for plain in @variations(size) {
+      style = Style { ..plain, fills_days: best.style.fills_days }
+      if best.score.trucks <= size { return best }
+      if style.effort() > effort_left or @attempts.any(tried => tried.style == style) { continue }
+      effort_left -= style.effort()
+      tried = @try_style(roads, edit disposal, style)
+      @try_rebooking(tried, edit best)
+    }
+  }
 
   best
 }
@@ -266,17 +278,18 @@ fn last_day_for(route_count: Int, trucks: [Truck], week: Week) -> Int {
 }
 
 // The most promising come first. Larger crews tend to need fewer routes, but more trucks.
-fn variations(usual: Style, quickest: Style, trucks: [Truck], blocks: [Block]) -> List<Style> {
+fn Search.variations(self, max_crew: Int) -> List<Style> {
+  usual = Style { crew_size: min(trucks_for(@target, @ranked, @week), max_crew), growth: @growth }
   var styles: List<Style> = [usual], crew_size = usual.crew_size
-  if blocks.any(block => block.chances < trucks.size) {
-    styles.push(Style { ..quickest, is_thrifty: true })
+  if @blocks.any(block => block.chances < @trucks.size) {
+    styles.push(Style { ..@quickest, is_thrifty: true })
     styles.push_unique(Style { ..usual, crew_size: 1, is_thrifty: true })
   }
 
   styles.push(Style { ..usual, patience: 12 })
-  largest = min(trucks.size, max_helpers)
+  largest = min(max_crew, max_helpers)
   while crew_size < largest {
-    crew_size = min(2 * crew_size, trucks.size)
+    crew_size = min(2 * crew_size, max_crew)
     styles.push(Style { ..usual, crew_size })
   }
 
