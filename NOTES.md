@@ -1,9 +1,7 @@
 # Notes
 
 ## Open questions
-- **Should a street be split, if the two trucks that it needs are never in on the same day of the
-  week?** Here it isn't, as rule 9 has to hold. It waits for a day when both are in, even if that
-  overruns the week.
+None.
 
 ## Rules that must always hold
 1. Every required side is collected exactly once over all the days, or reported, and never both.
@@ -48,6 +46,8 @@
 - With a shift, weeks that keep rule 10 are compared by the last day of any overrun, then by routes,
   then by routes after the week's end, and then by trucks. The planner pulls in wherever that's the
   quickest way round a ban.
+- The search may miss the best week. So a shorter list of trucks now and then gets a better one.
+- A street that needs two trucks waits for a day when both are in, even past the week.
 - Days count from 1, and keep their numbers. One before the last has no route only if some truck is
   off that day. On each day, the first listed of equal trucks that aren't off go out.
 - If a week needs fewer trucks when work waits for one that's off, it waits, and the spare stays in.
@@ -65,9 +65,10 @@
 - A time, a load or a capacity is from 0 to 4,294,967,295.
 - Ids are compared exactly, apart from plain spaces around them. One that begins or ends with
   another kind, such as a no-break space, is refused.
+- A name or an id can't hold a control character, and a right-to-left mark counts as one.
 - Unknown columns are ignored, and so are a plan's cells that their row's action doesn't need, such
   as a skip's day. But a heading is refused if only its case or punctuation keeps it from being a
-  column that's missing.
+  column that's missing. Any other misspelling of an optional one, such as `day_off`, is unknown.
 - A row may run over several lines, inside quotes. It's refused if its cells then hold enough commas
   for another row, since two stray quotes, such as ditto marks, would hide the rows between them.
   The header has to be on one line.

@@ -135,6 +135,19 @@ test "days under the heading Days off aren't dropped" {
   }
 }
 
+test "a misspelt optional heading is an unknown column" {
+  trucks = "id,trash,recycling,{each("day_off", "days_of")}\nT,1,1,2"
+  expect read_town(TownFiles { ..off_on("").files(), trucks }).trucks[0].days_off.is_empty()
+}
+
+test "a name with a right-to-left mark is refused" {
+  streets = "id,name,from,to,one_way,seconds\nab,Elm\u{200f},A,B,no,1"
+  expect read_town(TownFiles { ..Sketch {}.files(), streets }) fails Mistake {
+    message: "name: can't hold a control character",
+    ..,
+  }
+}
+
 test "a space that's hard to see doesn't make another id" {
   expect mistake_in(Sketch { streets: "ab,A,B,yes,1; bc,B\u{a0},C,no,1; ca,C,A,no,1" })
     == "streets.csv, line 3: from: can't begin or end with a hidden space"
