@@ -44,6 +44,10 @@ that aren't off go out. Days keep their numbers, so a day on which some truck is
 route. A street that needs a certain truck, or two on one day, waits until they're in. `check` and
 `show` report a route on a day off at its first line, as in `line 6: truck T1 is off on day 2`.
 
+Inside the week, work may wait to save a route or a truck. But a street is collected after the
+week's end only if no truck that could take it alone, on one route, stays in on an earlier day.
+`check` and `show` accept a plan however late it is.
+
 Without a shift, each truck has one route, of any length.
 
 ## The plan
@@ -70,10 +74,15 @@ short, but not the shortest possible. A town of 16,000 sides takes about 3 secon
 
 For a week, it gives out whole streets, a district at a time, until no more fit the shift. A
 district follows the tour, or else grows outward from a far street, and several trucks may share
-one. It tries several such ways, and keeps the week that overruns least, then has the fewest routes,
-then the fewest after the week's end, and then the fewest trucks. If trucks have days off, it also
-tries leaving some of those out. A week of 16,000 sides takes 2 to 20 seconds, and up to about 30
-with hundreds of different trucks or many days off.
+one. It tries several such ways. Of the weeks that leave no street late while a truck could take it,
+it keeps the one that overruns least, then has the fewest routes, then the fewest after the week's
+end, and then the fewest trucks. If trucks have days off, it also tries leaving some of those out.
+Last, it moves routes to other days if that saves a truck, and tries smaller crews if a large one
+still leaves days unused.
+
+A week of 16,000 sides takes 2 to 20 seconds, and up to about 30 with hundreds of different trucks
+or many days off. One of 85,000 takes under two minutes, and a round of 200 sides on a map of 50,000
+streets about 5 seconds.
 
 ## What's proved
 The checker is proved to pass a plan exactly when it keeps these rules, which
@@ -107,6 +116,16 @@ the program:
 - That it gives a street two days only if the fleet couldn't collect it in one, leaves a day
   empty only if some truck is off, and sends the first listed of equal trucks that aren't off. The
   checker doesn't look at these.
+- That no street is collected after the week's end if a truck that could take it alone stays in on
+  an earlier day. The planner keeps only such weeks, but the checker doesn't look.
+- That with equal trucks, no days off and no street shared between routes, a week needs no more
+  trucks than its routes divided by its days, rounded up.
+- That a long list of trucks doesn't raise the number needed. In 200 small towns with thirty listed,
+  no smaller fleet that has days for those routes does as well. It's only an aim: ten villages get
+  4 trucks from 12 or 30, but nine, in four days, get 17 routes on 5, where a list of 4 gets 16.
+- That a city of 20,001 sides doesn't overrun because its one big truck does others' work. Other
+  sizes are in [slow/](slow).
+- That a round of 30, 100 or 200 sides on a large map takes at most twice as long as one of 201.
 - That days off which fall after both the week and the work change nothing.
 - Reading the files and writing the plan. A separate script also replays a large town's saved plan.
 - The words of the directions. A simulated driver follows them line by line, on either side of the
