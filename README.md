@@ -16,8 +16,8 @@ The exit code is 0 for a sound plan, even one that reports sides, 1 for a plan t
 
 ## The town
 A town is a folder of six CSV files, as in [examples/millbrook](examples/millbrook). Columns in
-brackets may be blank or left out. Times are whole seconds. Loads are whole numbers, in any one
-unit for each waste.
+brackets may be blank or left out, and unknown columns are ignored. Times are whole seconds. Loads
+are whole numbers, in any one unit for each waste.
 
 | File | Columns | Each row is |
 |-|-|-|
