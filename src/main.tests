@@ -46,6 +46,40 @@ fn with_files(files: TownFiles, scene: fn()) {
   )
 }
 
+fn refusal(message: Str) -> CommandResult {
+  CommandResult { exit_code: 2, stderr: "router: {message}\n" }
+}
+
+fn expect_refusal(files: TownFiles, message: Str) {
+  with_files(files, () => { expect run_command("plan town") == refusal(message) })
+}
+
+// The town gets these directions, and so does the plan that's saved for it.
+fn expect_plan(files: TownFiles, stdout: Str) {
+  with_files(files, () => {
+    expect run_command("plan town") == CommandResult { stdout }
+    expect run_command("plan town -o plan.csv") == CommandResult { stdout }
+    expect run_command("show town plan.csv") == CommandResult { stdout }
+  })
+}
+
+fn expect_shown(files: TownFiles, plan: Str, stdout: Str) {
+  with_files(files, () => {
+    write_file("plan.csv", plan)
+    expect run_command("show town plan.csv") == CommandResult { stdout }
+  })
+}
+
+// Both `check` and `show` list these problems. The count is in words, such as "2 problems".
+fn expect_problems(files: TownFiles, plan: Str, stdout: Str, count: Str) {
+  with_files(files, () => {
+    write_file("plan.csv", plan)
+    listed = CommandResult { exit_code: 1, stdout, stderr: "router: the plan has {count}\n" }
+    expect run_command("check town plan.csv") == listed
+    expect run_command("show town plan.csv") == listed
+  })
+}
+
 test "check passes a sound plan" with scenarios {
   with_town(() => {
     expect run_command("check town plan.csv")
@@ -140,10 +174,6 @@ test "a check during a save sees a whole plan" with scenarios {
   })
 }
 
-fn refusal(message: Str) -> CommandResult {
-  CommandResult { exit_code: 2, stderr: "router: {message}\n" }
-}
-
 test "input that can't be read exits with 2" with scenarios {
   with_town(() => {
     expect run_command("check city plan.csv") == refusal(`"city/town.csv": no such file or folder`)
@@ -194,10 +224,10 @@ fn loop_town(week: Str, sides: Str, trucks: Str = "T1,1000,500; T2,1000,500") ->
 const elm_and_oak = "elm,right,100,20,240; oak,right,150,30,300"
 
 test "a shift without days, or days without a shift, exits with 2" with scenarios {
-  with_files(loop_town(each(",5", "1200,"), elm_and_oak), () => {
-    expect run_command("plan town")
-      == refusal("town.csv, line 2: give both shift_seconds and days, or neither")
-  })
+  expect_refusal(
+    loop_town(each(",5", "1200,"), elm_and_oak),
+    "town.csv, line 2: give both shift_seconds and days, or neither",
+  )
 }
 
 test "show accepts a gap, a day past the week and a split street, and says so" with scenarios {
@@ -250,10 +280,7 @@ test "show accepts a gap, a day past the week and a split street, and says so" w
     Collected: 3 of 3 sides.
 
     """
-  with_files(loop_town("960,2", "elm,left,80,10,180; {elm_and_oak}", trucks), () => {
-    write_file("plan.csv", plan)
-    expect run_command("show town plan.csv") == CommandResult { stdout }
-  })
+  expect_shown(loop_town("960,2", "elm,left,80,10,180; {elm_and_oak}", trucks), plan, stdout)
 }
 
 test "a side that there's no time for is reported, unless it has another reason" with scenarios {
@@ -273,9 +300,7 @@ test "a side that there's no time for is reported, unless it has another reason"
     Not collected: the right side of oak, as no truck can collect it, unload and be home within the shift.
 
     """
-  with_files(loop_town("959,5", "elm,left,1001,0,5000; {elm_and_oak}"), () => {
-    expect run_command("plan town") == CommandResult { stdout }
-  })
+  expect_plan(loop_town("959,5", "elm,left,1001,0,5000; {elm_and_oak}"), stdout)
 }
 
 test "a load isn't carried over to the next day, and a route may take the whole shift"
@@ -296,11 +321,8 @@ test "a load isn't carried over to the next day, and a route may take the whole 
     line 9: the plan skips the right side of oak, which can be collected
 
     """
-  with_files(loop_town("960,5", "elm,right,100,0,240; oak,right,150,30,300", "T1,1000,500"), () => {
-    write_file("plan.csv", plan)
-    expect run_command("check town plan.csv")
-      == CommandResult { exit_code: 1, stdout, stderr: "router: the plan has 2 problems\n" }
-  })
+  files = loop_town("960,5", "elm,right,100,0,240; oak,right,150,30,300", "T1,1000,500")
+  expect_problems(files, plan, stdout, "2 problems")
 }
 
 test "a route that takes the whole shift needs one truck" with scenarios {
@@ -318,10 +340,7 @@ test "a route that takes the whole shift needs one truck" with scenarios {
     Collected: 2 of 2 sides.
 
     """
-  with_files(loop_town("1200,5", elm_and_oak), () => {
-    expect run_command("plan town -o plan.csv") == CommandResult { stdout }
-    expect run_command("show town plan.csv") == CommandResult { stdout }
-  })
+  expect_plan(loop_town("1200,5", elm_and_oak), stdout)
 }
 
 test "a truck pulls in at the depot if that's the only way to be home in time" with scenarios {
@@ -347,7 +366,7 @@ test "a truck pulls in at the depot if that's the only way to be home in time" w
     Collected: 1 of 1 side.
 
     """
-  with_files(files, () => { expect run_command("plan town") == CommandResult { stdout } })
+  expect_plan(files, stdout)
 }
 
 test "two trucks collect a street on the same day if neither can take both sides" with scenarios {
@@ -374,9 +393,7 @@ test "two trucks collect a street on the same day if neither can take both sides
 
     """
   sides = "elm,left,100,0,240; elm,right,0,80,180"
-  with_files(loop_town("1000,5", sides, "T1,500,0; T2,0,500"), () => {
-    expect run_command("plan town") == CommandResult { stdout }
-  })
+  expect_plan(loop_town("1000,5", sides, "T1,500,0; T2,0,500"), stdout)
 }
 
 test "a route that's a second too long is reported at its last line" with scenarios {
@@ -391,14 +408,8 @@ test "a route that's a second too long is reported at its last line" with scenar
     2,T1,unload,,,,,Tip,
     2,T1,drive,back,Dump,Yard,,,
     """
-  with_files(loop_town("959,5", elm_and_oak, "T1,1000,500"), () => {
-    write_file("plan.csv", plan)
-    expect run_command("{each("check", "show")} town plan.csv") == CommandResult {
-      exit_code: 1,
-      stdout: "line 9: truck T1 works 0:16:00 on day 2, but the shift is 0:15:59\n",
-      stderr: "router: the plan has 1 problem\n",
-    }
-  })
+  stdout = "line 9: truck T1 works 0:16:00 on day 2, but the shift is 0:15:59\n"
+  expect_problems(loop_town("959,5", elm_and_oak, "T1,1000,500"), plan, stdout, "1 problem")
 }
 
 // The same loop, where each truck has a cell for its days off.
@@ -412,18 +423,17 @@ fn booked_town(week: Str, sides: Str, trucks: Str) -> TownFiles {
 const elm = "elm,right,100,20,240"
 
 test "a day off that isn't a number exits with 2" with scenarios {
-  with_files(booked_town("1200,5", elm, "T1,1000,500,2 Wed"), () => {
-    expect run_command("plan town") == refusal(
-      "trucks.csv, line 2: days_off: must be days from 1 to 4294967295, with spaces between"
-    )
-  })
+  expect_refusal(
+    booked_town("1200,5", elm, "T1,1000,500,2 Wed"),
+    "trucks.csv, line 2: days_off: must be days from 1 to 4294967295, with spaces between",
+  )
 }
 
 test "a day off in a town without a shift exits with 2" with scenarios {
-  with_files(booked_town(",", elm, "T1,1000,500,1"), () => {
-    expect run_command("plan town")
-      == refusal("trucks.csv, line 2: days_off: must be blank, since the town has no shift")
-  })
+  expect_refusal(
+    booked_town(",", elm, "T1,1000,500,1"),
+    "trucks.csv, line 2: days_off: must be blank, since the town has no shift",
+  )
 }
 
 test "a spare covers for a truck that's off" with scenarios {
@@ -441,13 +451,8 @@ test "a spare covers for a truck that's off" with scenarios {
     Collected: 2 of 2 sides.
 
     """
-  with_files(
-    booked_town("1200,1", elm_and_oak, "T1,1000,500,1; T2,1000,500,2; T3,1000,500,"),
-    () => {
-      expect run_command("plan town -o plan.csv") == CommandResult { stdout }
-      expect run_command("show town plan.csv") == CommandResult { stdout }
-    },
-  )
+  trucks = "T1,1000,500,1; T2,1000,500,2; T3,1000,500,"
+  expect_plan(booked_town("1200,1", elm_and_oak, trucks), stdout)
 }
 
 test "the only truck goes out after its days off" with scenarios {
@@ -465,10 +470,7 @@ test "the only truck goes out after its days off" with scenarios {
     Collected: 2 of 2 sides.
 
     """
-  with_files(booked_town("1200,5", elm_and_oak, "T1,1000,500,2 4294967295 1 2"), () => {
-    expect run_command("plan town -o plan.csv") == CommandResult { stdout }
-    expect run_command("show town plan.csv") == CommandResult { stdout }
-  })
+  expect_plan(booked_town("1200,5", elm_and_oak, "T1,1000,500,2 4294967295 1 2"), stdout)
 }
 
 test "a day off past the week counts like any other" with scenarios {
@@ -487,10 +489,7 @@ test "a day off past the week counts like any other" with scenarios {
     Collected: 1 of 1 side.
 
     """
-  with_files(booked_town("1200,1", elm, "T1,1000,500,1 2; T2,1000,500,1"), () => {
-    expect run_command("plan town -o plan.csv") == CommandResult { stdout }
-    expect run_command("show town plan.csv") == CommandResult { stdout }
-  })
+  expect_plan(booked_town("1200,1", elm, "T1,1000,500,1 2; T2,1000,500,1"), stdout)
 }
 
 test "trucks that differ each get work on the day that they're in" with scenarios {
@@ -517,10 +516,7 @@ test "trucks that differ each get work on the day that they're in" with scenario
     Collected: 2 of 2 sides.
 
     """
-  with_files(booked_town("960,2", elm_and_oak, "T1,1000,500,1; T2,120,50,2"), () => {
-    expect run_command("plan town -o plan.csv") == CommandResult { stdout }
-    expect run_command("show town plan.csv") == CommandResult { stdout }
-  })
+  expect_plan(booked_town("960,2", elm_and_oak, "T1,1000,500,1; T2,120,50,2"), stdout)
 }
 
 test "a route on a day off is reported at its first line" with scenarios {
@@ -535,14 +531,13 @@ test "a route on a day off is reported at its first line" with scenarios {
     2,T1,unload,,,,,Tip,
     2,T1,drive,back,Dump,Yard,,,
     """
-  with_files(booked_town("960,5", elm_and_oak, "T1,1000,500,2 4; T2,1000,500,"), () => {
-    write_file("plan.csv", plan)
-    expect run_command("{each("check", "show")} town plan.csv") == CommandResult {
-      exit_code: 1,
-      stdout: "line 6: truck T1 is off on day 2\n",
-      stderr: "router: the plan has 1 problem\n",
-    }
-  })
+  stdout = "line 6: truck T1 is off on day 2\n"
+  expect_problems(
+    booked_town("960,5", elm_and_oak, "T1,1000,500,2 4; T2,1000,500,"),
+    plan,
+    stdout,
+    "1 problem",
+  )
 }
 
 test "show accepts a plan that works round the days off" with scenarios {
@@ -580,10 +575,7 @@ test "show accepts a plan that works round the days off" with scenarios {
     Collected: 2 of 2 sides.
 
     """
-  with_files(booked_town("960,5", elm_and_oak, "T1,1000,500,2 4; T2,1000,500,"), () => {
-    write_file("plan.csv", plan)
-    expect run_command("show town plan.csv") == CommandResult { stdout }
-  })
+  expect_shown(booked_town("960,5", elm_and_oak, "T1,1000,500,2 4; T2,1000,500,"), plan, stdout)
 }
 
 // Only Big has room for the side of oak.
@@ -595,10 +587,6 @@ fn big_and_small(
 ) -> TownFiles {
   days = List.filled_by(big_days_off, at => "{at + 1}").join(" ")
   booked_town(week, sides, "Big,1000,500,{days}; Small,120,50,{small_days_off}")
-}
-
-fn expect_plan(files: TownFiles, stdout: Str) {
-  with_files(files, () => { expect run_command("plan town") == CommandResult { stdout } })
 }
 
 test "only the street that needs a truck waits past the week for it" with scenarios {
@@ -744,8 +732,5 @@ test "show accepts a plan that's late while a truck stays in" with scenarios {
     Collected: 2 of 2 sides.
 
     """
-  with_files(big_and_small("1200,1", 30, ""), () => {
-    write_file("plan.csv", plan)
-    expect run_command("show town plan.csv") == CommandResult { stdout }
-  })
+  expect_shown(big_and_small("1200,1", 30, ""), plan, stdout)
 }
