@@ -211,6 +211,149 @@ test "ditto marks in a column of notes don't hide a banned turn" with scenarios 
   })
 }
 
+// Towns without a shift
+
+// Elm Street leads to a site for trash, and then the way home passes one for recycling.
+const two_sites = TownFiles {
+  town: "depot,drives_on,u_turns\nYard,right,anywhere",
+  streets: """
+    id,name,from,to,one_way,seconds,seconds_back
+    elm-1,Elm Street,Yard,Park,yes,60,
+    elm-2,Elm Street,Park,Dump,yes,120,
+    mill,,Dump,Mill,yes,90,
+    back,,Mill,Yard,yes,180,
+    """,
+  banned_turns: "from_street,at,onto_street",
+  sides: "street,side,trash,recycling,seconds\nelm-1,right,100,20,240\nelm-2,left,150,30,300",
+  sites: """
+    id,junction,accepts_trash,accepts_recycling,seconds
+    Tip,Dump,yes,no,300
+    Sorting,Mill,no,yes,120
+    """,
+  trucks: "id,trash,recycling\nTiny,10,10\nT1,250,50",
+}
+
+test "each waste goes to its own site, and a truck that's too small stays in" with scenarios {
+  stdout = """
+    Truck Tiny stays at the depot.
+
+    Truck T1: 2 sides and 2 unloads in 0:23:30
+      0:00:00  Leave the depot at Yard.
+      0:00:00  Take Elm Street (elm-1) to Park. COLLECT on your right. Aboard: 100 trash and 20 recycling.
+      0:05:00  Continue on Elm Street (elm-2) to Dump. COLLECT on your left. Aboard: 250 trash and 50 recycling.
+      0:12:00  UNLOAD 250 trash at Tip. Aboard: 0 trash and 50 recycling.
+      0:17:00  Turn onto mill to Mill.
+      0:18:30  UNLOAD 50 recycling at Sorting. Aboard: 0 trash and 0 recycling.
+      0:20:30  Turn onto back to Yard.
+      0:23:30  Park at the depot.
+
+    Collected: 2 of 2 sides.
+
+    """
+  expect_plan(two_sites, stdout)
+}
+
+test "a heading in the wrong case exits with 2" with scenarios {
+  files = TownFiles { ..two_sites, sides: two_sites.sides.replace("seconds", "Seconds") }
+  expect_refusal(files, "sides.csv: the column Seconds has to be named seconds")
+}
+
+test "a town's file that --out names is left as it was" with scenarios {
+  with_files(two_sites, () => {
+    expect run_command("plan town --out town/sides.csv")
+      == refusal("--out would overwrite the town's sides.csv")
+    expect read_file("town/sides.csv") == two_sites.sides
+  })
+}
+
+test "where traffic keeps left, a truck unloads between the sides of a dead end" with scenarios {
+  files = TownFiles {
+    ..Sketch { town: "Yard,left,dead_ends", trucks: "T1,10,10" }.files(),
+    streets: "id,name,from,to,one_way,seconds,seconds_back\nlane,,Yard,End,no,60,90",
+    sides: "street,side,trash,recycling,seconds\nlane,left,8,1,30\nlane,right,7,2,45",
+    sites: "id,junction,accepts_trash,accepts_recycling,seconds\nTip,End,yes,yes,120",
+  }
+
+  stdout = """
+    Truck T1: 2 sides and 2 unloads in 0:10:15
+      0:00:00  Leave the depot at Yard.
+      0:00:00  Take lane to End. COLLECT on your left. Aboard: 8 trash and 1 recycling.
+      0:01:30  UNLOAD 8 trash and 1 recycling at Tip. Aboard: 0 trash and 0 recycling.
+      0:03:30  Make a U-turn on lane to Yard. COLLECT on your left. Aboard: 7 trash and 2 recycling.
+      0:05:45  Make a U-turn on lane to End.
+      0:06:45  UNLOAD 7 trash and 2 recycling at Tip. Aboard: 0 trash and 0 recycling.
+      0:08:45  Make a U-turn on lane to Yard.
+      0:10:15  Park at the depot.
+
+    Collected: 2 of 2 sides.
+
+    """
+  expect_plan(files, stdout)
+}
+
+test "with no site, only a side with no load is collected" with scenarios {
+  sketch = Sketch {
+    town: "Yard,right,anywhere",
+    streets: "elm,Yard,Park,no,60; oak,Park,Pond,no,60; ramp,Park,Highway,yes,30; slip,Exit,Park,yes,30",
+    sites: "",
+    trucks: "T1,10,10",
+  }
+
+  sides = """
+    street,side,trash,recycling,seconds
+    elm,right,0,0,30
+    slip,right,5,5,30
+    ramp,right,5,5,30
+    elm,left,5,5,30
+    oak,right,0,5,30
+    """
+  stdout = """
+    Truck T1: 1 side and 0 unloads in 0:02:30
+      0:00:00  Leave the depot at Yard.
+      0:00:00  Take elm to Park. COLLECT on your right. Aboard: 0 trash and 0 recycling.
+      0:01:30  Make a U-turn on elm to Yard.
+      0:02:30  Park at the depot.
+
+    Collected: 1 of 5 sides.
+    Not collected: the right side of slip, as no legal route leads to it from the depot.
+    Not collected: the right side of ramp, as no legal route leads from it back to the depot.
+    Not collected: the left side of elm, as no site that a truck can reach and leave accepts its trash.
+    Not collected: the right side of oak, as no site that a truck can reach and leave accepts its recycling.
+
+    """
+  expect_plan(TownFiles { ..sketch.files(), sides }, stdout)
+}
+
+test "problems are listed by line, and then those of the whole plan" with scenarios {
+  sketch = Sketch {
+    town: "Yard,right,anywhere",
+    streets: "elm,Yard,Park,no,60; oak,Park,Dump,no,60; out,Yard,Dump,yes,60",
+    banned_turns: "oak,Dump,out",
+    sides: "elm,right,6,1; oak,right,5,2; elm,left,1,1",
+    sites: "Tip,Dump,yes,no",
+    trucks: "T1,10,10",
+  }
+
+  plan = """
+    truck,action,street,from,to,side,site,reason
+    T1,collect,elm,Yard,Park,right,,
+    T1,collect,oak,Park,Dump,right,,
+    T1,unload,,,,,Tip,
+    T1,drive,out,Dump,Yard,,,
+    """
+  stdout = """
+    line 3: truck T1 overfills its trash compartment: 11, with room for 10
+    line 5: truck T1 goes the wrong way on out
+    line 5: truck T1 makes a banned turn from oak onto out at Dump
+    line 5: truck T1 ends with 3 of recycling still aboard
+    the plan neither collects nor skips the left side of elm
+
+    """
+  expect_problems(sketch.files(), plan, stdout, "5 problems")
+}
+
+// Towns with a shift
+
 // A one-way loop, in a town that has a shift. The rows have ; between them.
 fn loop_town(week: Str, sides: Str, trucks: Str = "T1,1000,500; T2,1000,500") -> TownFiles {
   streets = "elm,Yard,Park,yes,60; oak,Park,Dump,yes,120; back,Dump,Yard,yes,180"
@@ -733,4 +876,39 @@ test "show accepts a plan that's late while a truck stays in" with scenarios {
 
     """
   expect_shown(big_and_small("1200,1", 30, ""), plan, stdout)
+}
+
+// One street, whose id a spreadsheet would read as a date.
+fn three_quarters(days_off: Str) -> TownFiles {
+  Sketch {
+    town: "Yard,right,anywhere",
+    week: "600,5",
+    streets: "3/4,Yard,Park,no,60",
+    sides: "3/4,right,4,3",
+    sites: "Tip,Yard,yes,yes",
+    trucks: "T1,10,10,{days_off}",
+    has_days_off: true,
+  }.files()
+}
+
+test "a plan is read as a spreadsheet saves it, and its day may have a plus sign" with scenarios {
+  rows: List<Text> = [
+    "\u{feff}action,truck,day,note,street,from,to,side,site,reason",
+    "collect,T1,+2,gate code,'3/4,Yard,Park,right,,",
+    "drive,T1,2,,3/4,Park,Yard,,,",
+    "unload,T1,2,,,,,,Tip,",
+  ]
+
+  with_files(three_quarters("1"), () => {
+    write_file("plan.csv", "{rows.join("\r\n")}\r\n")
+    expect run_command("check town plan.csv")
+      == CommandResult { stdout: "The plan keeps every rule.\n" }
+  })
+}
+
+test "a day off with a plus sign exits with 2" with scenarios {
+  expect_refusal(
+    three_quarters("+2"),
+    "trucks.csv, line 2: days_off: must be days from 1 to 4294967295, with spaces between",
+  )
 }
