@@ -130,12 +130,12 @@ test "a route that breaks other rules is still timed" {
 }
 
 test "a route on a day off is reported once, before its other problems" {
-  booked = Sketch { week: "30,1", trucks: "T,1,1,1; U,1,1,2", has_days_off: true }
+  with_days_off = Sketch { week: "30,1", trucks: "T,1,1,1; U,1,1,2", has_days_off: true }
   other = "{ab}; {ba}".replace("T,", "U,")
-  expect problems(booked, other) == []
-  expect problems(booked, "{other}; {ab}; {ba}") == ["line 4: truck T is off on day 1"]
-  expect problems(booked, pull_in) == ["line 2: truck T is off on day 1"]
-  expect problems(booked, "{bc}; {other}; {ca}; {ab}") == [
+  expect problems(with_days_off, other) == []
+  expect problems(with_days_off, "{other}; {ab}; {ba}") == ["line 4: truck T is off on day 1"]
+  expect problems(with_days_off, pull_in) == ["line 2: truck T is off on day 1"]
+  expect problems(with_days_off, "{bc}; {other}; {ca}; {ab}") == [
     "line 2: truck T is off on day 1",
     "line 2: truck T is at A, but this step starts at B",
     "line 6: truck T ends at B, and not at the depot",

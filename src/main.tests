@@ -556,7 +556,7 @@ test "a route that's a second too long is reported at its last line" with scenar
 }
 
 // The same loop, where each truck has a cell for its days off.
-fn booked_town(week: Str, sides: Str, trucks: Str) -> TownFiles {
+fn loop_with_days_off(week: Str, sides: Str, trucks: Str) -> TownFiles {
   TownFiles {
     ..loop_town(week, sides),
     trucks: Sketch { trucks, has_days_off: true }.files().trucks,
@@ -567,14 +567,14 @@ const elm = "elm,right,100,20,240"
 
 test "a day off that isn't a number exits with 2" with scenarios {
   expect_refusal(
-    booked_town("1200,5", elm, "T1,1000,500,2 Wed"),
+    loop_with_days_off("1200,5", elm, "T1,1000,500,2 Wed"),
     "trucks.csv, line 2: days_off: must be days from 1 to 4294967295, with spaces between",
   )
 }
 
 test "a day off in a town without a shift exits with 2" with scenarios {
   expect_refusal(
-    booked_town(",", elm, "T1,1000,500,1"),
+    loop_with_days_off(",", elm, "T1,1000,500,1"),
     "trucks.csv, line 2: days_off: must be blank, since the town has no shift",
   )
 }
@@ -595,7 +595,7 @@ test "a spare covers for a truck that's off" with scenarios {
 
     """
   trucks = "T1,1000,500,1; T2,1000,500,2; T3,1000,500,"
-  expect_plan(booked_town("1200,1", elm_and_oak, trucks), stdout)
+  expect_plan(loop_with_days_off("1200,1", elm_and_oak, trucks), stdout)
 }
 
 test "the only truck goes out after its days off" with scenarios {
@@ -613,7 +613,7 @@ test "the only truck goes out after its days off" with scenarios {
     Collected: 2 of 2 sides.
 
     """
-  expect_plan(booked_town("1200,5", elm_and_oak, "T1,1000,500,2 4294967295 1 2"), stdout)
+  expect_plan(loop_with_days_off("1200,5", elm_and_oak, "T1,1000,500,2 4294967295 1 2"), stdout)
 }
 
 test "a day off past the week counts like any other" with scenarios {
@@ -632,7 +632,7 @@ test "a day off past the week counts like any other" with scenarios {
     Collected: 1 of 1 side.
 
     """
-  expect_plan(booked_town("1200,1", elm, "T1,1000,500,1 2; T2,1000,500,1"), stdout)
+  expect_plan(loop_with_days_off("1200,1", elm, "T1,1000,500,1 2; T2,1000,500,1"), stdout)
 }
 
 test "trucks that differ each get work on the day that they're in" with scenarios {
@@ -659,7 +659,7 @@ test "trucks that differ each get work on the day that they're in" with scenario
     Collected: 2 of 2 sides.
 
     """
-  expect_plan(booked_town("960,2", elm_and_oak, "T1,1000,500,1; T2,120,50,2"), stdout)
+  expect_plan(loop_with_days_off("960,2", elm_and_oak, "T1,1000,500,1; T2,120,50,2"), stdout)
 }
 
 test "a route on a day off is reported at its first line" with scenarios {
@@ -676,7 +676,7 @@ test "a route on a day off is reported at its first line" with scenarios {
     """
   stdout = "line 6: truck T1 is off on day 2\n"
   expect_problems(
-    booked_town("960,5", elm_and_oak, "T1,1000,500,2 4; T2,1000,500,"),
+    loop_with_days_off("960,5", elm_and_oak, "T1,1000,500,2 4; T2,1000,500,"),
     plan,
     stdout,
     "1 problem",
@@ -718,7 +718,11 @@ test "show accepts a plan that works round the days off" with scenarios {
     Collected: 2 of 2 sides.
 
     """
-  expect_shown(booked_town("960,5", elm_and_oak, "T1,1000,500,2 4; T2,1000,500,"), plan, stdout)
+  expect_shown(
+    loop_with_days_off("960,5", elm_and_oak, "T1,1000,500,2 4; T2,1000,500,"),
+    plan,
+    stdout,
+  )
 }
 
 // Only Big has room for the side of oak.
@@ -729,7 +733,7 @@ fn big_and_small(
   sides: Str = elm_and_oak,
 ) -> TownFiles {
   days = List.filled_by(big_days_off, at => "{at + 1}").join(" ")
-  booked_town(week, sides, "Big,1000,500,{days}; Small,120,50,{small_days_off}")
+  loop_with_days_off(week, sides, "Big,1000,500,{days}; Small,120,50,{small_days_off}")
 }
 
 test "only the street that needs a truck waits past the week for it" with scenarios {
@@ -847,8 +851,11 @@ test "a street that needs two trucks waits past the week for both" with scenario
     Collected: 2 of 2 sides.
 
     """
-  files =
-    booked_town("1200,5", "elm,right,100,0,240; elm,left,0,20,180", "T1,500,0,1 3 5; T2,0,500,2 4")
+  files = loop_with_days_off(
+    "1200,5",
+    "elm,right,100,0,240; elm,left,0,20,180",
+    "T1,500,0,1 3 5; T2,0,500,2 4",
+  )
   expect_plan(on_elm_alone(files), stdout)
 }
 

@@ -118,7 +118,7 @@ fn Row.lacks(self, column: Str) -> BadRow {
 
 fn read_day(town: Town, row: Row) -> Positive {
   cell = row.day else return 1
-  day = parse_day(cell) else fail BadRow { message: "day: must be 1 to 4294967295" }
+  day = parse_signed_day(cell) else fail BadRow { message: "day: must be 1 to 4294967295" }
   if town.week is none and day != 1 {
     fail BadRow { message: "day: must be 1, since the town has no shift" }
   }
@@ -126,7 +126,8 @@ fn read_day(town: Town, row: Row) -> Positive {
   day
 }
 
-fn parse_day(cell: Str) -> Positive? { Positive.of(try cell.to_int()) }
+// Unlike a day off in trucks.csv, a plan's day may be written as +2.
+fn parse_signed_day(cell: Str) -> Positive? { Positive.of(try cell.to_int()) }
 
 fn read_leg(town: Town, ids: TownIds, row: Row) -> Leg {
   id = ids.streets.find(row.street else fail row.lacks("street"))

@@ -87,6 +87,7 @@ fn day_in(week: Str, cell: Str) -> Text {
 
 test day_in {
   "60,2", " 3 "        => "3"
+  "60,2", "+2"         => "2"
   "60,2", " "          => "1"
   "60,2", "0"          => "day: must be 1 to 4294967295"
   "60,2", "-1"         => "day: must be 1 to 4294967295"

@@ -63,13 +63,6 @@ pub data Site {
   seconds: u32,
 }
 
-pub fn Site.accepts(self, waste: Waste) -> Bool {
-  match waste {
-    :trash => @accepts_trash
-    :recycling => @accepts_recycling
-  }
-}
-
 pub data Truck { id: Text, capacity: Load, days_off: Set<Positive> = Set() }
 
 pub fn Truck.is_off(self, day: Positive) -> Bool { @days_off.has(day) }

@@ -243,7 +243,7 @@ fn read_days_off(cell: Str) -> Set<Positive> {
   var days = Set<Positive>()
   for word in cell.split(' ') {
     if word.is_empty() { continue }
-    day = parse_day(word) else fail BadRow {
+    day = parse_unsigned_day(word) else fail BadRow {
       message: "days_off: must be days from 1 to 4294967295, with spaces between",
     }
 
@@ -253,4 +253,5 @@ fn read_days_off(cell: Str) -> Set<Positive> {
   days
 }
 
-fn parse_day(word: Str) -> Positive? { Positive.of(try word.parse_digits(10)) }
+// Digits alone. Unlike a plan's day, a day off can't be written as +2.
+fn parse_unsigned_day(word: Str) -> Positive? { Positive.of(try word.parse_digits(10)) }

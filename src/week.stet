@@ -1,6 +1,6 @@
 // Divides the jobs among days and trucks, so that no route is longer than the shift.
 import random
-import ./blocks { Block, find_blocks }
+import ./blocks { Block }
 import ./calendar { Booking, Calendar, max_helpers, on_duty }
 import ./disposal { Disposal }
 import ./district { Backlog, Growth, Patience, place_of }

@@ -109,35 +109,35 @@ test "trucks that differ, or share a holiday, are spread over the week too" (see
 }
 
 // A star's week for trucks with days off, and streets that each take a whole shift.
-fn booked_week(days: Int, trucks: Str, route_count: Size) -> Text {
+fn week_with_days_off(days: Int, trucks: Str, route_count: Size) -> Text {
   star_week("20,{days}", trucks, List.filled(route_count, (10, "1,1"[..])), has_days_off: true)
 }
 
 test "days keep their numbers, within the week and past it" {
-  expect booked_week(5, "T,9,9,2; U,9,9,2", 3) == "1T 3T 4T"
-  expect booked_week(1, "T,9,9,2 3; U,9,9,2", 4) == "1T 1U 3U 4T"
-  expect booked_week(2, "T,9,9,1", 4) == "2T 3T 4T 5T"
-  expect booked_week(4294967295, "T,9,9,4294967295 2", 2) == "1T 3T"
+  expect week_with_days_off(5, "T,9,9,2; U,9,9,2", 3) == "1T 3T 4T"
+  expect week_with_days_off(1, "T,9,9,2 3; U,9,9,2", 4) == "1T 1U 3U 4T"
+  expect week_with_days_off(2, "T,9,9,1", 4) == "2T 3T 4T 5T"
+  expect week_with_days_off(4294967295, "T,9,9,4294967295 2", 2) == "1T 3T"
 }
 
 test "a spare covers a day off, unless waiting saves a truck" {
-  expect booked_week(5, "T,9,9,1; U,9,9,", 1) == "1U"
-  expect booked_week(5, "T,9,9,1; U,9,9,", 2) == "2T 3T"
-  expect booked_week(3, "T,9,9,1; U,9,9,", 3) == "1U 2T 2U"
+  expect week_with_days_off(5, "T,9,9,1; U,9,9,", 1) == "1U"
+  expect week_with_days_off(5, "T,9,9,1; U,9,9,", 2) == "2T 3T"
+  expect week_with_days_off(3, "T,9,9,1; U,9,9,", 3) == "1U 2T 2U"
 }
 
 test "a truck that's off for most of the week is left out, if the rest can do without it" {
-  expect booked_week(5, "T,9,9,1 2 3 4; U,9,9,", 4) == "1U 2U 3U 4U"
-  expect booked_week(5, "T,9,9,1 2 3 5; U,9,9,1 2 3 4; V,9,9,", 2) == "1V 2V"
-  expect booked_week(3, "Big,9,9,2; Small,8,8,", 3) == "1Small 2Small 3Small"
+  expect week_with_days_off(5, "T,9,9,1 2 3 4; U,9,9,", 4) == "1U 2U 3U 4U"
+  expect week_with_days_off(5, "T,9,9,1 2 3 5; U,9,9,1 2 3 4; V,9,9,", 2) == "1V 2V"
+  expect week_with_days_off(3, "Big,9,9,2; Small,8,8,", 3) == "1Small 2Small 3Small"
 
   // U can't go out ahead of T on day 1, and that day can't be left as a gap.
-  expect booked_week(5, "T,9,9,2 3 4 5; U,9,9,", 3) == "1T 1U 2U"
+  expect week_with_days_off(5, "T,9,9,2 3 4 5; U,9,9,", 3) == "1T 1U 2U"
 }
 
 test "a large fleet that differs sends the truck that's never off" {
-  booked = List.filled_by(30, id => "T{id},{40 - id},9,{1 + id % 3}").join("; ")
-  expect booked_week(3, "{booked}; Last,2,2,", 3) == "1Last 2Last 3Last"
+  often_off = List.filled_by(30, id => "T{id},{40 - id},9,{1 + id % 3}").join("; ")
+  expect week_with_days_off(3, "{often_off}; Last,2,2,", 3) == "1Last 2Last 3Last"
 }
 
 // Each side takes a whole shift, so only the choice of days and trucks is measured. It's a fixed
@@ -175,7 +175,7 @@ test "equal trucks share whole shifts as well as their days off allow" {
 }
 
 test "a street waits for the only truck that suits it" {
-  expect booked_week(2, "Small,0,1,; Big,9,9,1 2 3", 1) == "4Big"
+  expect week_with_days_off(2, "Small,0,1,; Big,9,9,1 2 3", 1) == "4Big"
 }
 
 test "a town doesn't wait a month for the truck that one street needs" {
@@ -225,8 +225,8 @@ test "if the week overruns anyway, fewer routes come before fewer late ones" {
 }
 
 test "the crew and the last day allow for days off" {
-  booked = Sketch { week: "9,3", trucks: "T,1,1,1 2 3 4; U,1,1,2; V,1,1,", has_days_off: true }
-  trucks = booked.build().trucks
+  sketch = Sketch { week: "9,3", trucks: "T,1,1,1 2 3 4; U,1,1,2; V,1,1,", has_days_off: true }
+  trucks = sketch.build().trucks
   three_days = Week { shift_seconds: 9, days: 3 }
   expect [2, 3, 9].map(count => trucks_for(count, trucks, three_days)) == [2, 3, 3]
   expect [1, 5, 6, 7, 8].map(count => last_day_for(count, trucks, three_days)) == [3, 3, 4, 4, 5]
