@@ -1,7 +1,7 @@
 // The rule that a street isn't collected late while a truck stays in.
 import ./blocks { Block }
+import ./shift { Outing }
 import ./town { Positive, Truck, Week }
-import ./week { Outing }
 
 // Whether each street that's collected after the week's end had to be: no truck that could take it
 // alone stays in on an earlier day.

@@ -10,10 +10,10 @@ import ./plan { Plan, Route, Skip, Step }
 import ./rebook { with_fewer_trucks }
 import ./roads { Roads }
 import ./rules
-import ./shift { Shift }
+import ./shift { Outing, Shift }
 import ./tour { Job, order_jobs }
 import ./town { Positive, Town, Truck }
-import ./week { Outing, plan_week }
+import ./week { plan_week }
 
 pub fn make_plan(town: Town) -> Plan {
   claim rules.keeps_every_rule(town, result)

@@ -3,8 +3,10 @@ import ./blocks { Block }
 import ./calendar { Booking, Calendar }
 import ./lateness { is_prompt }
 import ./roster { rosters }
+import ./score { score_of }
+import ./shift { Outing }
 import ./town { Load, Truck, Week }
-import ./week { Outing, most_wanted, score }
+import ./week { most_wanted }
 
 // The same routes in the same order. They only move if that gives a better week that's prompt.
 pub fn with_fewer_trucks(
@@ -22,7 +24,7 @@ pub fn with_fewer_trucks(
 
   // Without regulars, each team goes on the day that has the most room.
   choices = rosters(ranked, week.days, outings.count(outing => outing.day <= week.days))
-    .map(roster => Set.of(roster.map(booking => booking.truck)))
+    .map(roster => roster.trucks())
     .filter(regulars => regulars.size < truck_count)
   for regulars in choices + [Set()] {
     bookings = book_teams(Calendar.new(ranked, week.days, regulars), teams, loads) else continue
@@ -30,8 +32,8 @@ pub fn with_fewer_trucks(
       Outing { ..outings[at], day: bookings[at].day, truck: numbers[bookings[at].truck] }
     })
 
-    merits = score(moved, week)
-    is_better = merits.trucks < truck_count and merits < score(outings, week)
+    merits = score_of(moved, week)
+    is_better = merits.trucks < truck_count and merits < score_of(outings, week)
     if is_better and is_prompt(trucks, week, blocks, moved) { outings = moved }
   }
 

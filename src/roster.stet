@@ -1,14 +1,24 @@
 // Chooses the trucks for a week in which some have days off. A truck that's in for only part of the
 // week may be better left out of it, so that a spare does all of its work.
 import ./calendar { Booking, line_up }
-import ./town { Positive, Truck }
+import ./score { Score }
+import ./town { Positive, Truck, Week }
+
+// A day and a truck for each route.
+pub type Roster { bookings: List<Booking> }
+
+pub fn Roster.trucks(self) -> Set<Int> { Set.of(@bookings.map(booking => booking.truck)) }
+
+pub fn Roster.score(self, week: Week) -> Score {
+  Score.new(@bookings.map(booking => booking.day), @trucks().size, week)
+}
 
 // Leaving out more would seldom help, and a large fleet would be slow to plan.
 const max_left_out = 12
 
 // Ways to book this many routes by the last day, as if any truck could take any of them. The most
 // wanted trucks come first in `trucks`.
-pub fn rosters(trucks: [Truck], last_day: Positive, route_count: Size) -> List<List<Booking>> {
+pub fn rosters(trucks: [Truck], last_day: Positive, route_count: Size) -> List<Roster> {
   // By then, any one truck could have done it all.
   days = min(last_day, route_count + trucks.sum(truck => truck.days_off.size))
   everyone = List.filled_by(trucks.size, number => Int(number))
@@ -23,7 +33,7 @@ pub fn rosters(trucks: [Truck], last_day: Positive, route_count: Size) -> List<L
     }
   }
 
-  var found = List<List<Booking>>()
+  var found = List<Roster>()
   for numbers in left_out {
     wanted = Set.of(everyone.filter(number => not numbers.has(number)))
     if fewest_trucks(openings(trucks, days, wanted), route_count) is some(roster) {
@@ -47,7 +57,7 @@ fn openings(trucks: [Truck], days: Int, wanted: Set<Int>) -> List<Booking> {
 }
 
 // The earliest openings of the first trucks that have enough between them.
-fn fewest_trucks(openings: [Booking], route_count: Size) -> List<Booking>? {
+fn fewest_trucks(openings: [Booking], route_count: Size) -> Roster? {
   last = try openings.map(opening => opening.truck).sorted().get(route_count - 1)
-  copy openings.filter(opening => opening.truck <= last)[..route_count]
+  Roster { bookings: copy openings.filter(opening => opening.truck <= last)[..route_count] }
 }

@@ -7,7 +7,7 @@ import ./disposal { Disposal, Emptying }
 import ./plan { Step }
 import ./roads { Node, Roads, entering_depot, leaving_depot }
 import ./tour { Job }
-import ./town { Load, Town }
+import ./town { Load, Positive, Town }
 
 // More candidates find slightly shorter routes, more slowly. Any number finds a legal one, since
 // each candidate can still empty both compartments before its next job.
@@ -15,6 +15,9 @@ const max_candidates = 16
 
 // What's emptied before each job, and last of all on the way home.
 pub data Shift { jobs: List<Job> = [], emptyings: List<Emptying> = [], cost: Int = 0 }
+
+// A shift that has been given a day and a truck.
+pub data Outing { day: Positive, truck: Int, shift: Shift }
 
 // A trip to unload, before the job at `position`. Candidates share their earlier trips.
 data Trip { position: Size, emptying: Emptying, previous: Size? }

@@ -1,18 +1,17 @@
 // Divides the jobs among days and trucks, so that no route is longer than the shift.
 import random
 import ./blocks { Block }
-import ./calendar { Booking, Calendar, max_helpers, on_duty }
+import ./calendar { Calendar, max_helpers, on_duty }
 import ./disposal { Disposal }
 import ./district { Backlog, Growth, Patience, place_of }
 import ./lateness { is_prompt }
 import ./rebook { with_fewer_trucks }
 import ./roads { Roads, entering_depot, leaving_depot }
 import ./roster { rosters }
-import ./shift { Shift, longest_shift }
+import ./score { Score, score_of }
+import ./shift { Outing, longest_shift }
 import ./tour { Job, order_jobs }
-import ./town { Load, Positive, Town, Truck, Waste, Week }
-
-pub data Outing { day: Positive, truck: Int, shift: Shift }
+import ./town { Load, Town, Truck, Waste, Week }
 
 // One way to plan. The first `crew_size` trucks share a district each day, and any others work
 // alone unless a street needs two.
@@ -35,10 +34,6 @@ fn Style.effort(self) -> Int {
   if @growth is :along_tour(_) { return @patience.ceil_div(2) }
   if @is_thrifty { 4 * @patience } else { @patience }
 }
-
-// Lower is better, and the first field matters most.
-pub data Score { last_day: Int, routes: Int, late_routes: Int, trucks: Int, end: Int }
-pub Score is Ordered
 
 // A town of up to this many jobs is planned in every style. A larger one is planned until it's
 // near its target for routes, and needs no more days than that many would.
@@ -112,7 +107,7 @@ fn Search.budget(self) -> Int { max(max_effort / @job_count, usual_patience) }
 fn Search.try_style(edit self, roads: Roads, edit disposal: Disposal, style: Style) -> Attempt {
   if @attempts.first_where(tried => tried.style == style) is some(tried) { return tried }
   outings = attempt(roads, edit disposal, @trucks, @week, @blocks, style)
-  fresh = Attempt { style, score: score(outings, @week), outings }
+  fresh = Attempt { style, score: score_of(outings, @week), outings }
   @attempts.push(fresh)
   fresh
 }
@@ -127,7 +122,7 @@ fn Search.try_styles(edit self, roads: Roads, edit disposal: Disposal) {
   var best = @try_style(roads, edit disposal, @quickest), effort_left = @budget()
   for style in styles {
     slack = if style == styles[0] { @target / 25 } else { @target / 12 }
-    runs_over = best.score.last_day > last_day
+    runs_over = best.score.last_day_worked > last_day
     is_on_target = best.score.routes <= @target + slack and not runs_over
     if @job_count > few_jobs and is_on_target { break }
     if @are_far_apart and is_on_target and is_tight(best.outings, @ranked, @week) { break }
@@ -165,7 +160,7 @@ fn Search.retry_late_weeks(edit self, roads: Roads, edit disposal: Disposal) {
   // The trucks that have to go out early may be enough for the last day too.
   for tried in @attempts.filter(tried => tried.style.fills_days) {
     numbers = most_wanted(@trucks, @blocks, tried.style.is_thrifty)
-    early = tried.outings.filter(outing => outing.day < tried.score.end)
+    early = tried.outings.filter(outing => outing.day < tried.score.last_day_worked)
     regulars = Set.of(early.filter_map(outing => numbers.find(outing.truck)).map(rank => Int(rank)))
     if regulars.is_empty() or tried.style.effort() > effort_left { continue }
     if (Score { ..tried.score, trucks: regulars.size }) >= @best().score { continue }
@@ -198,14 +193,14 @@ fn Search.try_rebooking(self, tried: Attempt, edit best: Attempt) {
   if tried.score.routes > best.score.routes { return }
   outings = with_fewer_trucks(@trucks, @week, @blocks, tried.outings)
   if is_prompt(@trucks, @week, @blocks, outings) {
-    best.keep_better(Attempt { style: tried.style, score: score(outings, @week), outings })
+    best.keep_better(Attempt { style: tried.style, score: score_of(outings, @week), outings })
   }
 }
 
 // Whether it needs all of its trucks, and would need all of its routes with a tenth more time each.
 fn is_tight(outings: [Outing], ranked: [Truck], week: Week) -> Bool {
   seconds = outings.sum(outing => outing.shift.cost)
-  score(outings, week).trucks <= trucks_for(outings.size, ranked, week)
+  score_of(outings, week).trucks <= trucks_for(outings.size, ranked, week)
     and seconds > (outings.size - 1) * (week.shift_seconds + week.shift_seconds / 10)
 }
 
@@ -217,15 +212,14 @@ fn Search.try_rosters(
   take best: Attempt,
   effort_left: Int,
 ) {
-  last_day = best.score.last_day
+  last_day = max(best.score.last_day_worked, @week.days)
   if @trucks.all(truck => truck.days_on(last_day) == last_day) { return }
   var style = Style { ..best.style, horizon: last_day }
   ranked = most_wanted(@trucks, @blocks, style.is_thrifty).map(number => @trucks[number])
-  promising =
-    rosters(ranked, last_day, best.score.routes).sorted_by(roster => score_of(roster, @week))
+  promising = rosters(ranked, last_day, best.score.routes).sorted_by(roster => roster.score(@week))
   for roster in promising.first_items(max(effort_left / style.effort(), 1)) {
-    if score_of(roster, @week) >= best.score { break }
-    style.regulars = Set.of(roster.map(booking => booking.truck))
+    if roster.score(@week) >= best.score { break }
+    style.regulars = roster.trucks()
     best.keep_better(@try_style(roads, edit disposal, style))
   }
 }
@@ -302,21 +296,6 @@ fn Search.variations(self, max_crew: Int) -> List<Style> {
   }
 
   styles
-}
-
-pub fn score(outings: [Outing], week: Week) -> Score {
-  score_of(outings.map(outing => Booking { day: outing.day, truck: outing.truck }), week)
-}
-
-fn score_of(bookings: [Booking], week: Week) -> Score {
-  end = bookings.map(booking => booking.day).max() else panic("a week has a route")
-  Score {
-    last_day: max(end, week.days),
-    routes: bookings.size,
-    late_routes: bookings.count(booking => booking.day > week.days),
-    trucks: Set.of(bookings.map(booking => booking.truck)).size,
-    end,
-  }
 }
 
 // Districts that grow outward start from the hardest blocks, so that those left for last are easy
