@@ -1,7 +1,7 @@
 // Turn-by-turn directions for a plan that keeps the rules.
 import ./plan { Plan, Progress, Route, Step }
 import ./rules
-import ./town { Hand, Leg, Load, Site, StreetId, Town, Week }
+import ./town { Hand, Leg, Load, Site, StreetId, Town, TruckId, Week }
 
 pub fn directions(town: Town, plan: Plan) -> List<Text> {
   var lines = match town.week {
@@ -20,8 +20,8 @@ pub fn directions(town: Town, plan: Plan) -> List<Text> {
 
 fn lines_by_truck(town: Town, routes: [Route]) -> List<Text> {
   var lines = List<Text>()
-  for number, truck in town.trucks {
-    match routes.first_where(route => route.truck == number) {
+  for id: TruckId, truck in town.trucks {
+    match routes.first_where(route => route.truck == id) {
       some(route) => lines.append(route_lines(town, "Truck {truck.id}", route.steps))
       none => lines.push("Truck {truck.id} stays at the depot.")
     }

@@ -6,7 +6,7 @@ import ./reach { way_begins, way_goes_on }
 import ./rules {
   aboard, empties, ends, heading, is_legal_route, is_legal_so_far, part_of, picked_up, position,
 }
-import ./town { Leg, Load, Positive, Side, Town, Turn, Waste, Week }
+import ./town { Leg, Load, Positive, Side, Town, TruckId, Turn, Waste, Week }
 
 spec fn drives(step: Step, leg: Leg) -> Bool {
   match step {
@@ -130,22 +130,22 @@ pub proof fn never_keeps_waste(town: Town, capacity: Load, route: [Step], at: In
   }
 }
 
-spec fn time_worked(town: Town, routes: [Route], truck: Int, day: Int) -> Int {
+spec fn time_worked(town: Town, routes: [Route], truck: TruckId, day: Int) -> Int {
   routes.sum(route => {
     if route.truck == truck and route.day == day { rules.time_after(town, route.steps) } else { 0 }
   })
 }
 
 // No crew works longer than the shift, even with all that it does that day added up.
-pub proof fn never_overworks_a_crew(town: Town, week: Week, plan: Plan, truck: Int, day: Int) {
+pub proof fn never_overworks_a_crew(town: Town, week: Week, plan: Plan, truck: TruckId, day: Int) {
   require rules.keeps_every_rule(town, plan), town.week == week
   claim time_worked(town, plan.routes, truck, day) <= week.shift_seconds
 }
 
 // A truck that's in the shop does no work that day.
-pub proof fn never_works_a_day_off(town: Town, plan: Plan, truck: Int, day: Positive) {
+pub proof fn never_works_a_day_off(town: Town, plan: Plan, truck: TruckId, day: Positive) {
   require rules.keeps_every_rule(town, plan)
-  require 0 <= truck < town.trucks.size, town.trucks[truck].days_off.has(day)
+  require Int(truck) < town.trucks.size, town.trucks[truck].days_off.has(day)
   claim not plan.routes.any(route => route.truck == truck and route.day == day)
   claim time_worked(town, plan.routes, truck, day) == 0
 }
@@ -156,13 +156,13 @@ pub proof fn never_leaves_out_a_collectable_side(
   town: Town,
   plan: Plan,
   side: Side,
-  truck: Int,
+  truck: TruckId,
   route: [Step],
   at: Int,
   leg: Leg,
 ) {
   require rules.keeps_every_rule(town, plan)
-  require 0 <= truck < town.trucks.size, is_legal_route(town, town.trucks[truck].capacity, route)
+  require Int(truck) < town.trucks.size, is_legal_route(town, town.trucks[truck].capacity, route)
   require rules.fits_shift(town, route)
   require 0 <= at < route.size, route[at] == :collect(leg, side.hand), leg.street == side.street
   claim rules.times_collected_by(plan.routes, side) == 1

@@ -1,16 +1,16 @@
 // The rule that a street isn't collected late while a truck stays in.
 import ./blocks { Block }
 import ./shift { Outing }
-import ./town { Positive, Truck, Week }
+import ./town { Positive, Town, Truck, TruckId, Week }
 
 // Whether each street that's collected after the week's end had to be: no truck that could take it
 // alone stays in on an earlier day.
-pub fn is_prompt(trucks: [Truck], week: Week, blocks: [Block], outings: [Outing]) -> Bool {
+pub fn is_prompt(town: Town, week: Week, blocks: [Block], outings: [Outing]) -> Bool {
   late = outings.filter(outing => outing.day > week.days)
   if late.is_empty() { return true }
   days = Map.of_pairs(late.flat_map(outing => outing.shift.jobs.map(job => (job.side, outing.day))))
-  for number, truck in trucks {
-    day_in = first_day_in(truck, number, outings)
+  for id: TruckId, truck in town.trucks {
+    day_in = first_day_in(truck, id, outings)
     for block in blocks {
       day = days.get(block.jobs[0].side) else continue
       if day_in < day and block.is_whole_street and block.suits(truck) { return false }
@@ -21,8 +21,8 @@ pub fn is_prompt(trucks: [Truck], week: Week, blocks: [Block], outings: [Outing]
 }
 
 // The first day on which the truck has no route, and isn't off.
-fn first_day_in(truck: Truck, number: Int, outings: [Outing]) -> Positive {
-  days_out = Set.of(outings.filter(outing => outing.truck == number).map(outing => outing.day))
+fn first_day_in(truck: Truck, id: TruckId, outings: [Outing]) -> Positive {
+  days_out = Set.of(outings.filter(outing => outing.truck == id).map(outing => outing.day))
   var day: Positive = 1
   while days_out.has(day) or truck.is_off(day) { day += 1 }
 

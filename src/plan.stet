@@ -1,6 +1,6 @@
 // A plan: what each truck does, and which sides are left out. One that was edited by hand may
 // break any of the rules.
-import ./town { Hand, JunctionId, Leg, Load, Positive, Side, SiteId, Town }
+import ./town { Hand, JunctionId, Leg, Load, Positive, Side, SiteId, Town, TruckId }
 
 pub type Step =
   | drive(Leg)
@@ -46,15 +46,15 @@ pub table Reason    | explanation: Str {
 
 pub data Skip { side: Side, reason: Reason }
 
-// What one truck does on one day. `truck` is its position among the town's trucks.
-pub data Route { day: Positive = 1, truck: Int, steps: List<Step> }
+// What one truck does on one day.
+pub data Route { day: Positive = 1, truck: TruckId, steps: List<Step> }
 
 // The routes go by day, and then by truck. An idle truck has none.
 pub data Plan { routes: List<Route>, skips: List<Skip> }
 
 // Reading and planning both give such a plan, whatever else may be wrong with it.
 pub fn Plan.is_timetable_for(self, town: Town) -> Bool {
-  @routes.all(route => 0 <= route.truck < town.trucks.size)
+  @routes.all(route => Int(route.truck) < town.trucks.size)
     and (town.week is not none or @routes.all(route => route.day == 1))
     and every at in 1..@routes.size { @routes[at - 1].comes_before(@routes[at]) }
 }

@@ -2,7 +2,7 @@
 import csv
 import ./plan { Plan, Reason, Route, Skip, Step }
 import ./sheet { BadRow, Id, Ids }
-import ./town { Hand, Leg, Positive, Side, SiteId, StreetId, Town }
+import ./town { Hand, Leg, Positive, Side, SiteId, StreetId, Town, TruckId }
 
 type Action = drive | collect | unload | depot | skip
 
@@ -70,7 +70,7 @@ pub data PlanFile { plan: Plan, step_lines: List<List<Int>>, skip_lines: List<In
 pub fn read_plan(town: Town, name: Str, text: Str) -> PlanFile {
   ids = TownIds.new(town)
   var file = PlanFile { plan: Plan { routes: [], skips: [] }, step_lines: [], skip_lines: [] }
-  var steps = Map<(Positive, Int), List<(Step, Int)>>()  // With their lines, by day and truck.
+  var steps = Map<(Positive, TruckId), List<(Step, Int)>>()  // With their lines, by day and truck.
   sheet.each_row<Row>(name, text, ["day"], (row, line) => {
     step: Step = match row.action {
       :drive => :drive(read_leg(town, ids, row))
@@ -97,14 +97,14 @@ pub fn read_plan(town: Town, name: Str, text: Str) -> PlanFile {
   file
 }
 
-type TownIds { streets: Ids<StreetId>, sites: Ids<SiteId>, trucks: Ids<Int> }
+type TownIds { streets: Ids<StreetId>, sites: Ids<SiteId>, trucks: Ids<TruckId> }
 
 fn TownIds.new(town: Town) -> TownIds {
   var ids = TownIds { streets: Ids.new("street"), sites: Ids.new("site"), trucks: Ids.new("truck") }
   {
     for id: StreetId, street in town.map.streets { ids.streets.add(street.id, id) }
     for id: SiteId, site in town.sites { ids.sites.add(site.id, id) }
-    for id, truck in town.trucks { ids.trucks.add(truck.id, id) }
+    for id: TruckId, truck in town.trucks { ids.trucks.add(truck.id, id) }
   } catch _ {
     panic("a town's ids are unique")
   }

@@ -27,7 +27,7 @@ test "ids that a spreadsheet would run or split are protected, and read back" {
     Step.drive(Leg { street: StreetId.at(odd.map.streets, at), is_forward: true })
   })
 
-  original = Plan { routes: [Route { truck: 0, steps }], skips: [] }
+  original = Plan { routes: [Route { truck: TruckId(0), steps }], skips: [] }
   text = write_plan(odd, original)
   expect text.contains(`"'@T","drive","'=1+1","A","C, north"`)
   expect read_plan(odd, "plan.csv", text).plan == original
@@ -76,7 +76,7 @@ test "rows of different days and trucks may be interleaved, and are saved in ord
 
 test "a plan with no column of days is all on day 1" {
   file = read_plan(Sketch { week: "60,2" }.build(), "plan.csv", "{header}T,depot,,,,,,")
-  expect file.plan.routes == [Route { day: 1, truck: 0, steps: [:depot] }]
+  expect file.plan.routes == [Route { day: 1, truck: TruckId(0), steps: [:depot] }]
 }
 
 fn day_in(week: Str, cell: Str) -> Text {

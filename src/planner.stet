@@ -1,6 +1,5 @@
 // Makes a plan for a town: finds what can be collected, orders it, and divides it among the trucks.
 import ./blocks { Block, find_blocks }
-import ./calendar { on_duty }
 import ./check
 import ./disposal { Disposal }
 import ./fleet
@@ -12,7 +11,7 @@ import ./roads { Roads }
 import ./rules
 import ./shift { Outing, Shift }
 import ./tour { Job, order_jobs }
-import ./town { Positive, Town, Truck }
+import ./town { Positive, Town, TruckId }
 import ./week { plan_week }
 
 pub fn make_plan(town: Town) -> Plan {
@@ -77,31 +76,31 @@ fn with_fewer_routes(town: Town, blocks: [Block], plan: Plan) -> Plan? {
   week = try town.week
   if not (2 <= plan.routes.size <= few_routes) { return none }
   last_day = max(week.days, plan.routes[plan.routes.size - 1].day)
-  (day, numbers) = fullest_day(town.trucks, plan.routes.size - 1, last_day)
-  trucks = numbers.map(number => town.trucks[number])
+  (day, ids) = fullest_day(town, plan.routes.size - 1, last_day)
+  trucks = ids.map(id => town.trucks[id])
 
   // allow(repeated-copy): it recurses under ten times, and planning costs far more
   var other = propose(Town { ..town, week: none, trucks })
   for edit outing in other.outings {
     outing.day = day
-    outing.truck = numbers[outing.truck]
+    outing.truck = ids[Int(outing.truck)]
   }
 
   fits = other.steps.all(steps => steps.sum(step => step.seconds(town)) <= week.shift_seconds)
   if not fits or other.skips != plan.skips { return none }
   if with_fewer_routes(town, blocks, other.plan()) is some(fewer) { return fewer }
-  other.outings = with_fewer_trucks(town.trucks, week, blocks, other.outings)
-  if is_prompt(town.trucks, week, blocks, other.outings) { other.plan() } else { none }
+  other.outings = with_fewer_trucks(town, week, blocks, other.outings)
+  if is_prompt(town, week, blocks, other.outings) { other.plan() } else { none }
 }
 
 // The earliest day that comes nearest to having `count` trucks on duty, and the first listed of
 // those. Each day before it has fewer, so it may be left as a gap.
-fn fullest_day(trucks: [Truck], count: Size, last_day: Positive) -> (Positive, List<Int>) {
-  var best: (Positive, List<Int>) = (1, [])
+fn fullest_day(town: Town, count: Size, last_day: Positive) -> (Positive, List<TruckId>) {
+  var best: (Positive, List<TruckId>) = (1, [])
   for day in 1..=last_day {
-    numbers = copy on_duty(trucks, day).first_items(count)
-    if numbers.size > best.1.size { best = (day, numbers) }
-    if best.1.size == min(count, trucks.size) { break }
+    ids = copy town.on_duty(day).first_items(count)
+    if ids.size > best.1.size { best = (day, ids) }
+    if best.1.size == min(count, town.trucks.size) { break }
   }
 
   best
@@ -109,6 +108,6 @@ fn fullest_day(trucks: [Truck], count: Size, last_day: Positive) -> (Positive, L
 
 fn on_one_day(shifts: [Shift]) -> List<Outing> {
   List
-    .filled_by(shifts.size, truck => Outing { day: 1, truck, shift: shifts[truck] })
+    .filled_by(shifts.size, at => Outing { day: 1, truck: TruckId(at), shift: shifts[at] })
     .filter(outing => not outing.shift.jobs.is_empty())
 }

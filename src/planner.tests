@@ -40,7 +40,7 @@ test "the example town has two sides that can't be collected" {
 fn shares(sketch: Sketch) -> List<Text> {
   built = sketch.build()
   routes = make_plan(built).routes
-  List.filled_by(built.trucks.size, truck => {
+  built.truck_ids().map(truck => {
     routes
       .filter(route => route.truck == truck)
       .flat_map(route => route.steps)

@@ -5,20 +5,20 @@ import ./lateness { is_prompt }
 import ./roster { rosters }
 import ./score { score_of }
 import ./shift { Outing }
-import ./town { Load, Truck, Week }
+import ./town { Load, Town, Truck, Week }
 import ./week { most_wanted }
 
 // The same routes in the same order. They only move if that gives a better week that's prompt.
 pub fn with_fewer_trucks(
-  trucks: [Truck],
+  town: Town,
   week: Week,
   blocks: [Block],
   take outings: List<Outing>,
 ) -> List<Outing> {
   truck_count = Set.of(outings.map(outing => outing.truck)).size
   if truck_count <= 1 { return outings }
-  numbers = most_wanted(trucks, blocks, false)
-  ranked = numbers.map(number => trucks[number])
+  ids = most_wanted(town, blocks, false)
+  ranked = ids.map(id => town.trucks[id])
   teams = teams_of(outings)
   loads = outings.map(outing => outing.shift.peak_load())
 
@@ -29,12 +29,12 @@ pub fn with_fewer_trucks(
   for regulars in choices + [Set()] {
     bookings = book_teams(Calendar.new(ranked, week.days, regulars), teams, loads) else continue
     moved = List.filled_by(outings.size, at => {
-      Outing { ..outings[at], day: bookings[at].day, truck: numbers[bookings[at].truck] }
+      Outing { ..outings[at], day: bookings[at].day, truck: ids[bookings[at].truck] }
     })
 
     merits = score_of(moved, week)
     is_better = merits.trucks < truck_count and merits < score_of(outings, week)
-    if is_better and is_prompt(trucks, week, blocks, moved) { outings = moved }
+    if is_better and is_prompt(town, week, blocks, moved) { outings = moved }
   }
 
   outings

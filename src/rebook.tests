@@ -3,6 +3,7 @@ import ./disposal { Disposal }
 import ./roads { Roads }
 import ./samples { Sketch, possible_jobs }
 import ./shift { longest_shift }
+import ./town { TruckId }
 
 // Each word is a route on day 1, for the next truck. Each of its letters is a side of that street,
 // which has 1 trash, or 5 if it's a capital. Returns each route's new day and truck.
@@ -30,7 +31,7 @@ fn rebooked(days: Int, trucks: Str, routes: Str) -> Text {
   blocks = find_blocks(roads, edit disposal, built.trucks, jobs, 999)
   var outings = List<Outing>()
   for word in routes.words() {
-    truck = outings.size
+    truck = TruckId(outings.size)
     room = built.trucks[truck].capacity
     shift = longest_shift(roads, edit disposal, room, jobs[..word.size], 999)
     jobs.remove_range(0, word.size)
@@ -38,7 +39,7 @@ fn rebooked(days: Int, trucks: Str, routes: Str) -> Text {
   }
 
   week = built.week else panic("the town has a shift")
-  with_fewer_trucks(built.trucks, week, blocks, outings)
+  with_fewer_trucks(built, week, blocks, outings)
     .map(outing => "{outing.day}{built.trucks[outing.truck].id}")
     .join(" ")
 }

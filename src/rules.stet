@@ -159,7 +159,7 @@ pub spec fn is_legal_route(town: Town, capacity: Load, route: [Step]) -> Bool {
 }
 
 pub spec fn may_run(town: Town, route: Route) -> Bool {
-  truck = town.trucks.get(route.truck) else return false
+  truck = town.trucks.get(Int(route.truck)) else return false
   not truck.days_off.has(route.day)
     and is_legal_route(town, truck.capacity, route.steps)
     and fits_shift(town, route.steps)

@@ -7,7 +7,7 @@ import ./disposal { Disposal, Emptying }
 import ./plan { Step }
 import ./roads { Node, Roads, entering_depot, leaving_depot }
 import ./tour { Job }
-import ./town { Load, Positive, Town }
+import ./town { Load, Positive, Town, TruckId }
 
 // More candidates find slightly shorter routes, more slowly. Any number finds a legal one, since
 // each candidate can still empty both compartments before its next job.
@@ -17,7 +17,7 @@ const max_candidates = 16
 pub data Shift { jobs: List<Job> = [], emptyings: List<Emptying> = [], cost: Int = 0 }
 
 // A shift that has been given a day and a truck.
-pub data Outing { day: Positive, truck: Int, shift: Shift }
+pub data Outing { day: Positive, truck: TruckId, shift: Shift }
 
 // A trip to unload, before the job at `position`. Candidates share their earlier trips.
 data Trip { position: Size, emptying: Emptying, previous: Size? }

@@ -3,6 +3,7 @@
 pub type JunctionId = index of StreetMap.junctions
 pub type StreetId = index of StreetMap.streets
 pub type SiteId = index of Town.sites
+pub type TruckId = index of Town.trucks  // A truck's place in trucks.csv.
 
 pub type Waste = trash | recycling
 pub type Hand = left | right
@@ -89,6 +90,12 @@ pub data Town {
   depot: JunctionId,
   drives_on: Hand,
   week: Week?,  // Without one, each truck has one route, of any length.
+}
+
+pub fn Town.truck_ids(self) -> List<TruckId> { List.filled_by(@trucks.size, at => TruckId(at)) }
+
+pub fn Town.on_duty(self, day: Positive) -> List<TruckId> {
+  @truck_ids().filter(id => not @trucks[id].is_off(day))
 }
 
 pub fn Town.start_of(self, leg: Leg) -> JunctionId {

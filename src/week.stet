@@ -11,7 +11,7 @@ import ./roster { rosters }
 import ./score { Score, score_of }
 import ./shift { Outing, longest_shift }
 import ./tour { Job, order_jobs }
-import ./town { Load, Town, Truck, Waste, Week }
+import ./town { Load, Town, Truck, TruckId, Waste, Week }
 
 // One way to plan. The first `crew_size` trucks share a district each day, and any others work
 // alone unless a street needs two.
@@ -50,8 +50,8 @@ data Attempt { style: Style, outings: List<Outing>, score: Score }
 
 // A search for a good week, with all that it has tried.
 type Search {
-  trucks: [Truck],
-  ranked: List<Truck>,  // The same, with the most wanted first.
+  town: read Town,
+  ranked: List<Truck>,  // Its trucks, with the most wanted first.
   week: Week,
   blocks: [Block],
   job_count: Int,
@@ -79,8 +79,8 @@ pub fn plan_week(
   // Growing outward is slow, as well as useless, in a large town that has hardly any loops.
   has_loops = town.map.streets.size * 10 > town.map.junctions.size * 11
   var search = Search {
-    trucks,
-    ranked: most_wanted(trucks, blocks, false).map(number => trucks[number]),
+    town,
+    ranked: most_wanted(town, blocks, false).map(id => town.trucks[id]),
     week,
     blocks,
     job_count: jobs.size,
@@ -97,7 +97,7 @@ pub fn plan_week(
 
 // The best week that's prompt. Of those that are as good, it's the first that was tried.
 fn Search.best(self) -> Attempt {
-  prompt = @attempts.filter(tried => is_prompt(@trucks, @week, @blocks, tried.outings))
+  prompt = @attempts.filter(tried => is_prompt(@town, @week, @blocks, tried.outings))
   prompt.min_by(tried => tried.score) else panic("a week that fills its days is prompt")
 }
 
@@ -106,7 +106,7 @@ fn Search.budget(self) -> Int { max(max_effort / @job_count, usual_patience) }
 // No style is planned twice.
 fn Search.try_style(edit self, roads: Roads, edit disposal: Disposal, style: Style) -> Attempt {
   if @attempts.first_where(tried => tried.style == style) is some(tried) { return tried }
-  outings = attempt(roads, edit disposal, @trucks, @week, @blocks, style)
+  outings = attempt(roads, edit disposal, @town, @week, @blocks, style)
   fresh = Attempt { style, score: score_of(outings, @week), outings }
   @attempts.push(fresh)
   fresh
@@ -117,8 +117,8 @@ fn Attempt.keep_better(edit self, take other: Attempt) {
 }
 
 fn Search.try_styles(edit self, roads: Roads, edit disposal: Disposal) {
-  last_day = last_day_for(@target, @trucks, @week)
-  styles = @variations(@trucks.size)
+  last_day = last_day_for(@target, @town.trucks, @week)
+  styles = @variations(@town.trucks.size)
   var best = @try_style(roads, edit disposal, @quickest), effort_left = @budget()
   for style in styles {
     slack = if style == styles[0] { @target / 25 } else { @target / 12 }
@@ -149,7 +149,7 @@ fn Search.try_styles(edit self, roads: Roads, edit disposal: Disposal) {
 fn Search.retry_late_weeks(edit self, roads: Roads, edit disposal: Disposal) {
   var effort_left = @budget()
   for place, tried in @attempts.sorted_by(tried => tried.score) {
-    if is_prompt(@trucks, @week, @blocks, tried.outings) {
+    if is_prompt(@town, @week, @blocks, tried.outings) {
       if place == 0 { return }
     } else if place == 0 or tried.style.effort() <= effort_left {
       effort_left -= tried.style.effort()
@@ -159,9 +159,9 @@ fn Search.retry_late_weeks(edit self, roads: Roads, edit disposal: Disposal) {
 
   // The trucks that have to go out early may be enough for the last day too.
   for tried in @attempts.filter(tried => tried.style.fills_days) {
-    numbers = most_wanted(@trucks, @blocks, tried.style.is_thrifty)
+    ids = most_wanted(@town, @blocks, tried.style.is_thrifty)
     early = tried.outings.filter(outing => outing.day < tried.score.last_day_worked)
-    regulars = Set.of(early.filter_map(outing => numbers.find(outing.truck)).map(rank => Int(rank)))
+    regulars = Set.of(early.filter_map(outing => ids.find(outing.truck)).map(rank => Int(rank)))
     if regulars.is_empty() or tried.style.effort() > effort_left { continue }
     if (Score { ..tried.score, trucks: regulars.size }) >= @best().score { continue }
     effort_left -= tried.style.effort()
@@ -191,8 +191,8 @@ fn Search.save_trucks(edit self, roads: Roads, edit disposal: Disposal) -> Attem
 
 fn Search.try_rebooking(self, tried: Attempt, edit best: Attempt) {
   if tried.score.routes > best.score.routes { return }
-  outings = with_fewer_trucks(@trucks, @week, @blocks, tried.outings)
-  if is_prompt(@trucks, @week, @blocks, outings) {
+  outings = with_fewer_trucks(@town, @week, @blocks, tried.outings)
+  if is_prompt(@town, @week, @blocks, outings) {
     best.keep_better(Attempt { style: tried.style, score: score_of(outings, @week), outings })
   }
 }
@@ -213,9 +213,9 @@ fn Search.try_rosters(
   effort_left: Int,
 ) {
   last_day = max(best.score.last_day_worked, @week.days)
-  if @trucks.all(truck => truck.days_on(last_day) == last_day) { return }
+  if @town.trucks.all(truck => truck.days_on(last_day) == last_day) { return }
   var style = Style { ..best.style, horizon: last_day }
-  ranked = most_wanted(@trucks, @blocks, style.is_thrifty).map(number => @trucks[number])
+  ranked = most_wanted(@town, @blocks, style.is_thrifty).map(id => @town.trucks[id])
   promising = rosters(ranked, last_day, best.score.routes).sorted_by(roster => roster.score(@week))
   for roster in promising.first_items(max(effort_left / style.effort(), 1)) {
     if roster.score(@week) >= best.score { break }
@@ -275,7 +275,7 @@ fn last_day_for(route_count: Int, trucks: [Truck], week: Week) -> Int {
 fn Search.variations(self, max_crew: Int) -> List<Style> {
   usual = Style { crew_size: min(trucks_for(@target, @ranked, @week), max_crew), growth: @growth }
   var styles: List<Style> = [usual], crew_size = usual.crew_size
-  if @blocks.any(block => block.chances < @trucks.size) {
+  if @blocks.any(block => block.chances < @town.trucks.size) {
     styles.push(Style { ..@quickest, is_thrifty: true })
     styles.push_unique(Style { ..usual, crew_size: 1, is_thrifty: true })
   }
@@ -320,33 +320,33 @@ fn remoteness(roads: Roads, block: Block) -> Int {
   out + block.jobs.sum(job => job.seconds) + roads.cost_between(first.end, entering_depot)
 }
 
-// The trucks' numbers, starting with those that suit the most blocks, or the fewest to be thrifty,
+// The trucks, starting with those that suit the most blocks, or the fewest to be thrifty,
 // and then with those that would unload least often. Equal trucks stay in their listed order.
-pub fn most_wanted(trucks: [Truck], blocks: [Block], is_thrifty: Bool) -> List<Int> {
+pub fn most_wanted(town: Town, blocks: [Block], is_thrifty: Bool) -> List<TruckId> {
   var total = Load {}
   for job in blocks.flat_map(block => block.jobs) { total = total.plus(job.load) }
 
-  merits = trucks.map(truck => {
+  merits = town.trucks.map(truck => {
     fillings = Waste.all.map(waste => F64(total.of(waste)) / F64(max(truck.capacity.of(waste), 1)))
     suited = blocks.count(block => block.suits(truck))
     (if is_thrifty { suited } else { -suited }, max(fillings[0], fillings[1]), fillings.sum())
   })
 
-  List.filled_by(trucks.size, number => Int(number)).sorted_by(number => merits[number])
+  town.truck_ids().sorted_by(id => merits[Int(id)])
 }
 
 // A street is never split here, since a block is only ever given whole to one day's crew.
 fn attempt(
   roads: Roads,
   edit disposal: Disposal,
-  trucks: [Truck],
+  town: Town,
   week: Week,
   unordered: [Block],
   style: Style,
 ) -> List<Outing> {
   blocks = in_starting_order(roads, unordered, style)
-  numbers = most_wanted(trucks, blocks, style.is_thrifty)
-  ranked = numbers.map(number => trucks[number])
+  ids = most_wanted(town, blocks, style.is_thrifty)
+  ranked = ids.map(id => town.trucks[id])
   var calendar = Calendar.new(ranked, style.horizon else week.days, style.regulars)
   var backlog = Backlog.new(blocks, week.shift_seconds, style.patience, style.growth)
   var outings = List<Outing>(), waiting = List.filled_by(blocks.size, number => Size(number))
@@ -369,7 +369,7 @@ fn attempt(
       for at, shift in shifts {
         if shift.jobs.is_empty() { continue }
         calendar.book(crew.day, crew.trucks[at])
-        outings.push(Outing { day: crew.day, truck: numbers[crew.trucks[at]], shift })
+        outings.push(Outing { day: crew.day, truck: ids[crew.trucks[at]], shift })
       }
     }
 

@@ -240,7 +240,8 @@ test "a street that needs two trucks waits for a day when both are in" {
     week: "99,2",
   }
 
-  expect make_plan(apart.build()).routes.map(route => (route.day, route.truck)) == [(4, 0), (4, 1)]
+  expect make_plan(apart.build()).routes.map(route => (route.day, Int(route.truck)))
+    == [(4, 0), (4, 1)]
 }
 
 test "a larger truck goes out before a smaller one that's listed first" {
@@ -339,7 +340,7 @@ test "no street is late if a truck that could take it alone stays in on an earli
       for truck in 0..drawn.trucks.size {
         if not best.could_take_alone(drawn, truck, street) { continue }
         for day in 1..last_day {
-          is_out = routes.any(route => route.day == day and route.truck == truck)
+          is_out = routes.any(route => route.day == day and Int(route.truck) == truck)
           expect is_out or drawn.is_off(truck, day)
         }
       }
@@ -355,16 +356,17 @@ test "only a day off leaves a gap, and of equal trucks the first listed that are
     drawn = draw(edit rng, round >= 20)
     routes = make_plan(drawn.build()).routes
     for route in routes {
+      truck = Int(route.truck)
       expect route.steps.any(step => step is :collect(_, _))
-      expect not drawn.is_off(route.truck, route.day)
+      expect not drawn.is_off(truck, route.day)
       for day in 1..route.day {
         expect routes.any(other => other.day == day) or drawn.days_off.any(off => off.day == day)
       }
 
-      for earlier in 0..route.truck {
-        if drawn.trucks[earlier] != drawn.trucks[route.truck] { continue }
+      for earlier in 0..truck {
+        if drawn.trucks[earlier] != drawn.trucks[truck] { continue }
         if drawn.is_off(earlier, route.day) { continue }
-        expect routes.any(other => other.day == route.day and other.truck == earlier)
+        expect routes.any(other => other.day == route.day and Int(other.truck) == earlier)
       }
     }
   }
@@ -386,7 +388,7 @@ test "if the fleet's plan without a shift fits the shift, it takes a route each 
   holiday = List.filled_by(trucks.size + 1, truck => model.DayOff { truck, day: 1 })
   days_off = holiday + [model.DayOff { truck: 0, day: 2 }]
   routes = make_plan(Model { ..timed, trucks: trucks + [trucks[0]], days_off }.build()).routes
-  expect routes.size <= trucks.size and routes.all(route => route.day == 2 and route.truck > 0)
+  expect routes.size <= trucks.size and routes.all(route => route.day == 2 and Int(route.truck) > 0)
 }
 
 test "a day off that's after the week and after the work changes nothing" (seed: Int) {
@@ -409,7 +411,8 @@ test "two trucks share a street if that saves a route" {
     trucks: "T,6,0; U,6,0; V,6,0",
   }
 
-  expect make_plan(ring.build()).routes.map(route => (route.day, route.truck)) == [(1, 0), (1, 1)]
+  expect make_plan(ring.build()).routes.map(route => (route.day, Int(route.truck)))
+    == [(1, 0), (1, 1)]
 }
 
 test "more patience finds the street that fits, beyond several that don't" {
