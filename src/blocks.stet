@@ -23,12 +23,11 @@ pub fn find_blocks(
   jobs: [Job],
   shift_seconds: Int,
 ) -> List<Block> {
-  everyone = List.filled_by(trucks.size, number => Int(number))
   var blocks = List<Block>()
   for _, sides in jobs.group_by(job => job.side.street) {
     if sides is [a, b] {
       both = Block { jobs: sides, needs: needs_of(roads, edit disposal, a, b, shift_seconds) }
-      if both.crew_among(trucks, everyone) is not none {
+      if both.suits_crew(trucks) {
         blocks.push(both)
         continue
       }
@@ -39,7 +38,10 @@ pub fn find_blocks(
     }
   }
 
-  blocks.map(block => Block { ..block, chances: trucks.count(truck => block.suits(truck)) })
+  blocks.map(block => Block {
+    ..block,
+    chances: trucks.count(truck => block.suits(truck.capacity)),
+  })
 }
 
 // A compartment holds both sides' waste, or else is emptied between them, so only four sizes of
@@ -62,18 +64,23 @@ fn needs_of(roads: Roads, edit disposal: Disposal, a: Job, b: Job, seconds: Int)
   needs
 }
 
-pub fn Block.suits(self, truck: Truck) -> Bool { @needs.any(need => need.fits_in(truck.capacity)) }
+pub fn Block.suits(self, capacity: Load) -> Bool { @needs.any(need => need.fits_in(capacity)) }
+
+// Whether one of the trucks, or two between them, can collect the block.
+pub fn Block.suits_crew(self, trucks: [Truck]) -> Bool {
+  @crew_among(trucks, truck => truck.capacity) is not none
+}
 
 // The first of the free trucks that can collect the block alone, or else the first two that can
-// take a side each.
-pub fn Block.crew_among(self, trucks: [Truck], free: [Int]) -> List<Int>? {
-  if free.first_where(number => @suits(trucks[number])) is some(number) { return [number] }
+// take a side each. Returns their positions in `free`.
+pub fn Block.crew_among<T>(self, free: [T], capacity_of: fn(T) -> Load) -> List<Size>? {
+  if free.find_where(truck => @suits(capacity_of(truck))) is some(only) { return [only] }
   [a, b] = @jobs else return none
   for (own, other) in [(a, b), (b, a)] {
-    first = try free.first_where(number => own.load.fits_in(trucks[number].capacity))
-    second =
-      free.first_where(number => number != first and other.load.fits_in(trucks[number].capacity))
-    if second is some(number) { return [first, number] }
+    first = try free.find_where(truck => own.load.fits_in(capacity_of(truck)))
+    for second, truck in free {
+      if second != first and other.load.fits_in(capacity_of(truck)) { return [first, second] }
+    }
   }
 
   none

@@ -98,14 +98,11 @@ fn Backlog.grow(
   edit shifts: [Shift],
   max_chances: Int = Int.max_value(),
 ) {
-  everyone = List.filled_by(trucks.size, number => Int(number))
   var ring = shifts.flat_map(shift => shift.jobs), center = ring[0].start
   var count = 1, is_doubling = true, missed = List<Size>()
   while missed.size < @patience {
     offered = @handiest(roads, edit disposal.atlas, shifts, center, count, (number, block) => {
-      block.chances <= max_chances
-        and not missed.has(number)
-        and block.crew_among(trucks, everyone) is not none
+      block.chances <= max_chances and not missed.has(number) and block.suits_crew(trucks)
     })
 
     if offered.is_empty() { return }

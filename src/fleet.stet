@@ -84,7 +84,7 @@ fn reorder(roads: Roads, edit disposal: Disposal, truck: Truck, edit shift: Shif
 
 fn longest_cost(shifts: [Shift]) -> Int { shifts.map(shift => shift.cost).max() else 0 }
 
-// The trucks' numbers. One that fits few of the jobs chooses before others can take those.
+// Positions in `trucks`. One that fits few of the jobs chooses before others can take those.
 fn pickiest_first(trucks: [Truck], jobs: [Job]) -> List<Int> {
   job_counts = trucks.map(truck => jobs.count(job => job.load.fits_in(truck.capacity)))
   List.filled_by(trucks.size, number => Int(number)).sorted_by(number => job_counts[number])

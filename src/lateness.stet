@@ -13,7 +13,7 @@ pub fn is_prompt(town: Town, week: Week, blocks: [Block], outings: [Outing]) -> 
     day_in = first_day_in(truck, id, outings)
     for block in blocks {
       day = days.get(block.jobs[0].side) else continue
-      if day_in < day and block.is_whole_street and block.suits(truck) { return false }
+      if day_in < day and block.is_whole_street and block.suits(truck.capacity) { return false }
     }
   }
 

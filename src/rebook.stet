@@ -2,11 +2,11 @@
 import ./blocks { Block }
 import ./calendar { Booking, Calendar }
 import ./lateness { is_prompt }
+import ./ranking { Rank, Ranking }
 import ./roster { rosters }
 import ./score { score_of }
 import ./shift { Outing }
-import ./town { Load, Town, Truck, Week }
-import ./week { most_wanted }
+import ./town { Load, Town, Week }
 
 // The same routes in the same order. They only move if that gives a better week that's prompt.
 pub fn with_fewer_trucks(
@@ -17,19 +17,18 @@ pub fn with_fewer_trucks(
 ) -> List<Outing> {
   truck_count = Set.of(outings.map(outing => outing.truck)).size
   if truck_count <= 1 { return outings }
-  ids = most_wanted(town, blocks, false)
-  ranked = ids.map(id => town.trucks[id])
+  ranking = Ranking.new(town, blocks)
   teams = teams_of(outings)
   loads = outings.map(outing => outing.shift.peak_load())
 
   // Without regulars, each team goes on the day that has the most room.
-  choices = rosters(ranked, week.days, outings.count(outing => outing.day <= week.days))
-    .map(roster => roster.trucks())
+  choices = rosters(ranking, week.days, outings.count(outing => outing.day <= week.days))
+    .map(roster => roster.ranks())
     .filter(regulars => regulars.size < truck_count)
   for regulars in choices + [Set()] {
-    bookings = book_teams(Calendar.new(ranked, week.days, regulars), teams, loads) else continue
+    bookings = book_teams(Calendar.new(ranking, week.days, regulars), teams, loads) else continue
     moved = List.filled_by(outings.size, at => {
-      Outing { ..outings[at], day: bookings[at].day, truck: ids[bookings[at].truck] }
+      Outing { ..outings[at], day: bookings[at].day, truck: ranking.id_of(bookings[at].rank) }
     })
 
     merits = score_of(moved, week)
@@ -67,10 +66,10 @@ fn book_teams(take calendar: Calendar, teams: [List<Size>], loads: [Load]) -> Li
   var booked = List<(Size, Booking)>()
   for team in teams {
     needs = team.map(at => loads[at])
-    (day, chosen) = try calendar.best_day((trucks, free) => trucks_with_room(trucks, free, needs))
-    for member, truck in chosen {
-      calendar.book(day, truck)
-      booked.push((team[member], Booking { day, truck }))
+    (day, chosen) = try calendar.best_day((ranking, free) => trucks_with_room(ranking, free, needs))
+    for member, rank in chosen {
+      calendar.book(day, rank)
+      booked.push((team[member], Booking { day, rank }))
     }
   }
 
@@ -78,12 +77,12 @@ fn book_teams(take calendar: Calendar, teams: [List<Size>], loads: [Load]) -> Li
 }
 
 // For each load in turn, the first of the free trucks that's left and holds it.
-fn trucks_with_room(trucks: [Truck], free: [Int], loads: [Load]) -> List<Int>? {
-  var chosen = List<Int>()
+fn trucks_with_room(ranking: Ranking, free: [Rank], loads: [Load]) -> List<Rank>? {
+  var chosen = List<Rank>()
   for load in loads {
-    chosen.push(
-      try free.first_where(rank => load.fits_in(trucks[rank].capacity) and not chosen.has(rank))
-    )
+    chosen.push(try free.first_where(rank => {
+      load.fits_in(ranking.trucks[rank].capacity) and not chosen.has(rank)
+    }))
   }
 
   chosen

@@ -1,17 +1,18 @@
 // Divides the jobs among days and trucks, so that no route is longer than the shift.
 import random
 import ./blocks { Block }
-import ./calendar { Calendar, max_helpers, on_duty }
+import ./calendar { Calendar, max_helpers }
 import ./disposal { Disposal }
 import ./district { Backlog, Growth, Patience, place_of }
 import ./lateness { is_prompt }
+import ./ranking { Rank, Ranking }
 import ./rebook { with_fewer_trucks }
 import ./roads { Roads, entering_depot, leaving_depot }
 import ./roster { rosters }
 import ./score { Score, score_of }
 import ./shift { Outing, longest_shift }
 import ./tour { Job, order_jobs }
-import ./town { Load, Town, Truck, TruckId, Waste, Week }
+import ./town { Load, Town, Truck, Week }
 
 // One way to plan. The first `crew_size` trucks share a district each day, and any others work
 // alone unless a street needs two.
@@ -19,11 +20,11 @@ data Style {
   crew_size: Int,
   growth: Growth,
   patience: Patience = usual_patience,
-  is_thrifty: Bool = false,    // Saves the trucks that suit many blocks for those that need them.
-  seed: u64? = none,           // Starts the districts from blocks in a random order.
-  regulars: Set<Int> = Set(),  // The trucks to use before any others, by their ranks.
-  horizon: Int? = none,        // The last day to use as freely as the week's own.
-  fills_days: Bool = false,    // Uses no day past the week while an earlier one can take any block.
+  is_thrifty: Bool = false,  // Saves the trucks that suit many blocks for those that need them.
+  seed: u64? = none,  // Starts the districts from blocks in a random order.
+  regulars: Set<Rank> = Set(),  // The trucks to use before any others.
+  horizon: Int? = none,  // The last day to use as freely as the week's own.
+  fills_days: Bool = false,  // Uses no day past the week while an earlier one can take any block.
 }
 
 const usual_patience = 3
@@ -51,7 +52,7 @@ data Attempt { style: Style, outings: List<Outing>, score: Score }
 // A search for a good week, with all that it has tried.
 type Search {
   town: read Town,
-  ranked: List<Truck>,  // Its trucks, with the most wanted first.
+  ranking: Ranking,
   week: Week,
   blocks: [Block],
   job_count: Int,
@@ -80,7 +81,7 @@ pub fn plan_week(
   has_loops = town.map.streets.size * 10 > town.map.junctions.size * 11
   var search = Search {
     town,
-    ranked: most_wanted(town, blocks, false).map(id => town.trucks[id]),
+    ranking: Ranking.new(town, blocks),
     week,
     blocks,
     job_count: jobs.size,
@@ -117,7 +118,7 @@ fn Attempt.keep_better(edit self, take other: Attempt) {
 }
 
 fn Search.try_styles(edit self, roads: Roads, edit disposal: Disposal) {
-  last_day = last_day_for(@target, @town.trucks, @week)
+  last_day = last_day_for(@target, @town, @week)
   styles = @variations(@town.trucks.size)
   var best = @try_style(roads, edit disposal, @quickest), effort_left = @budget()
   for style in styles {
@@ -125,7 +126,7 @@ fn Search.try_styles(edit self, roads: Roads, edit disposal: Disposal) {
     runs_over = best.score.last_day_worked > last_day
     is_on_target = best.score.routes <= @target + slack and not runs_over
     if @job_count > few_jobs and is_on_target { break }
-    if @are_far_apart and is_on_target and is_tight(best.outings, @ranked, @week) { break }
+    if @are_far_apart and is_on_target and is_tight(best.outings, @ranking, @week) { break }
 
     // However large the town, it mustn't run over because a scarce truck does others' work.
     is_vital = runs_over and style.is_thrifty and style.growth is :along_tour(_)
@@ -135,7 +136,7 @@ fn Search.try_styles(edit self, roads: Roads, edit disposal: Disposal) {
   }
 
   // A crew that proved larger than the week needs has left days unused.
-  crew_size = trucks_for(best.score.routes, @ranked, @week)
+  crew_size = @ranking.trucks_for(best.score.routes, @week)
   if crew_size < best.score.trucks {
     best.keep_better(@try_style(roads, edit disposal, Style { crew_size, growth: @growth }))
   }
@@ -159,9 +160,9 @@ fn Search.retry_late_weeks(edit self, roads: Roads, edit disposal: Disposal) {
 
   // The trucks that have to go out early may be enough for the last day too.
   for tried in @attempts.filter(tried => tried.style.fills_days) {
-    ids = most_wanted(@town, @blocks, tried.style.is_thrifty)
+    ranking = Ranking.new(@town, @blocks, tried.style.is_thrifty)
     early = tried.outings.filter(outing => outing.day < tried.score.last_day_worked)
-    regulars = Set.of(early.filter_map(outing => ids.find(outing.truck)).map(rank => Int(rank)))
+    regulars = Set.of(early.map(outing => ranking.rank_of(outing.truck)))
     if regulars.is_empty() or tried.style.effort() > effort_left { continue }
     if (Score { ..tried.score, trucks: regulars.size }) >= @best().score { continue }
     effort_left -= tried.style.effort()
@@ -175,7 +176,7 @@ fn Search.save_trucks(edit self, roads: Roads, edit disposal: Disposal) -> Attem
   var best = @best(), effort_left = @budget()
   for tried in @attempts { @try_rebooking(tried, edit best) }
 
-  for size in trucks_for(best.score.routes, @ranked, @week)..best.style.crew_size {
+  for size in @ranking.trucks_for(best.score.routes, @week)..best.style.crew_size {
     for plain in @variations(size) {
       style = Style { ..plain, fills_days: best.style.fills_days }
       if best.score.trucks <= size { return best }
@@ -198,9 +199,9 @@ fn Search.try_rebooking(self, tried: Attempt, edit best: Attempt) {
 }
 
 // Whether it needs all of its trucks, and would need all of its routes with a tenth more time each.
-fn is_tight(outings: [Outing], ranked: [Truck], week: Week) -> Bool {
+fn is_tight(outings: [Outing], ranking: Ranking, week: Week) -> Bool {
   seconds = outings.sum(outing => outing.shift.cost)
-  score_of(outings, week).trucks <= trucks_for(outings.size, ranked, week)
+  score_of(outings, week).trucks <= ranking.trucks_for(outings.size, week)
     and seconds > (outings.size - 1) * (week.shift_seconds + week.shift_seconds / 10)
 }
 
@@ -215,11 +216,11 @@ fn Search.try_rosters(
   last_day = max(best.score.last_day_worked, @week.days)
   if @town.trucks.all(truck => truck.days_on(last_day) == last_day) { return }
   var style = Style { ..best.style, horizon: last_day }
-  ranked = most_wanted(@town, @blocks, style.is_thrifty).map(id => @town.trucks[id])
-  promising = rosters(ranked, last_day, best.score.routes).sorted_by(roster => roster.score(@week))
+  ranking = Ranking.new(@town, @blocks, style.is_thrifty)
+  promising = rosters(ranking, last_day, best.score.routes).sorted_by(roster => roster.score(@week))
   for roster in promising.first_items(max(effort_left / style.effort(), 1)) {
     if roster.score(@week) >= best.score { break }
-    style.regulars = roster.trucks()
+    style.regulars = roster.ranks()
     best.keep_better(@try_style(roads, edit disposal, style))
   }
 }
@@ -249,23 +250,12 @@ fn route_target(
   count
 }
 
-// How many of the first trucks have enough days in the week between them, or else all.
-fn trucks_for(route_count: Int, ranked: [Truck], week: Week) -> Int {
-  var room = 0
-  for rank, truck in ranked {
-    room += truck.days_on(week.days)
-    if room >= route_count { return rank + 1 }
-  }
-
-  ranked.size
-}
-
 // The week's last day, or a later one if the whole fleet needs that long.
-fn last_day_for(route_count: Int, trucks: [Truck], week: Week) -> Int {
+fn last_day_for(route_count: Int, town: Town, week: Week) -> Int {
   var room = 0, day = 0
   while room < route_count {
     day += 1
-    room += on_duty(trucks, day).size
+    room += town.on_duty(day).size
   }
 
   max(day, week.days)
@@ -273,7 +263,7 @@ fn last_day_for(route_count: Int, trucks: [Truck], week: Week) -> Int {
 
 // The most promising come first. Larger crews tend to need fewer routes, but more trucks.
 fn Search.variations(self, max_crew: Int) -> List<Style> {
-  usual = Style { crew_size: min(trucks_for(@target, @ranked, @week), max_crew), growth: @growth }
+  usual = Style { crew_size: min(@ranking.trucks_for(@target, @week), max_crew), growth: @growth }
   var styles: List<Style> = [usual], crew_size = usual.crew_size
   if @blocks.any(block => block.chances < @town.trucks.size) {
     styles.push(Style { ..@quickest, is_thrifty: true })
@@ -320,21 +310,6 @@ fn remoteness(roads: Roads, block: Block) -> Int {
   out + block.jobs.sum(job => job.seconds) + roads.cost_between(first.end, entering_depot)
 }
 
-// The trucks, starting with those that suit the most blocks, or the fewest to be thrifty,
-// and then with those that would unload least often. Equal trucks stay in their listed order.
-pub fn most_wanted(town: Town, blocks: [Block], is_thrifty: Bool) -> List<TruckId> {
-  var total = Load {}
-  for job in blocks.flat_map(block => block.jobs) { total = total.plus(job.load) }
-
-  merits = town.trucks.map(truck => {
-    fillings = Waste.all.map(waste => F64(total.of(waste)) / F64(max(truck.capacity.of(waste), 1)))
-    suited = blocks.count(block => block.suits(truck))
-    (if is_thrifty { suited } else { -suited }, max(fillings[0], fillings[1]), fillings.sum())
-  })
-
-  town.truck_ids().sorted_by(id => merits[Int(id)])
-}
-
 // A street is never split here, since a block is only ever given whole to one day's crew.
 fn attempt(
   roads: Roads,
@@ -345,9 +320,8 @@ fn attempt(
   style: Style,
 ) -> List<Outing> {
   blocks = in_starting_order(roads, unordered, style)
-  ids = most_wanted(town, blocks, style.is_thrifty)
-  ranked = ids.map(id => town.trucks[id])
-  var calendar = Calendar.new(ranked, style.horizon else week.days, style.regulars)
+  ranking = Ranking.new(town, blocks, style.is_thrifty)
+  var calendar = Calendar.new(ranking, style.horizon else week.days, style.regulars)
   var backlog = Backlog.new(blocks, week.shift_seconds, style.patience, style.growth)
   var outings = List<Outing>(), waiting = List.filled_by(blocks.size, number => Size(number))
 
@@ -364,12 +338,12 @@ fn attempt(
 
       if style.fills_days and needed.day > last_day { continue }
       crew = calendar.with_helpers(needed, style.crew_size)
-      members = crew.trucks.map(rank => ranked[rank])
+      members = crew.ranks.map(rank => ranking.trucks[rank])
       shifts = backlog.take_district(roads, edit disposal, members, number, style.is_thrifty)
       for at, shift in shifts {
         if shift.jobs.is_empty() { continue }
-        calendar.book(crew.day, crew.trucks[at])
-        outings.push(Outing { day: crew.day, truck: ids[crew.trucks[at]], shift })
+        calendar.book(crew.day, crew.ranks[at])
+        outings.push(Outing { day: crew.day, truck: ranking.id_of(crew.ranks[at]), shift })
       }
     }
 
