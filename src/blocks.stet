@@ -1,7 +1,5 @@
 // Groups the sides that have to be collected on the same day, and says which trucks can do that.
-import ./disposal { Disposal }
-import ./roads { Roads }
-import ./shift { longest_shift }
+import ./survey { Survey }
 import ./tour { Job }
 import ./town { Load, Truck }
 
@@ -15,18 +13,11 @@ pub data Block {
   chances: Int = 0,
 }
 
-// Each job has to fit some truck, and a shift, by itself.
-pub fn find_blocks(
-  roads: Roads,
-  edit disposal: Disposal,
-  trucks: [Truck],
-  jobs: [Job],
-  shift_seconds: Int,
-) -> List<Block> {
+pub fn find_blocks(edit survey: Survey, trucks: [Truck], shift_seconds: Int) -> List<Block> {
   var blocks = List<Block>()
-  for _, sides in jobs.group_by(job => job.side.street) {
+  for _, sides in survey.jobs.group_by(job => job.side.street) {
     if sides is [a, b] {
-      both = Block { jobs: sides, needs: needs_of(roads, edit disposal, a, b, shift_seconds) }
+      both = Block { jobs: sides, needs: needs_of(edit survey, a, b, shift_seconds) }
       if both.suits_crew(trucks) {
         blocks.push(both)
         continue
@@ -46,16 +37,15 @@ pub fn find_blocks(
 
 // A compartment holds both sides' waste, or else is emptied between them, so only four sizes of
 // truck differ. With two jobs, `longest_shift` drops no candidate, so its answer is exact.
-fn needs_of(roads: Roads, edit disposal: Disposal, a: Job, b: Job, seconds: Int) -> List<Load> {
+fn needs_of(edit survey: Survey, a: Job, b: Job, seconds: Int) -> List<Load> {
   sum = a.load.plus(b.load)
   var needs = List<Load>()
   for trash in [max(a.load.trash, b.load.trash), sum.trash] {
     for recycling in [max(a.load.recycling, b.load.recycling), sum.recycling] {
       room = Load { trash, recycling }
       if needs.any(need => need.fits_in(room)) { continue }
-      is_enough = [[a, b], [b, a]].any(order => {
-        longest_shift(roads, edit disposal, room, order, seconds).jobs.size == 2
-      })
+      is_enough =
+        [[a, b], [b, a]].any(order => { survey.longest_shift(room, order, seconds).jobs.size == 2 })
 
       if is_enough { needs.push(room) }
     }

@@ -1,15 +1,13 @@
 import random
 import ./best
 import ./model { Model, Week, random_town }
-import ./samples { Sketch, possible_jobs }
+import ./samples { Sketch }
 import ./town { Town }
 
 fn blocks_of(built: Town) -> List<Block> {
-  network = Roads.new(built)
-  var disposal = Disposal.new(built, network)
+  var survey = Survey.new(built)
   week = built.week else panic("the town has a shift")
-  jobs = possible_jobs(built, network)
-  find_blocks(network, edit disposal, built.trucks, jobs, week.shift_seconds)
+  find_blocks(edit survey, built.trucks, week.shift_seconds)
 }
 
 // A one-way ring that takes 30 seconds, so a side takes one lap, and both sides two.

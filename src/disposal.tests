@@ -1,15 +1,16 @@
 import ./roads { entering_depot, leaving_depot }
 import ./samples { Sketch }
+import ./survey { Survey }
 
 // The cost of a trip out of the depot and back, and the sites that it unloads at.
 fn trip(sites: Str, emptying: Emptying) -> Text {
   streets = "ab,A,B,no,1; bc,B,C,no,2; cd,C,D,no,4; de,D,E,yes,1"
   built = Sketch { streets, sites }.build()
-  network = Roads.new(built)
-  var disposal = Disposal.new(built, network)
-  cost = disposal.cost(network, leaving_depot, entering_depot, emptying) else return "impossible"
+  var survey = Survey.new(built)
+  cost = survey.disposal.cost(survey.roads, leaving_depot, entering_depot, emptying)
+    else return "impossible"
   var text = "{cost}"
-  for step in disposal.steps(network, leaving_depot, entering_depot, emptying) {
+  for step in survey.disposal.steps(survey.roads, leaving_depot, entering_depot, emptying) {
     if step is :unload(site) { text += " {built.sites[site].id}" }
   }
 

@@ -1,15 +1,15 @@
 import ./blocks { find_blocks }
-import ./samples { Sketch, possible_jobs }
+import ./samples { Sketch }
+import ./survey { Survey }
 
 // For each truck, the streets whose sides it gets in a district that starts with the first street.
 fn district(sketch: Sketch) -> List<Text> {
   built = sketch.build()
-  network = Roads.new(built)
-  var disposal = Disposal.new(built, network)
+  var survey = Survey.new(built)
   seconds = built.week?.shift_seconds else panic("the town has a shift")
-  blocks = find_blocks(network, edit disposal, built.trucks, possible_jobs(built, network), seconds)
+  blocks = find_blocks(edit survey, built.trucks, seconds)
   var backlog = Backlog.new(blocks, seconds, 3, :outward)
-  backlog.take_district(network, edit disposal, built.trucks, 0).map(shift => {
+  backlog.take_district(survey.roads, edit survey.disposal, built.trucks, 0).map(shift => {
     shift.jobs.map(job => "{built.map.streets[job.side.street].id}").sorted().join(" ")
   })
 }

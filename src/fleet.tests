@@ -1,13 +1,13 @@
 import random
 import ./best
 import ./model { random_town }
-import ./samples { Sketch, possible_jobs }
+import ./samples { Sketch }
+import ./survey { Survey }
 
 test "a truck's share is put in a better order if there is one" {
   built = Sketch { sides: "ca,right,0,0; bc,right,0,0; ab,right,0,0" }.build()
-  network = Roads.new(built)
-  var disposal = Disposal.new(built, network)
-  [only] = divide(network, edit disposal, built.trucks, possible_jobs(built, network))
+  var survey = Survey.new(built)
+  [only] = divide(survey.roads, edit survey.disposal, built.trucks, survey.jobs)
     else panic("there's one truck")
   expect only.cost == 30
 }
@@ -16,25 +16,20 @@ test "the costs that are balanced are those of the routes that are driven" (seed
   var rng = random.new(seed)
   for _ in 0..5 {
     built = random_town(edit rng).build()
-    network = Roads.new(built)
-    var disposal = Disposal.new(built, network)
-    for shift in divide(network, edit disposal, built.trucks, possible_jobs(built, network)) {
-      expect shift.cost == best.cost_of(built, shift.steps(built, network, disposal))
+    var survey = Survey.new(built)
+    for shift in divide(survey.roads, edit survey.disposal, built.trucks, survey.jobs) {
+      expect shift.cost == best.cost_of(built, survey.steps_of(built, shift))
     }
   }
 }
 
 // Tries every way to cut the tour into a stretch for each truck. Returns the longest one's cost.
-fn best_cut(roads: Roads, edit disposal: Disposal, trucks: [Truck], tour: [Job]) -> Int {
+fn best_cut(edit survey: Survey, trucks: [Truck], tour: [Job]) -> Int {
   var least = Int.max_value()
   for size in 0..=tour.size {
     if trucks.size == 1 and size < tour.size { continue }
-    first = longest_shift(roads, edit disposal, trucks[0].capacity, tour[..size], Int.max_value())
-    rest = if size == tour.size {
-      0
-    } else {
-      best_cut(roads, edit disposal, trucks[1..], tour[size..])
-    }
+    first = survey.longest_shift(trucks[0].capacity, tour[..size], Int.max_value())
+    rest = if size == tour.size { 0 } else { best_cut(edit survey, trucks[1..], tour[size..]) }
 
     least = min(least, max(first.cost, rest))
   }
@@ -51,9 +46,8 @@ test "equal trucks finish within a fifth of a percent of the best cut of the tou
   for edit street in drawn.streets { street.seconds *= scale }
 
   built = drawn.build()
-  network = Roads.new(built)
-  var disposal = Disposal.new(built, network)
-  tour = order_jobs(network, edit disposal.atlas, possible_jobs(built, network))
-  finish = longest_cost(divide(network, edit disposal, built.trucks, tour))
-  expect finish - finish / 500 <= best_cut(network, edit disposal, built.trucks, tour)
+  var survey = Survey.new(built)
+  tour = survey.tour()
+  finish = longest_cost(divide(survey.roads, edit survey.disposal, built.trucks, tour))
+  expect finish - finish / 500 <= best_cut(edit survey, built.trucks, tour)
 }

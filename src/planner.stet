@@ -1,16 +1,13 @@
 // Makes a plan for a town: finds what can be collected, orders it, and divides it among the trucks.
 import ./blocks { Block, find_blocks }
 import ./check
-import ./disposal { Disposal }
 import ./fleet
 import ./lateness { is_prompt }
-import ./obstacles { find_obstacles }
 import ./plan { Plan, Route, Skip, Step }
 import ./rebook { with_fewer_trucks }
-import ./roads { Roads }
 import ./rules
 import ./shift { Outing, Shift }
-import ./tour { Job, order_jobs }
+import ./survey { Survey }
 import ./town { Positive, Town, TruckId }
 import ./week { plan_week }
 
@@ -42,29 +39,20 @@ fn Draft.plan(self) -> Plan {
 }
 
 fn propose(town: Town) -> Draft {
-  roads = Roads.new(town)
-  var jobs = List<Job>(), skips = List<Skip>()
-  for side, reasons in find_obstacles(town) {
-    match reasons.first() {
-      some(reason) => skips.push(Skip { side, reason })
-      none => jobs.push(Job.new(town, roads, side))
-    }
-  }
-
-  var disposal = Disposal.new(town, roads), blocks = List<Block>()
+  var survey = Survey.new(town), blocks = List<Block>()
   outings = match town.week {
     some(week) => {
-      blocks = find_blocks(roads, edit disposal, town.trucks, jobs, week.shift_seconds)
-      plan_week(roads, edit disposal, town, week, jobs, blocks)
+      blocks = find_blocks(edit survey, town.trucks, week.shift_seconds)
+      plan_week(edit survey, town, week, blocks)
     }
     none => {
-      tour = order_jobs(roads, edit disposal.atlas, jobs)
-      on_one_day(fleet.divide(roads, edit disposal, town.trucks, tour))
+      tour = survey.tour()
+      on_one_day(fleet.divide(survey.roads, edit survey.disposal, town.trucks, tour))
     }
   }
 
-  steps = outings.map(outing => outing.shift.steps(town, roads, disposal))
-  Draft { outings, steps, skips, blocks }
+  steps = outings.map(outing => survey.steps_of(town, outing.shift))
+  Draft { outings, steps, skips: survey.skips, blocks }
 }
 
 // Among so few routes, one more than the town needs without its shift is over a tenth more.

@@ -1,8 +1,6 @@
 import ./blocks { find_blocks }
-import ./disposal { Disposal }
-import ./roads { Roads }
-import ./samples { Sketch, possible_jobs }
-import ./shift { longest_shift }
+import ./samples { Sketch }
+import ./survey { Survey }
 import ./town { TruckId }
 
 // Each word is a route on day 1, for the next truck. Each of its letters is a side of that street,
@@ -26,14 +24,13 @@ fn rebooked(days: Int, trucks: Str, routes: Str) -> Text {
     has_days_off: true,
   }.build()
 
-  roads = Roads.new(built)
-  var disposal = Disposal.new(built, roads), jobs = possible_jobs(built, roads)
-  blocks = find_blocks(roads, edit disposal, built.trucks, jobs, 999)
+  var survey = Survey.new(built), jobs = copy survey.jobs
+  blocks = find_blocks(edit survey, built.trucks, 999)
   var outings = List<Outing>()
   for word in routes.words() {
     truck = TruckId(outings.size)
     room = built.trucks[truck].capacity
-    shift = longest_shift(roads, edit disposal, room, jobs[..word.size], 999)
+    shift = survey.longest_shift(room, jobs[..word.size], 999)
     jobs.remove_range(0, word.size)
     outings.push(Outing { day: 1, truck, shift })
   }

@@ -1,7 +1,4 @@
 // Towns for the tests.
-import ./obstacles { find_obstacles }
-import ./roads { Roads }
-import ./tour { Job }
 import ./town { Town }
 import ./town_files { TownFiles, read_town }
 
@@ -55,9 +52,3 @@ pub fn millbrook_sheets() -> TownFiles {
 }
 
 pub fn millbrook() -> Town { read_town(millbrook_sheets()) }
-
-pub fn possible_jobs(town: Town, roads: Roads) -> List<Job> {
-  find_obstacles(town).filter_map((side, reasons) => {
-    if reasons.is_empty() { Job.new(town, roads, side) } else { none }
-  })
-}

@@ -1,7 +1,8 @@
 import random
 import ./best
 import ./model { random_town }
-import ./samples { Sketch, possible_jobs }
+import ./samples { Sketch }
+import ./survey { Survey }
 
 // A one-way ring of four streets, with a minute's detour to each site.
 const ring = "ab,A,B,yes,1; bc,B,C,yes,1; cd,C,D,yes,1; da,D,A,yes,1; x,B,X,no,30; y,D,Y,no,30"
@@ -9,11 +10,9 @@ const ring = "ab,A,B,yes,1; bc,B,C,yes,1; cd,C,D,yes,1; da,D,A,yes,1; x,B,X,no,3
 // The first truck's collections and unloads, with the sides taken in the order given.
 fn stops(sides: Str, sites: Str, max_cost: Int = 9999) -> Text {
   built = Sketch { streets: ring, sides, sites }.build()
-  network = Roads.new(built)
-  var disposal = Disposal.new(built, network)
-  jobs = possible_jobs(built, network)
-  shift = longest_shift(network, edit disposal, built.trucks[0].capacity, jobs, max_cost)
-  names = shift.steps(built, network, disposal).filter_map(step => match step {
+  var survey = Survey.new(built)
+  shift = survey.longest_shift(built.trucks[0].capacity, survey.jobs, max_cost)
+  names = survey.steps_of(built, shift).filter_map(step => match step {
     :collect(leg, _) => "{built.map.streets[leg.street].id}"
     :unload(site) => "{built.sites[site].id}"
     else => none
@@ -47,24 +46,21 @@ test "a shift stops at the last job that it can get home from in time" {
 }
 
 // Tries every choice of what to empty before each job.
-fn least_cost(
-  roads: Roads,
-  edit disposal: Disposal,
-  capacity: Load,
-  jobs: [Job],
-  at: Node,
-  load: Load,
-) -> Int? {
+fn least_cost(edit survey: Survey, capacity: Load, jobs: [Job], at: Node, load: Load) -> Int? {
   var costs = List<Int>()
   for emptying in Emptying.all {
     trash = if emptying.empties_trash { 0 } else { load.trash }
     recycling = if emptying.empties_recycling { 0 } else { load.recycling }
-    travel =
-      disposal.cost(roads, at, jobs.first()?.start else entering_depot, emptying) else continue
+    travel = survey.disposal.cost(
+      survey.roads,
+      at,
+      jobs.first()?.start else entering_depot,
+      emptying,
+    ) else continue
     if jobs.first() is some(job) {
       next = Load { trash: trash + job.load.trash, recycling: recycling + job.load.recycling }
       if next.trash > capacity.trash or next.recycling > capacity.recycling { continue }
-      rest = least_cost(roads, edit disposal, capacity, jobs[1..], job.end, next) else continue
+      rest = least_cost(edit survey, capacity, jobs[1..], job.end, next) else continue
       costs.push(travel + job.seconds + rest)
     } else if trash == 0 and recycling == 0 {
       costs.push(travel)
@@ -83,13 +79,12 @@ test "a short shift unloads in the cheapest places" (seed: Int) {
       trucks: [model.Load { trash: 6, recycling: 5 }],
     }.build()
 
-    network = Roads.new(built)
-    var disposal = Disposal.new(built, network)
-    jobs = rng.sample(possible_jobs(built, network), 4)
+    var survey = Survey.new(built)
+    jobs = rng.sample(survey.jobs, 4)
     if jobs.is_empty() { continue }
     capacity = built.trucks[0].capacity
-    shift = longest_shift(network, edit disposal, capacity, jobs, Int.max_value())
-    expect shift.cost == least_cost(network, edit disposal, capacity, jobs, leaving_depot, Load {})
+    shift = survey.longest_shift(capacity, jobs, Int.max_value())
+    expect shift.cost == least_cost(edit survey, capacity, jobs, leaving_depot, Load {})
   }
 }
 
@@ -110,11 +105,10 @@ test "in the right order, a short shift is the best possible route" (seed: Int) 
   var rng = random.new(seed)
   drawn = best.workable_town(edit rng, [model.Load { trash: 6, recycling: 5 }], rng.between(1, 4))
   built = drawn.build()
-  network = Roads.new(built)
-  var disposal = Disposal.new(built, network), costs = List<Int>()
-  for jobs in every_order(possible_jobs(built, network)) {
-    shift = longest_shift(network, edit disposal, built.trucks[0].capacity, jobs, Int.max_value())
-    costs.push(best.cost_of(built, shift.steps(built, network, disposal)))
+  var survey = Survey.new(built), costs = List<Int>()
+  for jobs in every_order(survey.jobs) {
+    shift = survey.longest_shift(built.trucks[0].capacity, jobs, Int.max_value())
+    costs.push(best.cost_of(built, survey.steps_of(built, shift)))
   }
 
   expect costs.min() == best.earliest_finish(drawn)

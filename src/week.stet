@@ -2,7 +2,6 @@
 import random
 import ./blocks { Block }
 import ./calendar { Calendar, max_helpers }
-import ./disposal { Disposal }
 import ./district { Backlog, Growth, Patience, place_of }
 import ./lateness { is_prompt }
 import ./ranking { Rank, Ranking }
@@ -10,8 +9,9 @@ import ./rebook { with_fewer_trucks }
 import ./roads { Roads, entering_depot, leaving_depot }
 import ./roster { rosters }
 import ./score { Score, score_of }
-import ./shift { Outing, longest_shift }
-import ./tour { Job, order_jobs }
+import ./shift { Outing }
+import ./survey { Survey }
+import ./tour { Job }
 import ./town { Load, Town, Truck, Week }
 
 // One way to plan. The first `crew_size` trucks share a district each day, and any others work
@@ -64,18 +64,11 @@ type Search {
 }
 
 // The blocks are those of the jobs. The outings come in no particular order.
-pub fn plan_week(
-  roads: Roads,
-  edit disposal: Disposal,
-  town: Town,
-  week: Week,
-  jobs: [Job],
-  blocks: [Block],
-) -> List<Outing> {
-  if jobs.is_empty() { return [] }
+pub fn plan_week(edit survey: Survey, town: Town, week: Week, blocks: [Block]) -> List<Outing> {
+  if survey.jobs.is_empty() { return [] }
   trucks = town.trucks
-  tour = order_jobs(roads, edit disposal.atlas, jobs)
-  target = route_target(roads, edit disposal, trucks, week, tour)
+  tour = survey.tour()
+  target = route_target(edit survey, trucks, week, tour)
 
   // Growing outward is slow, as well as useless, in a large town that has hardly any loops.
   has_loops = town.map.streets.size * 10 > town.map.junctions.size * 11
@@ -84,16 +77,16 @@ pub fn plan_week(
     ranking: Ranking.new(town, blocks),
     week,
     blocks,
-    job_count: jobs.size,
-    are_far_apart: disposal.atlas.coverage() > wide_coverage,
+    job_count: survey.jobs.size,
+    are_far_apart: survey.disposal.atlas.coverage() > wide_coverage,
     target,
     quickest: Style { crew_size: 1, growth: Growth.along(tour) },
-    growth: if has_loops or jobs.size <= few_jobs { :outward } else { Growth.along(tour) },
+    growth: if has_loops or survey.jobs.size <= few_jobs { :outward } else { Growth.along(tour) },
   }
 
-  search.try_styles(roads, edit disposal)
-  search.retry_late_weeks(roads, edit disposal)
-  search.save_trucks(roads, edit disposal).outings
+  search.try_styles(edit survey)
+  search.retry_late_weeks(edit survey)
+  search.save_trucks(edit survey).outings
 }
 
 // The best week that's prompt. Of those that are as good, it's the first that was tried.
@@ -105,9 +98,9 @@ fn Search.best(self) -> Attempt {
 fn Search.budget(self) -> Int { max(max_effort / @job_count, usual_patience) }
 
 // No style is planned twice.
-fn Search.try_style(edit self, roads: Roads, edit disposal: Disposal, style: Style) -> Attempt {
+fn Search.try_style(edit self, edit survey: Survey, style: Style) -> Attempt {
   if @attempts.first_where(tried => tried.style == style) is some(tried) { return tried }
-  outings = attempt(roads, edit disposal, @town, @week, @blocks, style)
+  outings = attempt(edit survey, @town, @week, @blocks, style)
   fresh = Attempt { style, score: score_of(outings, @week), outings }
   @attempts.push(fresh)
   fresh
@@ -117,10 +110,10 @@ fn Attempt.keep_better(edit self, take other: Attempt) {
   if other.score < @score { self = other }
 }
 
-fn Search.try_styles(edit self, roads: Roads, edit disposal: Disposal) {
+fn Search.try_styles(edit self, edit survey: Survey) {
   last_day = last_day_for(@target, @town, @week)
   styles = @variations(@town.trucks.size)
-  var best = @try_style(roads, edit disposal, @quickest), effort_left = @budget()
+  var best = @try_style(edit survey, @quickest), effort_left = @budget()
   for style in styles {
     slack = if style == styles[0] { @target / 25 } else { @target / 12 }
     runs_over = best.score.last_day_worked > last_day
@@ -132,29 +125,29 @@ fn Search.try_styles(edit self, roads: Roads, edit disposal: Disposal) {
     is_vital = runs_over and style.is_thrifty and style.growth is :along_tour(_)
     if style.effort() > effort_left and not is_vital { continue }
     effort_left -= style.effort()
-    best.keep_better(@try_style(roads, edit disposal, style))
+    best.keep_better(@try_style(edit survey, style))
   }
 
   // A crew that proved larger than the week needs has left days unused.
   crew_size = @ranking.trucks_for(best.score.routes, @week)
   if crew_size < best.score.trucks {
-    best.keep_better(@try_style(roads, edit disposal, Style { crew_size, growth: @growth }))
+    best.keep_better(@try_style(edit survey, Style { crew_size, growth: @growth }))
   }
 
-  @try_rosters(roads, edit disposal, best, effort_left)
+  @try_rosters(edit survey, best, effort_left)
 }
 
 // A district past the week takes whatever is near, which saves routes, but may leave an earlier
 // truck with nothing to do. If the best week did that, its style and others like it are planned
 // again, a day at a time. That always gives a prompt week.
-fn Search.retry_late_weeks(edit self, roads: Roads, edit disposal: Disposal) {
+fn Search.retry_late_weeks(edit self, edit survey: Survey) {
   var effort_left = @budget()
   for place, tried in @attempts.sorted_by(tried => tried.score) {
     if is_prompt(@town, @week, @blocks, tried.outings) {
       if place == 0 { return }
     } else if place == 0 or tried.style.effort() <= effort_left {
       effort_left -= tried.style.effort()
-      _ = @try_style(roads, edit disposal, Style { ..tried.style, horizon: none, fills_days: true })
+      _ = @try_style(edit survey, Style { ..tried.style, horizon: none, fills_days: true })
     }
   }
 
@@ -166,13 +159,13 @@ fn Search.retry_late_weeks(edit self, roads: Roads, edit disposal: Disposal) {
     if regulars.is_empty() or tried.style.effort() > effort_left { continue }
     if (Score { ..tried.score, trucks: regulars.size }) >= @best().score { continue }
     effort_left -= tried.style.effort()
-    _ = @try_style(roads, edit disposal, Style { ..tried.style, regulars })
+    _ = @try_style(edit survey, Style { ..tried.style, regulars })
   }
 }
 
 // The best week, once those with no more routes than it are spread over the days. If its crew still
 // leaves days unused, the styles that a smaller fleet would have had are tried too.
-fn Search.save_trucks(edit self, roads: Roads, edit disposal: Disposal) -> Attempt {
+fn Search.save_trucks(edit self, edit survey: Survey) -> Attempt {
   var best = @best(), effort_left = @budget()
   for tried in @attempts { @try_rebooking(tried, edit best) }
 
@@ -182,7 +175,7 @@ fn Search.save_trucks(edit self, roads: Roads, edit disposal: Disposal) -> Attem
       if best.score.trucks <= size { return best }
       if style.effort() > effort_left or @attempts.any(tried => tried.style == style) { continue }
       effort_left -= style.effort()
-      tried = @try_style(roads, edit disposal, style)
+      tried = @try_style(edit survey, style)
       @try_rebooking(tried, edit best)
     }
   }
@@ -206,13 +199,7 @@ fn is_tight(outings: [Outing], ranking: Ranking, week: Week) -> Bool {
 }
 
 // Plans in the best week's style again, with each choice of trucks that promises a better one.
-fn Search.try_rosters(
-  edit self,
-  roads: Roads,
-  edit disposal: Disposal,
-  take best: Attempt,
-  effort_left: Int,
-) {
+fn Search.try_rosters(edit self, edit survey: Survey, take best: Attempt, effort_left: Int) {
   last_day = max(best.score.last_day_worked, @week.days)
   if @town.trucks.all(truck => truck.days_on(last_day) == last_day) { return }
   var style = Style { ..best.style, horizon: last_day }
@@ -221,18 +208,12 @@ fn Search.try_rosters(
   for roster in promising.first_items(max(effort_left / style.effort(), 1)) {
     if roster.score(@week) >= best.score { break }
     style.regulars = roster.ranks()
-    best.keep_better(@try_style(roads, edit disposal, style))
+    best.keep_better(@try_style(edit survey, style))
   }
 }
 
 // About how many routes it would take if any truck could take any job, on any day.
-fn route_target(
-  roads: Roads,
-  edit disposal: Disposal,
-  trucks: [Truck],
-  week: Week,
-  tour: [Job],
-) -> Int {
+fn route_target(edit survey: Survey, trucks: [Truck], week: Week, tour: [Job]) -> Int {
   var room = Load {}
   for truck in trucks {
     room.trash = max(room.trash, truck.capacity.trash)
@@ -243,7 +224,7 @@ fn route_target(
   seconds = week.shift_seconds + week.shift_seconds / 50
   var done = 0, count = 0
   while done < tour.size {
-    done += longest_shift(roads, edit disposal, room, tour[done..], seconds).jobs.size
+    done += survey.longest_shift(room, tour[done..], seconds).jobs.size
     count += 1
   }
 
@@ -312,14 +293,13 @@ fn remoteness(roads: Roads, block: Block) -> Int {
 
 // A street is never split here, since a block is only ever given whole to one day's crew.
 fn attempt(
-  roads: Roads,
-  edit disposal: Disposal,
+  edit survey: Survey,
   town: Town,
   week: Week,
   unordered: [Block],
   style: Style,
 ) -> List<Outing> {
-  blocks = in_starting_order(roads, unordered, style)
+  blocks = in_starting_order(survey.roads, unordered, style)
   ranking = Ranking.new(town, blocks, style.is_thrifty)
   var calendar = Calendar.new(ranking, style.horizon else week.days, style.regulars)
   var backlog = Backlog.new(blocks, week.shift_seconds, style.patience, style.growth)
@@ -339,7 +319,8 @@ fn attempt(
       if style.fills_days and needed.day > last_day { continue }
       crew = calendar.with_helpers(needed, style.crew_size)
       members = crew.ranks.map(rank => ranking.trucks[rank])
-      shifts = backlog.take_district(roads, edit disposal, members, number, style.is_thrifty)
+      shifts =
+        backlog.take_district(survey.roads, edit survey.disposal, members, number, style.is_thrifty)
       for at, shift in shifts {
         if shift.jobs.is_empty() { continue }
         calendar.book(crew.day, crew.ranks[at])
