@@ -9,7 +9,7 @@ test "any town gets a plan that keeps the rules, and that reads back from its fi
   for _ in 0..5 {
     for drawn in [random_town(edit rng), random_town_with_week(edit rng)] {
       built = drawn.build()
-      proposed = propose(built).plan()
+      proposed = propose(built)
       expect check.find_problems(built, proposed) == []
       text = plan_file.write_plan(built, proposed)
       expect plan_file.read_plan(built, "plan.csv", text).plan == proposed

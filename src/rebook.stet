@@ -1,23 +1,25 @@
 // Moves finished routes to other days and trucks, so that a week needs fewer trucks.
-import ./blocks { Block }
 import ./calendar { Booking, Calendar }
 import ./lateness { is_prompt }
 import ./ranking { Rank, Ranking }
 import ./roster { rosters }
 import ./score { score_of }
 import ./shift { Outing }
-import ./town { Load, Town, Week }
+import ./town { Load }
+import ./workload { Workload }
+
+// The same routes, on fewer trucks if that can be done. Returns none if the week isn't then prompt.
+pub fn spread_over_week(work: Workload, take outings: List<Outing>) -> List<Outing>? {
+  spread = with_fewer_trucks(work, outings)
+  if is_prompt(work, spread) { spread } else { none }
+}
 
 // The same routes in the same order. They only move if that gives a better week that's prompt.
-pub fn with_fewer_trucks(
-  town: Town,
-  week: Week,
-  blocks: [Block],
-  take outings: List<Outing>,
-) -> List<Outing> {
+fn with_fewer_trucks(work: Workload, take outings: List<Outing>) -> List<Outing> {
   truck_count = Set.of(outings.map(outing => outing.truck)).size
   if truck_count <= 1 { return outings }
-  ranking = Ranking.new(town, blocks)
+  ranking = work.ranking
+  week = work.week
   teams = teams_of(outings)
   loads = outings.map(outing => outing.shift.peak_load())
 
@@ -33,7 +35,7 @@ pub fn with_fewer_trucks(
 
     merits = score_of(moved, week)
     is_better = merits.trucks < truck_count and merits < score_of(outings, week)
-    if is_better and is_prompt(town, week, blocks, moved) { outings = moved }
+    if is_better and is_prompt(work, moved) { outings = moved }
   }
 
   outings

@@ -1,4 +1,3 @@
-import ./blocks { find_blocks }
 import ./samples { Sketch }
 import ./survey { Survey }
 import ./town { TruckId }
@@ -25,7 +24,6 @@ fn rebooked(days: Int, trucks: Str, routes: Str) -> Text {
   }.build()
 
   var survey = Survey.new(built), jobs = copy survey.jobs
-  blocks = find_blocks(edit survey, built.trucks, 999)
   var outings = List<Outing>()
   for word in routes.words() {
     truck = TruckId(outings.size)
@@ -36,7 +34,7 @@ fn rebooked(days: Int, trucks: Str, routes: Str) -> Text {
   }
 
   week = built.week else panic("the town has a shift")
-  with_fewer_trucks(built, week, blocks, outings)
+  with_fewer_trucks(Workload.new(edit survey, built, week), outings)
     .map(outing => "{outing.day}{built.trucks[outing.truck].id}")
     .join(" ")
 }

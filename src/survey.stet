@@ -1,9 +1,9 @@
 // What's worked out about a town before any route is planned.
 import ./disposal { Disposal }
 import ./obstacles { find_obstacles }
-import ./plan { Skip, Step }
+import ./plan { Plan, Route, Skip, Step }
 import ./roads { Roads }
-import ./shift { Shift, longest_shift }
+import ./shift { Outing, Shift, longest_shift }
 import ./tour { Job, order_jobs }
 import ./town { Load, Town }
 
@@ -33,4 +33,13 @@ pub fn Survey.longest_shift(edit self, capacity: Load, jobs: [Job], max_cost: In
 
 pub fn Survey.steps_of(self, town: Town, shift: Shift) -> List<Step> {
   shift.steps(town, @roads, @disposal)
+}
+
+// The outings may come in any order. This gives up the survey, as its paths take a lot of memory.
+pub fn Survey.into_plan(take self, town: Town, outings: [Outing]) -> Plan {
+  routes = outings.map(outing => {
+    Route { day: outing.day, truck: outing.truck, steps: @steps_of(town, outing.shift) }
+  })
+
+  Plan { routes: routes.sorted_by(route => (route.day, route.truck)), skips: @skips }
 }

@@ -4,8 +4,10 @@ import ./blocks { Block }
 import ./calendar { Calendar, max_helpers }
 import ./district { Backlog, Growth, Patience, place_of }
 import ./lateness { is_prompt }
+import ./one_day { with_fewer_routes }
+import ./plan { Plan }
 import ./ranking { Rank, Ranking }
-import ./rebook { with_fewer_trucks }
+import ./rebook { spread_over_week }
 import ./roads { Roads, entering_depot, leaving_depot }
 import ./roster { rosters }
 import ./score { Score, score_of }
@@ -13,6 +15,7 @@ import ./shift { Outing }
 import ./survey { Survey }
 import ./tour { Job }
 import ./town { Load, Town, Truck, Week }
+import ./workload { Workload }
 
 // One way to plan. The first `crew_size` trucks share a district each day, and any others work
 // alone unless a street needs two.
@@ -36,6 +39,10 @@ fn Style.effort(self) -> Int {
   if @is_thrifty { 4 * @patience } else { @patience }
 }
 
+fn Style.ranking(self, work: Workload) -> read Ranking {
+  if @is_thrifty { work.thrifty_ranking } else { work.ranking }
+}
+
 // A town of up to this many jobs is planned in every style. A larger one is planned until it's
 // near its target for routes, and needs no more days than that many would.
 const few_jobs = 200
@@ -51,10 +58,7 @@ data Attempt { style: Style, outings: List<Outing>, score: Score }
 
 // A search for a good week, with all that it has tried.
 type Search {
-  town: read Town,
-  ranking: Ranking,
-  week: Week,
-  blocks: [Block],
+  work: read Workload,
   job_count: Int,
   are_far_apart: Bool,
   target: Int,  // The number of routes to aim for.
@@ -63,20 +67,17 @@ type Search {
   attempts: List<Attempt> = [],
 }
 
-// The blocks are those of the jobs. The outings come in no particular order.
-pub fn plan_week(edit survey: Survey, town: Town, week: Week, blocks: [Block]) -> List<Outing> {
-  if survey.jobs.is_empty() { return [] }
-  trucks = town.trucks
+pub fn plan_week(town: Town, week: Week) -> Plan {
+  var survey = Survey.new(town)
+  if survey.jobs.is_empty() { return survey.into_plan(town, []) }
+  work = Workload.new(edit survey, town, week)
   tour = survey.tour()
-  target = route_target(edit survey, trucks, week, tour)
+  target = route_target(edit survey, town.trucks, week, tour)
 
   // Growing outward is slow, as well as useless, in a large town that has hardly any loops.
   has_loops = town.map.streets.size * 10 > town.map.junctions.size * 11
   var search = Search {
-    town,
-    ranking: Ranking.new(town, blocks),
-    week,
-    blocks,
+    work,
     job_count: survey.jobs.size,
     are_far_apart: survey.disposal.atlas.coverage() > wide_coverage,
     target,
@@ -86,12 +87,15 @@ pub fn plan_week(edit survey: Survey, town: Town, week: Week, blocks: [Block]) -
 
   search.try_styles(edit survey)
   search.retry_late_weeks(edit survey)
-  search.save_trucks(edit survey).outings
+  best = search.save_trucks(edit survey)
+
+  // A week of a few routes may still be replaced, by one that's planned another way.
+  with_fewer_routes(work, survey.into_plan(town, best.outings))
 }
 
 // The best week that's prompt. Of those that are as good, it's the first that was tried.
 fn Search.best(self) -> Attempt {
-  prompt = @attempts.filter(tried => is_prompt(@town, @week, @blocks, tried.outings))
+  prompt = @attempts.filter(tried => is_prompt(@work, tried.outings))
   prompt.min_by(tried => tried.score) else panic("a week that fills its days is prompt")
 }
 
@@ -100,8 +104,8 @@ fn Search.budget(self) -> Int { max(max_effort / @job_count, usual_patience) }
 // No style is planned twice.
 fn Search.try_style(edit self, edit survey: Survey, style: Style) -> Attempt {
   if @attempts.first_where(tried => tried.style == style) is some(tried) { return tried }
-  outings = attempt(edit survey, @town, @week, @blocks, style)
-  fresh = Attempt { style, score: score_of(outings, @week), outings }
+  outings = attempt(edit survey, @work, style)
+  fresh = Attempt { style, score: score_of(outings, @work.week), outings }
   @attempts.push(fresh)
   fresh
 }
@@ -111,15 +115,17 @@ fn Attempt.keep_better(edit self, take other: Attempt) {
 }
 
 fn Search.try_styles(edit self, edit survey: Survey) {
-  last_day = last_day_for(@target, @town, @week)
-  styles = @variations(@town.trucks.size)
+  last_day = last_day_for(@target, @work.town, @work.week)
+  styles = @variations(@work.town.trucks.size)
   var best = @try_style(edit survey, @quickest), effort_left = @budget()
   for style in styles {
     slack = if style == styles[0] { @target / 25 } else { @target / 12 }
     runs_over = best.score.last_day_worked > last_day
     is_on_target = best.score.routes <= @target + slack and not runs_over
     if @job_count > few_jobs and is_on_target { break }
-    if @are_far_apart and is_on_target and is_tight(best.outings, @ranking, @week) { break }
+    if @are_far_apart and is_on_target and is_tight(best.outings, @work.ranking, @work.week) {
+      break
+    }
 
     // However large the town, it mustn't run over because a scarce truck does others' work.
     is_vital = runs_over and style.is_thrifty and style.growth is :along_tour(_)
@@ -129,7 +135,7 @@ fn Search.try_styles(edit self, edit survey: Survey) {
   }
 
   // A crew that proved larger than the week needs has left days unused.
-  crew_size = @ranking.trucks_for(best.score.routes, @week)
+  crew_size = @work.ranking.trucks_for(best.score.routes, @work.week)
   if crew_size < best.score.trucks {
     best.keep_better(@try_style(edit survey, Style { crew_size, growth: @growth }))
   }
@@ -143,7 +149,7 @@ fn Search.try_styles(edit self, edit survey: Survey) {
 fn Search.retry_late_weeks(edit self, edit survey: Survey) {
   var effort_left = @budget()
   for place, tried in @attempts.sorted_by(tried => tried.score) {
-    if is_prompt(@town, @week, @blocks, tried.outings) {
+    if is_prompt(@work, tried.outings) {
       if place == 0 { return }
     } else if place == 0 or tried.style.effort() <= effort_left {
       effort_left -= tried.style.effort()
@@ -153,7 +159,7 @@ fn Search.retry_late_weeks(edit self, edit survey: Survey) {
 
   // The trucks that have to go out early may be enough for the last day too.
   for tried in @attempts.filter(tried => tried.style.fills_days) {
-    ranking = Ranking.new(@town, @blocks, tried.style.is_thrifty)
+    ranking = tried.style.ranking(@work)
     early = tried.outings.filter(outing => outing.day < tried.score.last_day_worked)
     regulars = Set.of(early.map(outing => ranking.rank_of(outing.truck)))
     if regulars.is_empty() or tried.style.effort() > effort_left { continue }
@@ -169,7 +175,7 @@ fn Search.save_trucks(edit self, edit survey: Survey) -> Attempt {
   var best = @best(), effort_left = @budget()
   for tried in @attempts { @try_rebooking(tried, edit best) }
 
-  for size in @ranking.trucks_for(best.score.routes, @week)..best.style.crew_size {
+  for size in @work.ranking.trucks_for(best.score.routes, @work.week)..best.style.crew_size {
     for plain in @variations(size) {
       style = Style { ..plain, fills_days: best.style.fills_days }
       if best.score.trucks <= size { return best }
@@ -185,9 +191,8 @@ fn Search.save_trucks(edit self, edit survey: Survey) -> Attempt {
 
 fn Search.try_rebooking(self, tried: Attempt, edit best: Attempt) {
   if tried.score.routes > best.score.routes { return }
-  outings = with_fewer_trucks(@town, @week, @blocks, tried.outings)
-  if is_prompt(@town, @week, @blocks, outings) {
-    best.keep_better(Attempt { style: tried.style, score: score_of(outings, @week), outings })
+  if spread_over_week(@work, tried.outings) is some(outings) {
+    best.keep_better(Attempt { style: tried.style, score: score_of(outings, @work.week), outings })
   }
 }
 
@@ -200,13 +205,14 @@ fn is_tight(outings: [Outing], ranking: Ranking, week: Week) -> Bool {
 
 // Plans in the best week's style again, with each choice of trucks that promises a better one.
 fn Search.try_rosters(edit self, edit survey: Survey, take best: Attempt, effort_left: Int) {
-  last_day = max(best.score.last_day_worked, @week.days)
-  if @town.trucks.all(truck => truck.days_on(last_day) == last_day) { return }
+  last_day = max(best.score.last_day_worked, @work.week.days)
+  if @work.town.trucks.all(truck => truck.days_on(last_day) == last_day) { return }
   var style = Style { ..best.style, horizon: last_day }
-  ranking = Ranking.new(@town, @blocks, style.is_thrifty)
-  promising = rosters(ranking, last_day, best.score.routes).sorted_by(roster => roster.score(@week))
+  ranking = style.ranking(@work)
+  promising =
+    rosters(ranking, last_day, best.score.routes).sorted_by(roster => roster.score(@work.week))
   for roster in promising.first_items(max(effort_left / style.effort(), 1)) {
-    if roster.score(@week) >= best.score { break }
+    if roster.score(@work.week) >= best.score { break }
     style.regulars = roster.ranks()
     best.keep_better(@try_style(edit survey, style))
   }
@@ -244,9 +250,13 @@ fn last_day_for(route_count: Int, town: Town, week: Week) -> Int {
 
 // The most promising come first. Larger crews tend to need fewer routes, but more trucks.
 fn Search.variations(self, max_crew: Int) -> List<Style> {
-  usual = Style { crew_size: min(@ranking.trucks_for(@target, @week), max_crew), growth: @growth }
+  usual = Style {
+    crew_size: min(@work.ranking.trucks_for(@target, @work.week), max_crew),
+    growth: @growth,
+  }
+
   var styles: List<Style> = [usual], crew_size = usual.crew_size
-  if @blocks.any(block => block.chances < @town.trucks.size) {
+  if @work.blocks.any(block => block.chances < @work.town.trucks.size) {
     styles.push(Style { ..@quickest, is_thrifty: true })
     styles.push_unique(Style { ..usual, crew_size: 1, is_thrifty: true })
   }
@@ -292,15 +302,10 @@ fn remoteness(roads: Roads, block: Block) -> Int {
 }
 
 // A street is never split here, since a block is only ever given whole to one day's crew.
-fn attempt(
-  edit survey: Survey,
-  town: Town,
-  week: Week,
-  unordered: [Block],
-  style: Style,
-) -> List<Outing> {
-  blocks = in_starting_order(survey.roads, unordered, style)
-  ranking = Ranking.new(town, blocks, style.is_thrifty)
+fn attempt(edit survey: Survey, work: Workload, style: Style) -> List<Outing> {
+  week = work.week
+  blocks = in_starting_order(survey.roads, work.blocks, style)
+  ranking = style.ranking(work)
   var calendar = Calendar.new(ranking, style.horizon else week.days, style.regulars)
   var backlog = Backlog.new(blocks, week.shift_seconds, style.patience, style.growth)
   var outings = List<Outing>(), waiting = List.filled_by(blocks.size, number => Size(number))
