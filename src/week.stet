@@ -1,47 +1,20 @@
 // Divides the jobs among days and trucks, so that no route is longer than the shift.
-import random
-import ./blocks { Block }
-import ./calendar { Calendar, max_helpers }
-import ./district { Backlog, Growth, Patience, place_of }
+import ./calendar { max_helpers }
+import ./dispatch { plan_in_style }
+import ./district { Growth }
 import ./lateness { is_prompt }
 import ./one_day { with_fewer_routes }
 import ./plan { Plan }
-import ./ranking { Rank, Ranking }
+import ./ranking { Ranking }
 import ./rebook { spread_over_week }
-import ./roads { Roads, entering_depot, leaving_depot }
 import ./roster { rosters }
 import ./score { Score, score_of }
 import ./shift { Outing }
+import ./style { Style, usual_patience }
 import ./survey { Survey }
 import ./tour { Job }
 import ./town { Load, Town, Truck, Week }
 import ./workload { Workload }
-
-// One way to plan. The first `crew_size` trucks share a district each day, and any others work
-// alone unless a street needs two.
-data Style {
-  crew_size: Int,
-  growth: Growth,
-  patience: Patience = usual_patience,
-  is_thrifty: Bool = false,  // Saves the trucks that suit many blocks for those that need them.
-  seed: u64? = none,  // Starts the districts from blocks in a random order.
-  regulars: Set<Rank> = Set(),  // The trucks to use before any others.
-  horizon: Int? = none,  // The last day to use as freely as the week's own.
-  fills_days: Bool = false,  // Uses no day past the week while an earlier one can take any block.
-}
-
-const usual_patience = 3
-
-// Roughly the time that it takes for each job. The hardest blocks may be far apart, which makes
-// the searches between them long.
-fn Style.effort(self) -> Int {
-  if @growth is :along_tour(_) { return @patience.ceil_div(2) }
-  if @is_thrifty { 4 * @patience } else { @patience }
-}
-
-fn Style.ranking(self, work: Workload) -> read Ranking {
-  if @is_thrifty { work.thrifty_ranking } else { work.ranking }
-}
 
 // A town of up to this many jobs is planned in every style. A larger one is planned until it's
 // near its target for routes, and needs no more days than that many would.
@@ -104,7 +77,7 @@ fn Search.budget(self) -> Int { max(max_effort / @job_count, usual_patience) }
 // No style is planned twice.
 fn Search.try_style(edit self, edit survey: Survey, style: Style) -> Attempt {
   if @attempts.first_where(tried => tried.style == style) is some(tried) { return tried }
-  outings = attempt(edit survey, @work, style)
+  outings = plan_in_style(edit survey, @work, style)
   fresh = Attempt { style, score: score_of(outings, @work.week), outings }
   @attempts.push(fresh)
   fresh
@@ -277,64 +250,4 @@ fn Search.variations(self, max_crew: Int) -> List<Style> {
   }
 
   styles
-}
-
-// Districts that grow outward start from the hardest blocks, so that those left for last are easy
-// to fit in.
-fn in_starting_order(roads: Roads, take blocks: List<Block>, style: Style) -> List<Block> {
-  match style.growth {
-    :outward => blocks.sort_by(block => (block.chances, -remoteness(roads, block)))
-    :along_tour(places) => {
-      blocks.sort_by(block => block.jobs.map(job => place_of(places, job)).sorted())
-      if style.is_thrifty { blocks.sort_by(block => block.chances) }
-    }
-  }
-
-  if style.seed is some(seed) { random.new(seed).shuffle(edit blocks) }
-  blocks
-}
-
-// Roughly how long a route for just this block would take.
-fn remoteness(roads: Roads, block: Block) -> Int {
-  first = block.jobs[0]
-  out = roads.cost_between(leaving_depot, first.start)
-  out + block.jobs.sum(job => job.seconds) + roads.cost_between(first.end, entering_depot)
-}
-
-// A street is never split here, since a block is only ever given whole to one day's crew.
-fn attempt(edit survey: Survey, work: Workload, style: Style) -> List<Outing> {
-  week = work.week
-  blocks = in_starting_order(survey.roads, work.blocks, style)
-  ranking = style.ranking(work)
-  var calendar = Calendar.new(ranking, style.horizon else week.days, style.regulars)
-  var backlog = Backlog.new(blocks, week.shift_seconds, style.patience, style.growth)
-  var outings = List<Outing>(), waiting = List.filled_by(blocks.size, number => Size(number))
-
-  // If the style fills days, the first pass has the whole week, and each of the others one day.
-  var last_day = week.days
-  loop {
-    for number in waiting {
-      if not backlog.has(number) { continue }
-      needed = if last_day == week.days {
-        calendar.crew_for(blocks[number])
-      } else {
-        calendar.crew_on(last_day, blocks[number]) else continue
-      }
-
-      if style.fills_days and needed.day > last_day { continue }
-      crew = calendar.with_helpers(needed, style.crew_size)
-      members = crew.ranks.map(rank => ranking.trucks[rank])
-      shifts =
-        backlog.take_district(survey.roads, edit survey.disposal, members, number, style.is_thrifty)
-      for at, shift in shifts {
-        if shift.jobs.is_empty() { continue }
-        calendar.book(crew.day, crew.ranks[at])
-        outings.push(Outing { day: crew.day, truck: ranking.id_of(crew.ranks[at]), shift })
-      }
-    }
-
-    waiting.retain(number => backlog.has(number))
-    if waiting.is_empty() { return outings }
-    last_day += 1
-  }
 }
