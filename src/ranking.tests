@@ -12,3 +12,10 @@ test "a rank isn't a truck's place in its file, and each leads to the other" {
     expect ranking.rank_of(ranking.id_of(rank)) == rank
   }
 }
+
+test "the crew allows for days off" {
+  sketch = Sketch { week: "9,3", trucks: "T,1,1,1 2 3 4; U,1,1,2; V,1,1,", has_days_off: true }
+  ranking = Ranking.new(sketch.build(), [])
+  three_days = Week { shift_seconds: 9, days: 3 }
+  expect [2, 3, 9].map(count => ranking.trucks_for(count, three_days)) == [2, 3, 3]
+}

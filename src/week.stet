@@ -1,233 +1,169 @@
-// Divides the jobs among days and trucks, so that no route is longer than the shift.
+// Searches for a good week. A week is prompt if it keeps the rule in lateness.stet.
+import ./budget { Budget }
 import ./calendar { max_helpers }
 import ./dispatch { plan_in_style }
 import ./district { Growth }
 import ./lateness { is_prompt }
 import ./one_day { with_fewer_routes }
 import ./plan { Plan }
-import ./ranking { Ranking }
 import ./rebook { spread_over_week }
 import ./roster { rosters }
 import ./score { Score, score_of }
 import ./shift { Outing }
-import ./style { Style, usual_patience }
+import ./style { Style }
 import ./survey { Survey }
-import ./tour { Job }
-import ./town { Load, Town, Truck, Week }
+import ./target { Target }
+import ./town { Town, Week }
 import ./workload { Workload }
 
-// A town of up to this many jobs is planned in every style. A larger one is planned until it's
-// near its target for routes, and needs no more days than that many would.
-const few_jobs = 200
+// Every week that's tried, in order. A step passes over any week that its stage's budget can't pay
+// for, unless that one is vital. So the whole cost is three budgets, at most three vital weeks, the
+// two steps that take no budget, of a week each, and fewer than ten plans in stage 4.
+pub fn plan_week(town: Town, week: Week) -> Plan {
+  var survey = Survey.new(town)
+  job_count = survey.jobs.size
+  if job_count == 0 { return survey.into_plan(town, []) }
+  work = Workload.new(edit survey, town, week)
+  var search = Search.new(survey, work)
 
-// But few jobs are far apart if their searches cover this many nodes. Every style would then take
-// seconds, so a week that's on target is only bettered if it has a truck or a route to spare.
-const wide_coverage = 1_000_000
+  // Stage 1 looks for the least overrun and the fewest routes.
+  var budget = Budget.new(job_count)
+  search.try_style(search.quickest)
+  search.try_variations(edit budget)  // Until `is_enough` says so.
+  search.try_smaller_crew()
+  search.try_rosters(edit budget)  // Until none promises a better week.
 
-// What may be spent on styles after the first, in jobs times effort. It's about fifteen seconds.
-const max_effort = 100_000
+  // Stage 2 is needed only if the leading week collects a street late while a truck stays in.
+  if not search.leader().is_prompt {
+    budget = Budget.new(job_count)
+    search.try_filling_days(edit budget)
+    search.try_early_trucks(edit budget)
+  }
 
-data Attempt { style: Style, outings: List<Outing>, score: Score }
+  // Stage 3 takes the best week that's prompt, and looks for one with fewer trucks.
+  var best = search.best_prompt()
+  budget = Budget.new(job_count)
+  for tried in search.attempts { best.try_spreading(work, tried) }
+  search.try_smaller_fleets(edit budget, edit best)  // Until the week needs no larger fleet.
+
+  // Stage 4 may replace a week of a few routes with one that has fewer, planned in another way.
+  with_fewer_routes(work, (take search.survey).into_plan(town, best.outings))
+}
+
+data Attempt { style: Style, outings: List<Outing>, score: Score, is_prompt: Bool }
 
 // A search for a good week, with all that it has tried.
 type Search {
+  survey: Survey,
   work: read Workload,
-  job_count: Int,
-  are_far_apart: Bool,
-  target: Int,  // The number of routes to aim for.
+  target: Target,
+  stopping: Stopping,
   quickest: Style,
-  growth: Growth,
+  usual_growth: Growth,
   attempts: List<Attempt> = [],
 }
 
-pub fn plan_week(town: Town, week: Week) -> Plan {
-  var survey = Survey.new(town)
-  if survey.jobs.is_empty() { return survey.into_plan(town, []) }
-  work = Workload.new(edit survey, town, week)
+fn Search.new(take survey: Survey, work: Workload) -> Search {
   tour = survey.tour()
-  target = route_target(edit survey, town.trucks, week, tour)
+  target = Target.new(edit survey, work.town, work.week, tour)
+  has_many_jobs = tour.size > few_jobs
+  stopping = stopping_for(has_many_jobs, survey.disposal.atlas.coverage() > wide_coverage)
 
   // Growing outward is slow, as well as useless, in a large town that has hardly any loops.
-  has_loops = town.map.streets.size * 10 > town.map.junctions.size * 11
-  var search = Search {
+  has_loops = work.town.map.streets.size * 10 > work.town.map.junctions.size * 11
+  Search {
+    survey,
     work,
-    job_count: survey.jobs.size,
-    are_far_apart: survey.disposal.atlas.coverage() > wide_coverage,
     target,
+    stopping,
     quickest: Style { crew_size: 1, growth: Growth.along(tour) },
-    growth: if has_loops or survey.jobs.size <= few_jobs { :outward } else { Growth.along(tour) },
+    usual_growth: if has_many_jobs and not has_loops { Growth.along(tour) } else { :outward },
   }
-
-  search.try_styles(edit survey)
-  search.retry_late_weeks(edit survey)
-  best = search.save_trucks(edit survey)
-
-  // A week of a few routes may still be replaced, by one that's planned another way.
-  with_fewer_routes(work, survey.into_plan(town, best.outings))
 }
 
-// The best week that's prompt. Of those that are as good, it's the first that was tried.
-fn Search.best(self) -> Attempt {
-  prompt = @attempts.filter(tried => is_prompt(@work, tried.outings))
+fn Search.has_tried(self, style: Style) -> Bool { @attempts.any(tried => tried.style == style) }
+
+// No style is planned twice.
+fn Search.try_style(edit self, style: Style) {
+  if @has_tried(style) { return }
+  outings = plan_in_style(edit @survey, @work, style)
+  score = score_of(outings, @work.week)
+  @attempts.push(Attempt { style, score, is_prompt: is_prompt(@work, outings), outings })
+}
+
+// The best week so far, prompt or not. Of those that are as good, it's the first that was tried.
+fn Search.leader(self) -> read Attempt {
+  @attempts.min_by(tried => tried.score) else panic("the quickest style is tried first")
+}
+
+// The same, among those that are prompt.
+fn Search.best_prompt(self) -> Attempt {
+  prompt = @attempts.filter(tried => tried.is_prompt)
   prompt.min_by(tried => tried.score) else panic("a week that fills its days is prompt")
 }
 
-fn Search.budget(self) -> Int { max(max_effort / @job_count, usual_patience) }
-
-// No style is planned twice.
-fn Search.try_style(edit self, edit survey: Survey, style: Style) -> Attempt {
-  if @attempts.first_where(tried => tried.style == style) is some(tried) { return tried }
-  outings = plan_in_style(edit survey, @work, style)
-  fresh = Attempt { style, score: score_of(outings, @work.week), outings }
-  @attempts.push(fresh)
-  fresh
+fn Search.trucks_for(self, route_count: Int) -> Int {
+  @work.ranking.trucks_for(route_count, @work.week)
 }
 
-fn Attempt.keep_better(edit self, take other: Attempt) {
-  if other.score < @score { self = other }
+// When to stop
+
+// A town of up to this many jobs is quick to plan in every style, unless its jobs are far apart.
+const few_jobs = 200
+
+// They're far apart if the searches between them have covered more nodes than this.
+const wide_coverage = 1_000_000
+
+// How soon the variations stop. The slower each one is, the sooner.
+type Stopping = after_all | when_tight | on_target
+
+table stopping_for(has_many_jobs: Bool, are_far_apart: Bool) -> Stopping {
+  false | false => :after_all
+  false | true  => :when_tight
+  true  | _     => :on_target
 }
 
-fn Search.try_styles(edit self, edit survey: Survey) {
-  last_day = last_day_for(@target, @work.town, @work.week)
-  styles = @variations(@work.town.trucks.size)
-  var best = @try_style(edit survey, @quickest), effort_left = @budget()
-  for style in styles {
-    slack = if style == styles[0] { @target / 25 } else { @target / 12 }
-    runs_over = best.score.last_day_worked > last_day
-    is_on_target = best.score.routes <= @target + slack and not runs_over
-    if @job_count > few_jobs and is_on_target { break }
-    if @are_far_apart and is_on_target and is_tight(best.outings, @work.ranking, @work.week) {
-      break
-    }
+// Whether the leader is good enough to try no more variations.
+fn Search.is_enough(self, has_varied: Bool) -> Bool {
+  // A week aims for at most a tenth more routes than the town needs. The target only estimates that
+  // need, so a twelfth more leaves a margin. Before any variation, the quickest week gets about
+  // half of that, since the usual style comes next and often does better.
+  slack = if has_varied { @target.routes / 12 } else { @target.routes / 25 }
+  is_on_target = @leader().score.routes <= @target.routes + slack and not @runs_over()
+  match @stopping {
+    :after_all => false
+    :when_tight => is_on_target and @is_tight()
+    :on_target => is_on_target
+  }
+}
+
+fn Search.runs_over(self) -> Bool { @leader().score.last_day_worked > @target.last_day }
+
+// Whether the leader needs all of its trucks, and would need all of its routes with a tenth more
+// time each.
+fn Search.is_tight(self) -> Bool {
+  leader = @leader()
+  longer_shift = @work.week.shift_seconds + @work.week.shift_seconds / 10
+  leader.score.trucks <= @trucks_for(leader.score.routes)
+    and leader.outings.sum(outing => outing.shift.cost) > (leader.score.routes - 1) * longer_shift
+}
+
+// Stage 1: overrun and routes
+
+fn Search.try_variations(edit self, edit budget: Budget) {
+  for at, style in @variations(@work.town.trucks.size) {
+    if @is_enough(has_varied: at > 0) { return }
 
     // However large the town, it mustn't run over because a scarce truck does others' work.
-    is_vital = runs_over and style.is_thrifty and style.growth is :along_tour(_)
-    if style.effort() > effort_left and not is_vital { continue }
-    effort_left -= style.effort()
-    best.keep_better(@try_style(edit survey, style))
-  }
-
-  // A crew that proved larger than the week needs has left days unused.
-  crew_size = @work.ranking.trucks_for(best.score.routes, @work.week)
-  if crew_size < best.score.trucks {
-    best.keep_better(@try_style(edit survey, Style { crew_size, growth: @growth }))
-  }
-
-  @try_rosters(edit survey, best, effort_left)
-}
-
-// A district past the week takes whatever is near, which saves routes, but may leave an earlier
-// truck with nothing to do. If the best week did that, its style and others like it are planned
-// again, a day at a time. That always gives a prompt week.
-fn Search.retry_late_weeks(edit self, edit survey: Survey) {
-  var effort_left = @budget()
-  for place, tried in @attempts.sorted_by(tried => tried.score) {
-    if is_prompt(@work, tried.outings) {
-      if place == 0 { return }
-    } else if place == 0 or tried.style.effort() <= effort_left {
-      effort_left -= tried.style.effort()
-      _ = @try_style(edit survey, Style { ..tried.style, horizon: none, fills_days: true })
-    }
-  }
-
-  // The trucks that have to go out early may be enough for the last day too.
-  for tried in @attempts.filter(tried => tried.style.fills_days) {
-    ranking = tried.style.ranking(@work)
-    early = tried.outings.filter(outing => outing.day < tried.score.last_day_worked)
-    regulars = Set.of(early.map(outing => ranking.rank_of(outing.truck)))
-    if regulars.is_empty() or tried.style.effort() > effort_left { continue }
-    if (Score { ..tried.score, trucks: regulars.size }) >= @best().score { continue }
-    effort_left -= tried.style.effort()
-    _ = @try_style(edit survey, Style { ..tried.style, regulars })
+    is_vital = @runs_over() and style.is_thrifty and style.growth is :along_tour(_)
+    if budget.spend_on(style, is_vital) { @try_style(style) }
   }
 }
 
-// The best week, once those with no more routes than it are spread over the days. If its crew still
-// leaves days unused, the styles that a smaller fleet would have had are tried too.
-fn Search.save_trucks(edit self, edit survey: Survey) -> Attempt {
-  var best = @best(), effort_left = @budget()
-  for tried in @attempts { @try_rebooking(tried, edit best) }
-
-  for size in @work.ranking.trucks_for(best.score.routes, @work.week)..best.style.crew_size {
-    for plain in @variations(size) {
-      style = Style { ..plain, fills_days: best.style.fills_days }
-      if best.score.trucks <= size { return best }
-      if style.effort() > effort_left or @attempts.any(tried => tried.style == style) { continue }
-      effort_left -= style.effort()
-      tried = @try_style(edit survey, style)
-      @try_rebooking(tried, edit best)
-    }
-  }
-
-  best
-}
-
-fn Search.try_rebooking(self, tried: Attempt, edit best: Attempt) {
-  if tried.score.routes > best.score.routes { return }
-  if spread_over_week(@work, tried.outings) is some(outings) {
-    best.keep_better(Attempt { style: tried.style, score: score_of(outings, @work.week), outings })
-  }
-}
-
-// Whether it needs all of its trucks, and would need all of its routes with a tenth more time each.
-fn is_tight(outings: [Outing], ranking: Ranking, week: Week) -> Bool {
-  seconds = outings.sum(outing => outing.shift.cost)
-  score_of(outings, week).trucks <= ranking.trucks_for(outings.size, week)
-    and seconds > (outings.size - 1) * (week.shift_seconds + week.shift_seconds / 10)
-}
-
-// Plans in the best week's style again, with each choice of trucks that promises a better one.
-fn Search.try_rosters(edit self, edit survey: Survey, take best: Attempt, effort_left: Int) {
-  last_day = max(best.score.last_day_worked, @work.week.days)
-  if @work.town.trucks.all(truck => truck.days_on(last_day) == last_day) { return }
-  var style = Style { ..best.style, horizon: last_day }
-  ranking = style.ranking(@work)
-  promising =
-    rosters(ranking, last_day, best.score.routes).sorted_by(roster => roster.score(@work.week))
-  for roster in promising.first_items(max(effort_left / style.effort(), 1)) {
-    if roster.score(@work.week) >= best.score { break }
-    style.regulars = roster.ranks()
-    best.keep_better(@try_style(edit survey, style))
-  }
-}
-
-// About how many routes it would take if any truck could take any job, on any day.
-fn route_target(edit survey: Survey, trucks: [Truck], week: Week, tour: [Job]) -> Int {
-  var room = Load {}
-  for truck in trucks {
-    room.trash = max(room.trash, truck.capacity.trash)
-    room.recycling = max(room.recycling, truck.capacity.recycling)
-  }
-
-  // Each stretch could be put in a better order, which is worth about a fiftieth.
-  seconds = week.shift_seconds + week.shift_seconds / 50
-  var done = 0, count = 0
-  while done < tour.size {
-    done += survey.longest_shift(room, tour[done..], seconds).jobs.size
-    count += 1
-  }
-
-  count
-}
-
-// The week's last day, or a later one if the whole fleet needs that long.
-fn last_day_for(route_count: Int, town: Town, week: Week) -> Int {
-  var room = 0, day = 0
-  while room < route_count {
-    day += 1
-    room += town.on_duty(day).size
-  }
-
-  max(day, week.days)
-}
-
-// The most promising come first. Larger crews tend to need fewer routes, but more trucks.
+// The usual style, and then the most promising others. Larger crews tend to need fewer routes, but
+// more trucks.
 fn Search.variations(self, max_crew: Int) -> List<Style> {
-  usual = Style {
-    crew_size: min(@work.ranking.trucks_for(@target, @work.week), max_crew),
-    growth: @growth,
-  }
-
+  usual = Style { crew_size: min(@trucks_for(@target.routes), max_crew), growth: @usual_growth }
   var styles: List<Style> = [usual], crew_size = usual.crew_size
   if @work.blocks.any(block => block.chances < @work.town.trucks.size) {
     styles.push(Style { ..@quickest, is_thrifty: true })
@@ -250,4 +186,78 @@ fn Search.variations(self, max_crew: Int) -> List<Style> {
   }
 
   styles
+}
+
+// A crew that proved larger than the week needs has left days unused.
+fn Search.try_smaller_crew(edit self) {
+  score = @leader().score
+  crew_size = @trucks_for(score.routes)
+  if crew_size < score.trucks { @try_style(Style { crew_size, growth: @usual_growth }) }
+}
+
+// If trucks have days off, tries the leader's style with each choice of them that promises a better
+// week. The most promising is vital.
+fn Search.try_rosters(edit self, edit budget: Budget) {
+  week = @work.week
+  score = @leader().score
+  horizon = max(score.last_day_worked, week.days)
+  if @work.town.trucks.all(truck => truck.days_on(horizon) == horizon) { return }
+  var style = Style { ..@leader().style, horizon }
+  choices = rosters(style.ranking(@work), horizon, score.routes)
+  for at, roster in choices.sorted_by(roster => roster.score(week)) {
+    if roster.score(week) >= @leader().score { return }
+    style.regulars = roster.ranks()
+    if budget.spend_on(style, is_vital: at == 0) { @try_style(style) }
+  }
+}
+
+// Stage 2: late streets
+
+// A district past the week takes whatever is near, which saves routes, but may leave an earlier
+// truck with nothing to do. Each week that did that is planned again, filling a day at a time. That
+// always gives a prompt week, so the leader's is vital.
+fn Search.try_filling_days(edit self, edit budget: Budget) {
+  late = @attempts.filter(tried => not tried.is_prompt)
+  for at, tried in late.sorted_by(tried => tried.score) {
+    style = Style { ..tried.style, horizon: none, fills_days: true }
+    if budget.spend_on(style, is_vital: at == 0) { @try_style(style) }
+  }
+}
+
+// In those weeks, the trucks that have to go out early may be enough for the last day too.
+fn Search.try_early_trucks(edit self, edit budget: Budget) {
+  for tried in @attempts.filter(tried => tried.style.fills_days) {
+    early = tried.outings.filter(outing => outing.day < tried.score.last_day_worked)
+    regulars = Set.of(early.map(outing => tried.style.ranking(@work).rank_of(outing.truck)))
+    promised = Score { ..tried.score, trucks: regulars.size }
+    if regulars.is_empty() or promised >= @best_prompt().score { continue }
+    style = Style { ..tried.style, regulars }
+    if budget.spend_on(style) { @try_style(style) }
+  }
+}
+
+// Stage 3: trucks
+
+// Becomes the other week, spread over the days, if that's better and has no more routes.
+fn Attempt.try_spreading(edit self, work: Workload, other: Attempt) {
+  if other.score.routes > @score.routes { return }
+  outings = spread_over_week(work, other.outings) else return
+  score = score_of(outings, work.week)
+  if score < @score {
+    self = Attempt { style: other.style, outings, score, is_prompt: true }
+  }
+}
+
+// If the best week's crew still leaves days unused, tries the variations that each smaller fleet
+// would have had, until the week needs no more trucks than that fleet has.
+fn Search.try_smaller_fleets(edit self, edit budget: Budget, edit best: Attempt) {
+  for size in @trucks_for(best.score.routes)..best.style.crew_size {
+    for variation in @variations(size) {
+      if best.score.trucks <= size { return }
+      style = Style { ..variation, fills_days: best.style.fills_days }
+      if @has_tried(style) or not budget.spend_on(style) { continue }
+      @try_style(style)
+      best.try_spreading(@work, @attempts[@attempts.size - 1])
+    }
+  }
 }

@@ -224,14 +224,6 @@ test "if the week overruns anyway, fewer routes come before fewer late ones" {
   expect make_plan(late.build()).routes.map(route => route.day) == [1, 2, 2]
 }
 
-test "the crew and the last day allow for days off" {
-  sketch = Sketch { week: "9,3", trucks: "T,1,1,1 2 3 4; U,1,1,2; V,1,1,", has_days_off: true }
-  built = sketch.build()
-  three_days = Week { shift_seconds: 9, days: 3 }
-  expect [2, 3, 9].map(count => Ranking.new(built, []).trucks_for(count, three_days)) == [2, 3, 3]
-  expect [1, 5, 6, 7, 8].map(count => last_day_for(count, built, three_days)) == [3, 3, 4, 4, 5]
-}
-
 test "a street that needs two trucks waits for a day when both are in" {
   apart = Sketch {
     sides: "ab,left,1,0; ab,right,0,1",
