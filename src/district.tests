@@ -1,5 +1,5 @@
 import ./blocks { find_blocks }
-import ./samples { Sketch }
+import ./samples { Sketch, star }
 import ./survey { Survey }
 
 // For each truck, the streets whose sides it gets in a district that starts with the first street.
@@ -14,22 +14,19 @@ fn district(sketch: Sketch) -> List<Text> {
   })
 }
 
-// Dead ends that meet at the depot, where the site is too.
-const star = Sketch {
-  streets: "n,A,N,no,10; e,A,E,no,50; s,A,S,no,10; w,A,W,no,10",
-  sites: "dump,A,yes,yes",
-}
+const one_long_arm = star("n,10; e,50; s,10; w,10")
 
 test "a district takes whole streets, and goes on past one that doesn't fit" {
   sides = "n,left,1,1; n,right,1,1; e,left,1,1; e,right,1,1; s,left,1,1; s,right,1,1"
-  expect district(Sketch { ..star, sides, week: "39,1" }) == ["n n"]
-  expect district(Sketch { ..star, sides, week: "119,1" }) == ["n n s s"]
-  expect district(Sketch { ..star, sides, week: "140,1" }) == ["e e n n s s"]
+  expect district(Sketch { ..one_long_arm, sides, week: "39,1" }) == ["n n"]
+  expect district(Sketch { ..one_long_arm, sides, week: "119,1" }) == ["n n s s"]
+  expect district(Sketch { ..one_long_arm, sides, week: "140,1" }) == ["e e n n s s"]
 }
 
 test "a truck that has time left takes more than its share" {
   sides = "n,left,1,0; n,right,0,1; e,right,1,0; s,right,0,1; w,right,0,1"
-  expect district(Sketch { ..star, sides, trucks: "T,9,0; U,0,9", week: "100,1" }) == ["n", "n s w"]
+  expect district(Sketch { ..one_long_arm, sides, trucks: "T,9,0; U,0,9", week: "100,1" })
+    == ["n", "n s w"]
 }
 
 test "a street that's driven anyway is collected before one that's nearer" {

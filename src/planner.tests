@@ -2,7 +2,7 @@ import random
 import ./best
 import ./plan_file
 import ./model { random_town, random_town_with_week }
-import ./samples { Sketch, millbrook }
+import ./samples { Sketch, millbrook, rows, star }
 
 test "any town gets a plan that keeps the rules, and that reads back from its file" (seed: Int) {
   var rng = random.new(seed)
@@ -51,35 +51,32 @@ fn shares(sketch: Sketch) -> List<Text> {
   })
 }
 
-// Four dead ends that meet at the depot, where the site is too.
-const star = Sketch {
-  streets: "n,A,N,no,10; e,A,E,no,10; s,A,S,no,10; w,A,W,no,10",
+const four_arms = Sketch {
+  ..star("n,10; e,10; s,10; w,10"),
   sides: "n,right,1,0; e,right,1,0; s,right,0,1; w,right,0,1",
-  sites: "dump,A,yes,yes",
 }
 
 test "equal trucks get equal work, and a spare one stays at home" {
-  expect shares(Sketch { ..star, trucks: "T,9,9; U,9,9" }).map(share => share.words().count())
+  expect shares(Sketch { ..four_arms, trucks: "T,9,9; U,9,9" }).map(share => share.words().count())
     == [2, 2]
-  expect shares(Sketch { ..star, trucks: "T,9,9; U,9,9; V,9,9; W,9,9; X,9,9" }).sorted()
+  expect shares(Sketch { ..four_arms, trucks: "T,9,9; U,9,9; V,9,9; W,9,9; X,9,9" }).sorted()
     == ["", "e", "n", "s", "w"]
 }
 
 test "trucks of different sizes still share the work evenly" {
-  expect shares(Sketch { ..star, trucks: "T,9,0; U,0,9" }) == ["e n", "s w"]
-  expect shares(Sketch { ..star, trucks: "Big,9,9; Small,9,0" }) == ["s w", "e n"]
+  expect shares(Sketch { ..four_arms, trucks: "T,9,0; U,0,9" }) == ["e n", "s w"]
+  expect shares(Sketch { ..four_arms, trucks: "Big,9,9; Small,9,0" }) == ["s w", "e n"]
   sides = "n,right,0,0; e,right,1,0; s,right,1,0; w,right,0,1"
-  expect shares(Sketch { ..star, sides, trucks: "T,9,0; U,0,9" }) == ["e s", "n w"]
+  expect shares(Sketch { ..four_arms, sides, trucks: "T,9,0; U,0,9" }) == ["e s", "n w"]
 }
 
 // A star with a dead end for each load, and a spare one so that there's always a depot. Returns the
 // most sides that any one truck collects.
 fn largest_share(loads: [Text], trucks: [Text]) -> Int {
   sketch = Sketch {
-    ..star,
-    streets: List.filled_by(loads.size + 1, id => "s{id},A,J{id},no,10").join("; "),
-    sides: List.filled_by(loads.size, id => "s{id},right,{loads[id]}").join("; "),
-    trucks: List.filled_by(trucks.size, id => "T{id},{trucks[id]}").join("; "),
+    ..star(rows(loads.size + 1, id => "s{id},10")),
+    sides: rows(loads.size, id => "s{id},right,{loads[id]}"),
+    trucks: rows(trucks.size, id => "T{id},{trucks[id]}"),
   }
 
   shares(sketch).map(share => share.words().count()).max() else panic("there's a truck")
@@ -115,18 +112,12 @@ fn cells_of(load: model.Load) -> Text { "{load.trash},{load.recycling}" }
 
 test "sides that meet only at the depot, where turns are banned, are all collected" {
   banned_turns = "n,A,e; e,A,n"
-  sketch = Sketch {
-    ..star,
-    streets: "n,A,N,no,1; e,A,E,no,1",
-    sides: "n,left,1,1; e,left,1,1",
-    banned_turns,
-  }
-
+  sketch = Sketch { ..star("n,1; e,1"), sides: "n,left,1,1; e,left,1,1", banned_turns }
   expect shares(sketch) == ["e n"]
 }
 
 test "a town with no trucks, or with nothing to collect" {
-  expect make_plan(Sketch { ..star, trucks: "" }.build()).skips.size == 4
+  expect make_plan(Sketch { ..four_arms, trucks: "" }.build()).skips.size == 4
   expect make_plan(Sketch {}.build()) == Plan { routes: [], skips: [] }
 }
 

@@ -1,4 +1,4 @@
-import ./samples { Sketch }
+import ./samples { Sketch, rows, star }
 import ./survey { Survey }
 import ./town { TruckId }
 
@@ -7,18 +7,16 @@ import ./town { TruckId }
 fn rebooked(days: Int, trucks: Str, routes: Str) -> Text {
   letters = routes.replace(" ", "").char_list().map(letter => "{letter}")
   names = Set.of(letters).keys()
-  sides = List.filled_by(letters.size, at => {
+  sides = rows(letters.size, at => {
     name = letters[at]
     hand = if letters[..at].has(name) { "left"[..] } else { "right" }
     "{name},{hand},{if name == name.lower_ascii() { 1 } else { 5 }},0"
   })
 
   built = Sketch {
-    town: "Yard,right,anywhere",
+    ..star(rows(names.size, at => "{names[at]},10")),
     week: "999,{days}",
-    streets: names.map(name => "{name},Yard,{name},no,10").join("; "),
-    sides: sides.join("; "),
-    sites: "dump,Yard,yes,yes",
+    sides,
     trucks,
     has_days_off: true,
   }.build()

@@ -33,6 +33,22 @@ pub fn Sketch.files(self) -> TownFiles {
 
 pub fn Sketch.build(self) -> Town { read_town(@files()) }
 
+// A Sketch's rows, one for each number from 0.
+pub fn rows(count: Size, row: fn(Int) -> Text) -> Text {
+  List.filled_by(count, number => row(number)).join("; ")
+}
+
+// Two-way dead ends that meet at the depot, A, where the site is too. Each row has a street's id
+// and its seconds.
+pub fn star(dead_ends: Str) -> Sketch {
+  streets = dead_ends.split_text("; ").map(row => {
+    (id, some(seconds)) = row.cut(',') else panic("a dead end has its seconds")
+    "{id},A,end of {id},no,{seconds}"
+  })
+
+  Sketch { streets: streets.join("; "), sites: "dump,A,yes,yes" }
+}
+
 pub const millbrook_files = embed "../examples/millbrook/"
 
 fn millbrook_file(name: Str) -> Text {

@@ -3,20 +3,17 @@ import ./best
 import ./model { Model, random_town_with_week, with_days_off }
 import ./plan { Route }
 import ./planner { make_plan }
-import ./samples { Sketch }
+import ./samples { Sketch, rows, star }
 
-// Each route's day and truck, in a star of dead ends that meet at the depot, where the site is too.
-// A street takes the seconds that are given for it each way, and has the same load on both sides.
+// Each route's day and truck, in a star. A street takes the seconds that are given for it each way,
+// and has the same load on both sides.
 fn star_week(week: Str, trucks: Str, streets: [(Int, Str)], has_days_off: Bool = false) -> Text {
   built = Sketch {
+    ..star(rows(streets.size, id => "s{id},{streets[id].0}")),
+    sides: rows(streets.size, id => "s{id},left,{streets[id].1}; s{id},right,{streets[id].1}"),
     week,
     trucks,
     has_days_off,
-    streets: List.filled_by(streets.size, id => "s{id},A,J{id},no,{streets[id].0}").join("; "),
-    sides: List
-      .filled_by(streets.size, id => "s{id},left,{streets[id].1}; s{id},right,{streets[id].1}")
-      .join("; "),
-    sites: "dump,A,yes,yes",
   }.build()
 
   make_plan(built).routes.map(route => "{route.day}{built.trucks[route.truck].id}").join(" ")
@@ -33,28 +30,37 @@ test "the week uses as few trucks as it can, and runs over only when they're all
   expect star_week("60,5", trucks, five) == "1T 2T"
 }
 
-// Dead ends off the depot, each with one side that takes these seconds, and ten equal trucks.
-fn dead_ends(seconds: [Int], days: Int = 5) -> Model {
+// A star as a Model, for the tests that draw its days off or search for its best week. Each street
+// has one side, with this load and its own seconds for collecting. There are no trucks yet.
+fn model_star(street_seconds: Int, load: model.Load, side_seconds: [Int]) -> Model {
   Model {
     depot: 0,
     drives_on_right: true,
     allows_any_u_turn: true,
-    streets: List.filled_by(seconds.size, id => model.Street {
+    streets: List.filled_by(side_seconds.size, id => model.Street {
       name: none,
       from: 0,
       to: id + 1,
       is_one_way: false,
-      seconds: 600,
+      seconds: street_seconds,
       seconds_back: none,
     }),
     bans: [],
-    sides: List.filled_by(seconds.size, street => model.Side {
+    sides: List.filled_by(side_seconds.size, street => model.Side {
       street,
       is_right: true,
-      load: model.Load { trash: 1 },
-      seconds: seconds[street],
+      load,
+      seconds: side_seconds[street],
     }),
     sites: [model.Site { at: 0, accepts_trash: true, accepts_recycling: true, seconds: none }],
+    trucks: [],
+  }
+}
+
+// Ten equal trucks with shifts of eight hours, for sides that take these seconds.
+fn ten_truck_star(seconds: [Int], days: Int = 5) -> Model {
+  Model {
+    ..model_star(600, model.Load { trash: 1 }, seconds),
     trucks: List.filled(10, model.Load { trash: 100, recycling: 100 }),
     week: model.Week { shift_seconds: 28800, days },
   }
@@ -63,8 +69,8 @@ fn dead_ends(seconds: [Int], days: Int = 5) -> Model {
 test "routes that only just fit their shifts are still spread over the week" {
   first: List<Int> = [6000, 24000, 13200, 13200, 2400, 20400, 9600, 16800]
   sixteen = first + [13200, 9600, 16800, 20400, 16800, 13200, 2400, 6000]
-  expect merits_of(dead_ends(sixteen)) is [0, 8, 0, 2, _]
-  expect merits_of(dead_ends([13200, 9600, 13200, 7800, 7800])) == [0, 2, 0, 1, 2]
+  expect merits_of(ten_truck_star(sixteen)) is [0, 8, 0, 2, _]
+  expect merits_of(ten_truck_star([13200, 9600, 13200, 7800, 7800])) == [0, 2, 0, 1, 2]
 }
 
 // Sides that fill whole shifts in threes, which the search by districts often misses.
@@ -76,7 +82,7 @@ fn snug_town(edit rng: random.Rng) -> Model {
   }
 
   rng.shuffle(edit seconds)
-  dead_ends(seconds, rng.between(1, 6))
+  ten_truck_star(seconds, rng.between(1, 6))
 }
 
 test "if no street is shared, equal trucks need one for each week's worth of routes" (seed: Int) {
@@ -136,7 +142,7 @@ test "a truck that's off for most of the week is left out, if the rest can do wi
 }
 
 test "a large fleet that differs sends the truck that's never off" {
-  often_off = List.filled_by(30, id => "T{id},{40 - id},9,{1 + id % 3}").join("; ")
+  often_off = rows(30, id => "T{id},{40 - id},9,{1 + id % 3}")
   expect week_with_days_off(3, "{often_off}; Last,2,2,", 3) == "1Last 2Last 3Last"
 }
 
@@ -147,24 +153,7 @@ test "equal trucks share whole shifts as well as their days off allow" {
   for _ in 0..300 {
     count = rng.between(1, 6)
     drawn = with_days_off(edit rng, Model {
-      depot: 0,
-      drives_on_right: true,
-      allows_any_u_turn: true,
-      streets: List.filled_by(count, id => model.Street {
-        name: none,
-        from: 0,
-        to: id + 1,
-        is_one_way: false,
-        seconds: 10,
-        seconds_back: none,
-      }),
-      bans: [],
-      sides: List.filled_by(count, street => model.Side {
-        street,
-        is_right: true,
-        load: model.Load {},
-        seconds: none,
-      }),
+      ..model_star(10, model.Load {}, List.filled(count, 0)),
       sites: [],
       trucks: List.filled(rng.between(2, 4), model.Load {}),
       week: model.Week { shift_seconds: 20, days: rng.between(1, 5) },
@@ -180,11 +169,9 @@ test "a street waits for the only truck that suits it" {
 
 test "a town doesn't wait a month for the truck that one street needs" {
   month = List.filled_by(30, at => "{at + 1}").join(" ")
-  sides = List.filled_by(55, id => "s{id},left,1,1; s{id},right,{if id == 7 { 50 } else { 1 }},1")
   built = Sketch {
-    streets: List.filled_by(55, id => "s{id},A,J{id},no,10").join("; "),
-    sides: sides.join("; "),
-    sites: "dump,A,yes,yes",
+    ..star(rows(55, id => "s{id},10")),
+    sides: rows(55, id => "s{id},left,1,1; s{id},right,{if id == 7 { 50 } else { 1 }},1"),
     trucks: "Big,99,99,{month}; T,9,9,; U,9,9,",
     has_days_off: true,
     week: "1100,5",
@@ -246,11 +233,9 @@ test "a larger truck goes out before a smaller one that's listed first" {
 // or for three heavy streets.
 test "the only truck for heavy streets leaves light ones to others, if that saves days" {
   (days, route_count) = each((12, 12), (8, 20))
-  streets = List.filled_by(24, n => "h{n},A,J{n},no,10; l{n},J{n},K{n},no,5")
-  sides = List.filled_by(24, n => "h{n},left,9,9; h{n},right,9,9; l{n},left,1,1; l{n},right,1,1")
   spurs = Sketch {
-    streets: streets.join("; "),
-    sides: sides.join("; "),
+    streets: rows(24, n => "h{n},A,J{n},no,10; l{n},J{n},K{n},no,5"),
+    sides: rows(24, n => "h{n},left,9,9; h{n},right,9,9; l{n},left,1,1; l{n},right,1,1"),
     sites: "dump,A,yes,yes",
     trucks: "Small,8,8; Twin,8,8; Big,99,99",
     week: "60,{days}",
@@ -413,7 +398,7 @@ test "more patience finds the street that fits, beyond several that don't" {
 }
 
 test "a fleet that's larger than a crew still fills each day" {
-  trucks = List.filled_by(20, id => "T{id},1,1").join("; ")
+  trucks = rows(20, id => "T{id},1,1")
   routes = star_week("20,2", trucks, List.filled(29, (10, "0,0"[..]))).words().list()
   expect routes.size == 29 and routes[14] == "1T14" and routes[28] == "2T13"
 }
