@@ -144,9 +144,13 @@ fn may_go_out(drawn: Model, crew: Int, day: Int) -> Bool {
   true
 }
 
-// The fewest days past the week, then routes, then routes past the week, then trucks, and last the
-// earliest end. Every side has to fit a route.
-pub fn best_week(drawn: Model) -> List<Int> {
+// Lower is better, and the first field matters most. This is kept apart from the planner's Score,
+// so that a slip in that order isn't shared.
+pub data Merits { days_over: Int, routes: Int, late_routes: Int, trucks: Int, last_day_worked: Int }
+pub Merits is Ordered
+
+// Every side has to fit a route.
+pub fn best_week(drawn: Model) -> Merits {
   week = drawn.week else panic("the town has a shift")
   days = possible_days(drawn, week.shift_seconds)
   alone = List.filled_by(drawn.trucks.size, truck => sides_alone(drawn, truck))
@@ -155,7 +159,7 @@ pub fn best_week(drawn: Model) -> List<Int> {
   // that could take their street alone has stayed in.
   var fewest = Map<(Int, Int, Int), (Int, Int)>()
   fewest[(0, 0, 0)] = (0, 0)
-  var finished = List<List<Int>>(), day = 0
+  var finished = List<Merits>(), day = 0
   while finished.is_empty() or day < week.days {
     day += 1
     allowed = days.filter(((_, crew)) => may_go_out(drawn, crew, day))
@@ -177,7 +181,13 @@ pub fn best_week(drawn: Model) -> List<Int> {
 
     for (done, used, _), (routes, late) in next {
       if bit_count(done) < drawn.sides.size { continue }
-      finished.push([max(day - week.days, 0), routes, late, bit_count(used), day])
+      finished.push(Merits {
+        days_over: max(day - week.days, 0),
+        routes,
+        late_routes: late,
+        trucks: bit_count(used),
+        last_day_worked: day,
+      })
     }
 
     fewest = next

@@ -1,5 +1,5 @@
 import random
-import ./best
+import ./best { Merits }
 import ./model { Model, random_town_with_week, with_days_off }
 import ./plan { Route }
 import ./planner { make_plan }
@@ -69,8 +69,10 @@ fn ten_truck_star(seconds: [Int], days: Int = 5) -> Model {
 test "routes that only just fit their shifts are still spread over the week" {
   first: List<Int> = [6000, 24000, 13200, 13200, 2400, 20400, 9600, 16800]
   sixteen = first + [13200, 9600, 16800, 20400, 16800, 13200, 2400, 6000]
-  expect merits_of(ten_truck_star(sixteen)) is [0, 8, 0, 2, _]
-  expect merits_of(ten_truck_star([13200, 9600, 13200, 7800, 7800])) == [0, 2, 0, 1, 2]
+  expect merits_of(ten_truck_star(sixteen))
+    is Merits { days_over: 0, routes: 8, late_routes: 0, trucks: 2, .. }
+  expect merits_of(ten_truck_star([13200, 9600, 13200, 7800, 7800]))
+    == Merits { days_over: 0, routes: 2, late_routes: 0, trucks: 1, last_day_worked: 2 }
 }
 
 // Sides that fill whole shifts in threes, which the search by districts often misses.
@@ -109,8 +111,8 @@ test "trucks that differ, or share a holiday, are spread over the week too" (see
 
     day = rng.between(1, 9)
     drawn.days_off = List.filled_by(drawn.trucks.size, truck => model.DayOff { truck, day })
-    [_, routes, _, trucks, _] = merits_of(drawn) else panic("there are five merits")
-    expect trucks == routes.ceil_div(if day <= 5 { 4 } else { 5 })
+    merits = merits_of(drawn)
+    expect merits.trucks == merits.routes.ceil_div(if day <= 5 { 4 } else { 5 })
   }
 }
 
@@ -412,24 +414,32 @@ fn workable_week(edit rng: random.Rng, trucks: [model.Load]) -> Model {
   Model { ..drawn, week: model.Week { shift_seconds, days: rng.between(1, 3) } }
 }
 
-// The planned week, in the terms of `best.best_week`.
-fn merits_of(drawn: Model) -> List<Int> {
+// Of the week that's planned for the town.
+fn merits_of(drawn: Model) -> Merits {
   routes = make_plan(drawn.build()).routes
   days = drawn.week?.days else panic("the town has a shift")
-  last_day = routes[routes.size - 1].day
-  [
-    max(last_day - days, 0),
-    routes.size,
-    routes.count(route => route.day > days),
-    Set.of(routes.map(route => route.truck)).size,
-    last_day,
-  ]
+  last_day_worked = routes[routes.size - 1].day
+  Merits {
+    days_over: max(last_day_worked - days, 0),
+    routes: routes.size,
+    late_routes: routes.count(route => route.day > days),
+    trucks: Set.of(routes.map(route => route.truck)).size,
+    last_day_worked,
+  }
 }
 
-// Of 200 towns, how many miss the best week in days past it, else in routes, else in routes past
-// it, else in trucks, and else in when it ends.
-fn count_misses(is_mixed: Bool, has_days_off: Bool) -> List<Int> {
-  var rng = random.new(1), misses: List<Int> = [0, 0, 0, 0, 0]
+// How many towns miss the best week, by the first merit in which they fall short.
+data Misses {
+  days_over: Int = 0,
+  routes: Int = 0,
+  late_routes: Int = 0,
+  trucks: Int = 0,
+  last_day_worked: Int = 0,
+}
+
+// Of 200 towns.
+fn count_misses(is_mixed: Bool, has_days_off: Bool) -> Misses {
+  var rng = random.new(1), misses = Misses {}
   for _ in 0..200 {
     trucks = List.filled_by(rng.between(1 + Int(is_mixed), 3), _ => {
       if not is_mixed { return model.Load { trash: 6, recycling: 5 } }
@@ -441,8 +451,16 @@ fn count_misses(is_mixed: Bool, has_days_off: Bool) -> List<Int> {
     found = merits_of(drawn)
     least = best.best_week(drawn)
     expect found >= least
-    if [0, 1, 2, 3, 4].first_where(aim => found[aim] != least[aim]) is some(aim) {
-      misses[aim] += 1
+    if found.days_over != least.days_over {
+      misses.days_over += 1
+    } else if found.routes != least.routes {
+      misses.routes += 1
+    } else if found.late_routes != least.late_routes {
+      misses.late_routes += 1
+    } else if found.trucks != least.trucks {
+      misses.trucks += 1
+    } else if found.last_day_worked != least.last_day_worked {
+      misses.last_day_worked += 1
     }
   }
 
@@ -452,12 +470,17 @@ fn count_misses(is_mixed: Bool, has_days_off: Bool) -> List<Int> {
 // The search promises nothing for any one town, so this measures a fixed sample of them.
 test "small towns mostly get the best possible week" {
   set_time_limit(120s)
-  (is_mixed, has_days_off, most_misses) = each(
-    (false, false, [1, 1, 0, 4, 0]),
-    (true, false, [0, 2, 0, 2, 0]),
-    (false, true, [0, 7, 0, 2, 0]),
-    (true, true, [1, 6, 0, 0, 0]),
+  (is_mixed, has_days_off, most) = each(
+    (false, false, Misses { days_over: 1, routes: 1, trucks: 4 }),
+    (true, false, Misses { routes: 2, trucks: 2 }),
+    (false, true, Misses { routes: 7, trucks: 2 }),
+    (true, true, Misses { days_over: 1, routes: 6 }),
   )
 
-  for aim, misses in count_misses(is_mixed, has_days_off) { expect misses <= most_misses[aim] }
+  misses = count_misses(is_mixed, has_days_off)
+  expect misses.days_over <= most.days_over
+  expect misses.routes <= most.routes
+  expect misses.late_routes <= most.late_routes
+  expect misses.trucks <= most.trucks
+  expect misses.last_day_worked <= most.last_day_worked
 }
