@@ -31,14 +31,19 @@ def plan_city(width, sides, trucks):
     return week
 
 
-assert plan_city(72, city_sides(72, 100)[:20001], BIG + small_trucks(60)).days_over == 0
+def check_city_fits_its_week():
+    assert plan_city(72, city_sides(72, 100)[:20001], BIG + small_trucks(60)).days_over == 0
 
-if "all-sizes" not in sys.argv:
-    sys.exit()
 
-# At any size, with small trucks to spare, a city needs no more days than its heavy streets do.
-for width, spacing in [(30, 6), (45, 20), (76, 110), (72, 60), (100, 100)]:
-    sides = city_sides(width, spacing)
-    heavy = {street for street, _, trash, _, _ in sides if trash == 3000}
-    alone = plan_city(width, [side for side in sides if side[0] in heavy], BIG)
-    assert plan_city(width, sides, BIG + small_trucks(width)).days_over <= alone.days_over
+def check_other_sizes():
+    """At any size, with small trucks to spare, a city needs no more days than its heavy streets."""
+    for width, spacing in [(30, 6), (45, 20), (76, 110), (72, 60), (100, 100)]:
+        sides = city_sides(width, spacing)
+        heavy = {street for street, _, trash, _, _ in sides if trash == 3000}
+        alone = plan_city(width, [side for side in sides if side[0] in heavy], BIG)
+        assert plan_city(width, sides, BIG + small_trucks(width)).days_over <= alone.days_over
+
+
+check_city_fits_its_week()
+if "all-sizes" in sys.argv:
+    check_other_sizes()

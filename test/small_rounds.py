@@ -23,7 +23,8 @@ def expect_quick(width, count, trucks, factor, larger_count):
     # A shared machine's speed can halve between two runs, so a slow pair is timed again.
     for _ in range(3):
         week = plan_round(width, count, trucks)
-        if week.seconds <= factor * plan_round(width, larger_count, EQUAL).seconds:
+        larger = plan_round(width, larger_count, EQUAL)
+        if week.processor_seconds <= factor * larger.processor_seconds:
             return week
     raise AssertionError(f"{count} sides are slow to plan")
 
