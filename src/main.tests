@@ -3,7 +3,7 @@ import server/scenarios {
   CommandResult, check_all_or_nothing, check_concurrent, read_file, run_command, start_command,
   write_file,
 }
-import ./samples { Sketch }
+import ./samples { Sketch, millbrook_sheets }
 import ./town_files { TownFiles }
 
 const header = "truck,action,street,from,to,side,site,reason\n"
@@ -918,4 +918,24 @@ test "a day off with a plus sign exits with 2" with scenarios {
     three_quarters("+2"),
     "trucks.csv, line 2: days_off: must be days from 1 to 4294967295, with spaces between",
   )
+}
+
+// Both examples in README.md.
+test "the example town gets the day and the week that are shown for it" with scenarios {
+  with_files(millbrook_sheets(), () => {
+    expect run_command("plan town").stdout.starts_with("Truck T1: 5 sides and 3 unloads in 1:41:40")
+    write_file(
+      "town/town.csv",
+      "depot,drives_on,u_turns,shift_seconds,days\nYard,right,dead_ends,3600,5",
+    )
+    write_file("town/trucks.csv", "id,trash,recycling,days_off\nT1,1000,600,2\nT2,800,400,2")
+    summary = """
+      Day 1: 2 routes and 3 sides in 1:53:15
+      Day 3: 2 routes and 4 sides in 1:56:15
+      Day 4: 2 routes and 2 sides in 1:40:40
+      Needed: 2 of 2 trucks.
+      Collected: 9 of 11 sides.
+      """
+    expect run_command("plan town").stdout.contains(summary)
+  })
 }

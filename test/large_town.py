@@ -76,7 +76,7 @@ class Town:
 
 
 def plan(town, truck_rows, shift=None):
-    """Plans the town, and reads the saved plan, for which `show` has to give the same directions."""
+    """Plans the town, and reads the saved plan. `show` has to give it the same directions."""
     write_town(
         town=[(town.depot, "right", "dead_ends", *((shift, DAYS) if shift else ()))],
         streets=[(street, *cells) for street, cells in town.streets.items()],
