@@ -125,7 +125,7 @@ least, then has the fewest routes, then the fewest after the week's end, and the
 - Without a shift, a town of 16,000 sides takes about 3 seconds to plan, and one of 85,000 about a
   minute. Each site adds about 5 MB of memory at the smaller size.
 - A week of 16,000 sides takes 2 to 20 seconds, or up to about 30 with hundreds of different trucks
-  or many days off. One of 85,000 takes under two minutes. A few hundred sides that are scattered
+  or many days off. One of 85,000 takes about two minutes. A few hundred sides that are scattered
   over a map of 50,000 streets take about 5 seconds.
 
 ## What's proved
